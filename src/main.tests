@@ -1,0 +1,25 @@
+// These tests run the real main on a simulated machine.
+import server/scenarios { CommandResult, run_command }
+
+fn with_tool(scene: fn()) {
+  scenarios.run(main, autostart: false, files: [("line", "rope 0,0 9,0\n")], scene)
+}
+
+test "reads a sketch from a file or from standard input" with scenarios {
+  with_tool(() => {
+    expect run_command("line") == CommandResult { stdout: "2 points\n" }
+    expect run_command("-", input: "rope 0,0 9,0") == CommandResult { stdout: "2 points\n" }
+  })
+}
+
+test "a bad sketch exits with 1, and a missing one with 2" with scenarios {
+  with_tool(() => {
+    expect run_command("-", input: "rope 0,0") == CommandResult {
+      exit_code: 1,
+      stderr: "knot: the rope needs at least two different points\n",
+    }
+
+    expect run_command("x")
+      == CommandResult { exit_code: 2, stderr: "knot: \"x\": no such file or folder\n" }
+  })
+}

@@ -1,0 +1,94 @@
+// Reads a sketch: the points that the rope passes through, the posts, and the overs and unders.
+import vectors { Vec2, vec2 }
+
+// Far beyond any page, but small enough that squared distances stay finite.
+const max_coordinate = 1e9
+
+pub type Level = over | under
+
+pub fn Level.opposite(self) -> Level {
+  claim result != self
+
+  match self {
+    :over => :under
+    :under => :over
+  }
+}
+
+// An upright post, seen from above.
+pub data Post { center: Vec2<F64>, radius: F64 }
+
+// As on a screen, x grows to the right and y grows downward.
+pub data Sketch {
+  title: Text,
+  // From the standing end to the moving end.
+  points: List<Vec2<F64>>,
+  posts: List<Post>,
+  // What the moving end does each time it meets rope that's already laid.
+  levels: List<Level>,
+}
+
+// Why a sketch can't be tied, in words for the person who drew it.
+pub data Refusal { message: Text }
+
+fn parse_number(word: Str) -> F64 {
+  number = word.to_float() else fail Refusal { message: "expected a number, but found '{word}'" }
+  if not (number.abs() <= max_coordinate) {
+    fail Refusal { message: "{word} isn't between minus a billion and a billion" }
+  }
+
+  number
+}
+
+fn parse_point(word: Str) -> Vec2<F64> {
+  (x, some(y)) = word.cut(',')
+    else fail Refusal { message: "expected a point such as 40,25, but found '{word}'" }
+
+  vec2(parse_number(x), parse_number(y))
+}
+
+fn parse_post(text: Str) -> Post {
+  [center, "radius", size] = text.words().list()
+    else fail Refusal { message: "expected a post such as 'post 40,25 radius 10'" }
+
+  radius = parse_number(size)
+  if radius <= 0.0 {
+    fail Refusal { message: "a post's radius must be more than 0" }
+  }
+
+  Post { center: parse_point(center), radius }
+}
+
+fn parse_level(word: Str) -> Level {
+  Level.from_name(word) else fail Refusal { message: "expected over or under, but found '{word}'" }
+}
+
+fn Sketch.add_line(edit self, line: Str) {
+  keyword = line.words().first() else return
+  if keyword.starts_with("#") { return }
+
+  rest = line.trim().trim_prefix(keyword).trim()
+  match keyword {
+    "title" => @title = rest
+    "post" => @posts.push(parse_post(rest))
+    "rope" => for word in rest.words() { @points.push(parse_point(word)) }
+    "crossings" => for word in rest.words() { @levels.push(parse_level(word)) }
+    else => fail Refusal {
+      message: "expected title, post, rope or crossings, but found '{keyword}'",
+    }
+  }
+}
+
+pub fn parse(text: Str) -> Sketch {
+  var sketch = Sketch { title: "A knot", points: [], posts: [], levels: [] }
+  for index, line in text.trim_prefix("\u{feff}").lines() {
+    sketch.add_line(line) catch e { fail Refusal { message: "line {index + 1}: {e.message}" } }
+  }
+
+  sketch.points.dedup()
+  if sketch.points.size < 2 {
+    fail Refusal { message: "the rope needs at least two different points" }
+  }
+
+  sketch
+}

@@ -1,0 +1,43 @@
+fn refusal_of(text: Str) -> Text {
+  _ = parse(text) catch e { return e.message }
+  "accepted"
+}
+
+test "reads every kind of line, and joins those that repeat" {
+  text = """
+    # A comment
+    title  Hitch #2
+    post 5,-6.5 radius 2
+
+    rope 0,0 1,2
+      rope 1,2 3,4
+    crossings over
+    crossings under over
+    """
+  expect parse(text) == Sketch {
+    title: "Hitch #2",
+    points: [vec2(0.0, 0.0), vec2(1.0, 2.0), vec2(3.0, 4.0)],
+    posts: [Post { center: vec2(5.0, -6.5), radius: 2.0 }],
+    levels: [:over, :under, :over],
+  }
+}
+
+test "reads a file that was saved on Windows" {
+  expect parse("\u{feff}rope 0,0\r\nrope 1,1\r\n").points.size == 2
+}
+
+test "says what's wrong, and on which line" {
+  expect refusal_of("") == "the rope needs at least two different points"
+  expect refusal_of("rope 1,1 1,1") == "the rope needs at least two different points"
+  expect refusal_of("\nrope 1 2") == "line 2: expected a point such as 40,25, but found '1'"
+  expect refusal_of("rope 1,x") == "line 1: expected a number, but found 'x'"
+  expect refusal_of("rope 1,2e9") == "line 1: 2e9 isn't between minus a billion and a billion"
+  expect refusal_of("post 1,1 4") == "line 1: expected a post such as 'post 40,25 radius 10'"
+  expect refusal_of("post 1,1 radius 0") == "line 1: a post's radius must be more than 0"
+  expect refusal_of("crossings up") == "line 1: expected over or under, but found 'up'"
+  expect refusal_of("cord") == "line 1: expected title, post, rope or crossings, but found 'cord'"
+}
+
+test "refuses numbers that aren't finite" {
+  expect parse("rope 0,0 1,{each("nan", "NaN", "inf", "-inf", "1e999")}") fails Refusal { .. }
+}
