@@ -2,12 +2,16 @@
 import cli
 import io
 import system
+import ./diagram { Diagram }
 import ./sketch { Refusal }
 
 // Turns a sketch of a knot into a lesson on how to tie it.
-data Options { file: cli.FileOrDash }
+data Options { command: Command }
 
-Options is cli.Cli { file as "SKETCH" }
+type Command =
+  | crossings(sketch: cli.FileOrDash)  // list the crossings, in the order they're made
+
+Options is cli.Cli { command as "COMMAND" }
 
 fn read_sketch(file: cli.FileOrDash) -> sketch.Sketch {
   bytes = io.reader_or_stdin(file.path()).read_all()
@@ -15,8 +19,9 @@ fn read_sketch(file: cli.FileOrDash) -> sketch.Sketch {
 }
 
 fn run(options: Options) {
-  drawn = read_sketch(options.file)
-  Console.print("{drawn.points.size.with_noun("point", "points")}")
+  match options.command {
+    :crossings(file) => io.write_stdout(Diagram.of(read_sketch(file)).list_crossings())
+  }
 }
 
 fn main() -> u8 {

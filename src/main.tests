@@ -7,19 +7,21 @@ fn with_tool(scene: fn()) {
 
 test "reads a sketch from a file or from standard input" with scenarios {
   with_tool(() => {
-    expect run_command("line") == CommandResult { stdout: "2 points\n" }
-    expect run_command("-", input: "rope 0,0 9,0") == CommandResult { stdout: "2 points\n" }
+    expect run_command("crossings line")
+      == CommandResult { stdout: "The rope never crosses itself.\n" }
+    expect run_command("crossings -", input: "rope 0,0 9,0")
+      == CommandResult { stdout: "The rope never crosses itself.\n" }
   })
 }
 
 test "a bad sketch exits with 1, and a missing one with 2" with scenarios {
   with_tool(() => {
-    expect run_command("-", input: "rope 0,0") == CommandResult {
+    expect run_command("crossings -", input: "rope 0,0") == CommandResult {
       exit_code: 1,
       stderr: "knot: the rope needs at least two different points\n",
     }
 
-    expect run_command("x")
+    expect run_command("crossings x")
       == CommandResult { exit_code: 2, stderr: "knot: \"x\": no such file or folder\n" }
   })
 }

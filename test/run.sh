@@ -19,10 +19,10 @@ expect_text() {
 }
 
 echo 'rope 0,0 9,0' > line
-expect_exit 0 "$PROGRAM" line
-expect_text out '2 points'
+expect_exit 0 "$PROGRAM" crossings line
+expect_text out 'never crosses'
 
-expect_exit 2 "$PROGRAM" missing
+expect_exit 2 "$PROGRAM" crossings missing
 expect_text err 'no such file or folder'
 
 expect_exit 0 "$PROGRAM" --help

@@ -1,0 +1,62 @@
+// Finds where a path crosses itself, seen from above.
+import vectors { Vec2 }
+import ./polyline { Point }
+
+// A place is a distance along a path, in thousandths of a link.
+pub const places_per_link = 1000
+
+pub data Crossing {
+  // The places where the path comes here for the first time, and for the second.
+  earlier: Int,
+  later: Int,
+  point: Vec2<F64>,
+  // Whether the later strand heads to the right of the earlier one, as that one was laid.
+  heads_right: Bool,
+} where 0 <= earlier < later
+
+// On a grid of whole numbers, the cross products below are exact.
+fn snap(point: Point) -> Vec2<F64> { (point.xy() * 4096.0).map(F64.round) }
+
+// Whether `offset` points to the right of `link`. If it lies along the link, it's treated as if it
+// had been nudged a hair along x, and much less along y, in the direction `nudge`. So a path that
+// crosses exactly at a joint is counted once, and not twice or never.
+fn is_right_of(link: Vec2<F64>, offset: Vec2<F64>, nudge: F64) -> Bool {
+  side = link.cross(offset)
+  if side != 0.0 { return side > 0.0 }
+  if link.y != 0.0 { link.y * nudge < 0.0 } else { link.x * nudge > 0.0 }
+}
+
+fn place_on(link: Int, fraction: F64) -> Int {
+  link * places_per_link + (fraction * F64(places_per_link)).to_int_clamped(0, places_per_link - 1)
+}
+
+// Returns the crossing of the links that start at i and at j, if there is one.
+fn crossing_of(path: [Point], i: Int, j: Int) -> Crossing? {
+  (a, b, c, d) = (snap(path[i]), snap(path[i + 1]), snap(path[j]), snap(path[j + 1]))
+  (first, second) = (b - a, d - c)
+  heads_right = is_right_of(first, d - a, 1.0)
+  if is_right_of(first, c - a, 1.0) == heads_right { return none }
+  if is_right_of(second, a - c, -1.0) == is_right_of(second, b - c, -1.0) { return none }
+
+  along_first = (c - a).cross(second) / first.cross(second)
+  along_second = (c - a).cross(first) / first.cross(second)
+  Crossing {
+    earlier: place_on(i, along_first),
+    later: place_on(j, along_second),
+    point: path[i].mix(path[i + 1], along_first).xy(),
+    heads_right,
+  }
+}
+
+// Returns the crossings in the order that the moving end makes them.
+pub fn find(path: [Point]) -> List<Crossing> {
+  shadow = path.map(point => Point.of(point.xy(), 0.0))
+  reach = 2.1 * polyline.longest_link(shadow)
+  var found = List<Crossing>()
+  for (i, j) in polyline.close_pairs(shadow, reach, 2) {
+    if j + 1 < path.size and crossing_of(path, i, j) is some(crossing) { found.push(crossing) }
+  }
+
+  found.sort_by(crossing => crossing.later)
+  found
+}

@@ -1,0 +1,89 @@
+// A sketch as it lies on the page: a smooth curve, its posts and its crossings.
+import vectors { Vec2, vec2 }
+import ./crossings { Crossing, places_per_link }
+import ./polyline { Point }
+import ./sketch { Post, Refusal, Sketch }
+
+// Whatever its own units, a sketch is scaled so that its longer side is this long.
+pub const page_size = 1000.0
+
+// The length of each link of the curve.
+pub const link_length = 2.0
+
+pub data Bounds { low: Vec2<F64>, high: Vec2<F64> }
+
+pub fn Bounds.around(points: [Vec2<F64>]) -> Bounds {
+  require points.size > 0
+
+  var low = points[0], high = points[0]
+  for point in points { (low, high) = (low.min(point), high.max(point)) }
+  Bounds { low, high }
+}
+
+// Returns the bounds of some rope and posts.
+pub fn Bounds.of(rope: [Vec2<F64>], posts: [Post]) -> Bounds {
+  var points = copy rope
+  for post in posts {
+    corner = vec2(post.radius, post.radius)
+    points.extend([post.center - corner, post.center + corner])
+  }
+
+  Bounds.around(points)
+}
+
+pub fn Bounds.longer_side(self) -> F64 { (@high - @low).max_abs_component() }
+
+pub data Diagram {
+  curve: List<Point>,
+  posts: List<Post>,
+  crossings: List<Crossing>,
+  // What the page covers, in the sketch's own units.
+  source: Bounds,
+}
+
+fn to_page(source: Bounds, point: Vec2<F64>) -> Vec2<F64> {
+  (point - source.low) / source.longer_side() * page_size
+}
+
+pub fn Diagram.of(drawn: Sketch) -> Diagram {
+  source = Bounds.of(drawn.points, drawn.posts)
+  posts = drawn.posts.map(post => Post {
+    center: to_page(source, post.center),
+    radius: post.radius / source.longer_side() * page_size,
+  })
+
+  // Points that nearly coincide, as a pen leaves where it rests, give the curve no direction.
+  var points = List<Point>()
+  for point in drawn.points {
+    next = Point.of(to_page(source, point), 0.0)
+    if points.last() is some(last) and (next - last).length() < link_length { continue }
+    points.push(next)
+  }
+
+  if points.size < 2 {
+    fail Refusal { message: "the rope is too short to see beside the posts" }
+  }
+
+  curve = polyline.smooth_through(points, link_length)
+  Diagram { curve, posts, crossings: crossings.find(curve), source }
+}
+
+// The place where the rope ends.
+pub fn Diagram.end(self) -> Int { (@curve.size - 1) * places_per_link }
+
+// Writes a point of the page as the sketch would, to about a thousandth of the sketch's size.
+pub fn Diagram.locate(self, point: Vec2<F64>) -> Text {
+  side = @source.longer_side()
+  original = @source.low + point / page_size * side
+  decimals = (2.0 - side.log10().floor()).to_int_clamped(0, 15)
+  "{original.x.to_fixed(decimals)},{original.y.to_fixed(decimals)}"
+}
+
+// Lists the crossings, in the order that a sketch's overs and unders apply to them.
+pub fn Diagram.list_crossings(self) -> Text {
+  if @crossings.is_empty() { return "The rope never crosses itself.\n" }
+
+  var text = ""
+  for index, crossing in @crossings { text.add("{index + 1}. at {@locate(crossing.point)}\n") }
+  text
+}

@@ -1,0 +1,19 @@
+const overhand: Str = embed "../knots/overhand.knot"
+
+fn listing(text: Str) -> Text { Diagram.of(sketch.parse(text)).list_crossings() }
+
+test "lists crossings in the order that they're made, in the sketch's units" {
+  expect listing(overhand) == "1. at 182,244\n2. at 286,205\n3. at 348,106\n"
+  expect listing("rope 0,0 5,5") == "The rope never crosses itself.\n"
+}
+
+test "the sketch's size and position don't change its crossings" {
+  var drawn = sketch.parse(overhand)
+  (scale, shift) = each((1e-200, 0.0), (0.01, -7.0), (1e6, 1e8))
+  for edit point in drawn.points { point = point * scale + vec2(shift, shift) }
+  expect Diagram.of(drawn).crossings.size == 3
+}
+
+test "a rope that's a speck beside a post is refused" {
+  expect listing("rope 0,0 1,1\npost 9000,0 radius 5") fails Refusal { .. }
+}

@@ -1,0 +1,80 @@
+// Paths that are lists of points, joined by straight links.
+import vectors { Vec3 }
+
+pub type Point = Vec3<F64>
+
+// Walks along the path from its first point, and drops a point each time it has gone `spacing`
+// farther. The remainder at the end, which is shorter than that, is left out.
+pub fn respace(path: [Point], spacing: F64) -> List<Point> {
+  require path.size > 0, spacing > 0.0
+
+  var points: List<Point> = [path[0]], to_next = spacing
+  for i in 1..path.size {
+    length = (path[i] - path[i - 1]).length()
+    while to_next <= length {
+      points.push(path[i - 1].mix(path[i], to_next / length))
+      to_next += spacing
+    }
+
+    to_next -= length
+  }
+
+  points
+}
+
+pub fn longest_link(points: [Point]) -> F64 {
+  var longest = 0.0
+  for i in 1..points.size { longest = max(longest, (points[i] - points[i - 1]).length()) }
+  longest
+}
+
+// Returns each pair of positions (i, j), with i + gap <= j, whose points are nearer than `reach`.
+pub fn close_pairs(points: [Point], reach: F64, gap: Size) -> List<(Int, Int)> {
+  stride = longest_link(points)
+  var pairs = List<(Int, Int)>()
+  for i, point in points {
+    var j = i + gap
+    while j < points.size {
+      distance = (points[j] - point).length()
+      if distance < reach { pairs.push((i, j)) }
+
+      // From far away, the path needs many links to come back within reach.
+      j += ((distance - reach) / stride).to_int_clamped(1, points.size)
+    }
+  }
+
+  pairs
+}
+
+// One point of a centripetal Catmull-Rom spline, the fraction `t` of the way from b to c. This kind
+// of spline never makes a cusp or a loop between two points, which would add a stray crossing.
+fn spline_point(a: Point, b: Point, c: Point, d: Point, t: F64) -> Point {
+  before = (b - a).length().sqrt()
+  span = (c - b).length().sqrt()
+  after = (d - c).length().sqrt()
+  time = t * span
+
+  first = a.mix(b, (time + before) / before)
+  middle = b.mix(c, t)
+  last = c.mix(d, (time - span) / after)
+  left = first.mix(middle, (time + before) / (before + span))
+  right = middle.mix(last, time / (span + after))
+  left.mix(right, t)
+}
+
+// Returns a smooth curve through the points, with links of `spacing`. Neighboring points must
+// differ.
+pub fn smooth_through(points: [Point], spacing: F64) -> List<Point> {
+  require points.size >= 2
+
+  var curve: List<Point> = [points[0]]
+  for i in 1..points.size {
+    (b, c) = (points[i - 1], points[i])
+    a = if i >= 2 { points[i - 2] } else { b * 2.0 - c }
+    d = if i + 1 < points.size { points[i + 1] } else { c * 2.0 - b }
+    samples = ((c - b).length() / spacing).ceil().to_int() else panic("a point isn't finite")
+    for k in 1..=samples { curve.push(spline_point(a, b, c, d, F64(k) / F64(samples))) }
+  }
+
+  respace(curve, spacing)
+}

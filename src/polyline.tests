@@ -1,0 +1,29 @@
+import vectors { vec3 }
+
+fn flat(x: F64, y: F64) -> Point { vec3(x, y, 0.0) }
+
+test "respacing measures along the path, round its corners" {
+  path = [flat(0.0, 0.0), flat(4.0, 0.0), flat(4.0, 0.0), flat(4.0, 4.0)]
+  expect respace(path, 3.0) == [flat(0.0, 0.0), flat(3.0, 0.0), flat(4.0, 2.0)]
+}
+
+test "the smooth curve passes through every point" {
+  points = [flat(0.0, 0.0), flat(50.0, 0.0), flat(52.0, 30.0), flat(-10.0, 20.0)]
+  curve = smooth_through(points, 1.0)
+  expect points.all(point => curve.any(near => (near - point).length() <= 1.0))
+  expect longest_link(curve) <= 1.0001
+}
+
+test "skipping ahead misses no close pair" (moves: List<(i8, i8, i8)>, reach: u8) {
+  var points: List<Point> = [flat(0.0, 0.0)]
+  for i, (x, y, z) in moves { points.push(points[i] + vec3(F64(x), F64(y), F64(z))) }
+
+  var expected = List<(Int, Int)>()
+  for i in 0..points.size {
+    for j in i + 2..points.size {
+      if (points[j] - points[i]).length() < F64(reach) { expected.push((i, j)) }
+    }
+  }
+
+  expect close_pairs(points, F64(reach), 2) == expected
+}
