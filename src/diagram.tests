@@ -1,4 +1,4 @@
-const overhand: Str = embed "../knots/overhand.knot"
+import ./samples { overhand }
 
 fn listing(text: Str) -> Text { Diagram.of(sketch.parse(text)).list_crossings() }
 

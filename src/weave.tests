@@ -1,6 +1,5 @@
+import ./samples { overhand }
 import ./diagram { Diagram }
-
-const overhand: Str = embed "../knots/overhand.knot"
 
 test "an overhand knot goes under and over by turns" {
   drawn = sketch.parse(overhand)

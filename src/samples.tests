@@ -1,0 +1,24 @@
+// Sketches for the tests of several modules.
+import random
+import vectors { vec2 }
+import ./sketch { Level, Sketch }
+import ./diagram { Diagram }
+
+pub const overhand: Str = embed "../knots/overhand.knot"
+pub const figure_eight: Str = embed "../knots/figure-eight.knot"
+
+// A rope through random points, with random overs and unders, and sometimes a post.
+pub fn scribble(seed: Int, point_count: Size) -> Sketch {
+  var rng = random.new(seed)
+  var drawn = Sketch { title: "A scribble", points: [], posts: [], levels: [] }
+  for _ in 0..point_count { drawn.points.push(vec2(rng.float(), rng.float()) * 100.0) }
+  if rng.chance(0.5) {
+    drawn.posts.push(sketch.Post { center: vec2(50.0, 50.0), radius: 4.0 })
+  }
+
+  for _ in Diagram.of(drawn).crossings {
+    drawn.levels.push(if rng.chance(0.5) { Level.over } else { Level.under })
+  }
+
+  drawn
+}
