@@ -2,13 +2,17 @@
 import cli
 import io
 import system
+import ./captions
 import ./diagram { Diagram }
 import ./sketch { Refusal }
+import ./steps
+import ./weave
 
 // Turns a sketch of a knot into a lesson on how to tie it.
 data Options { command: Command }
 
 type Command =
+  | steps(sketch: cli.FileOrDash)      // print the captions
   | crossings(sketch: cli.FileOrDash)  // list the crossings, in the order they're made
 
 Options is cli.Cli { command as "COMMAND" }
@@ -20,6 +24,13 @@ fn read_sketch(file: cli.FileOrDash) -> sketch.Sketch {
 
 fn run(options: Options) {
   match options.command {
+    :steps(file) => {
+      drawn = read_sketch(file)
+      page = Diagram.of(drawn)
+      _ = weave.visits(page.crossings, drawn.levels)
+      plan = steps.divide(page, drawn.levels)
+      io.write_stdout(captions.numbered(captions.write(plan, page.posts.size)))
+    }
     :crossings(file) => io.write_stdout(Diagram.of(read_sketch(file)).list_crossings())
   }
 }

@@ -1,5 +1,6 @@
 // These tests run the real main on a simulated machine.
 import server/scenarios { CommandResult, run_command }
+import ./samples
 
 fn with_tool(scene: fn()) {
   scenarios.run(main, autostart: false, files: [("line", "rope 0,0 9,0\n")], scene)
@@ -23,5 +24,17 @@ test "a bad sketch exits with 1, and a missing one with 2" with scenarios {
 
     expect run_command("crossings x")
       == CommandResult { exit_code: 2, stderr: "knot: \"x\": no such file or folder\n" }
+  })
+}
+
+test "prints the steps of an overhand knot" with scenarios {
+  expected = """
+    1. Lay out the standing part of the rope.
+    2. Curl the end counterclockwise and pass it over the standing part, to make an overhand loop.
+    3. Tuck the end up through the loop: under one side, then over the other.
+
+    """
+  with_tool(() => {
+    expect run_command("steps -", input: samples.overhand) == CommandResult { stdout: expected }
   })
 }

@@ -6,6 +6,8 @@ import ./diagram { Diagram }
 
 pub const overhand: Str = embed "../knots/overhand.knot"
 pub const figure_eight: Str = embed "../knots/figure-eight.knot"
+pub const bowline: Str = embed "../knots/bowline.knot"
+pub const clove_hitch: Str = embed "../knots/clove-hitch.knot"
 
 // A rope through random points, with random overs and unders, and sometimes a post.
 pub fn scribble(seed: Int, point_count: Size) -> Sketch {

@@ -1,0 +1,82 @@
+// Puts each step into words.
+import ./sketch { Level }
+import ./steps { Action, Pass, Step, Strand }
+import ./turns { Turn }
+
+table verb(level: Level) -> Str {
+  :over  => "Pass"
+  :under => "Tuck"
+}
+
+fn direction(is_clockwise: Bool) -> Str {
+  if is_clockwise { "clockwise" } else { "counterclockwise" }
+}
+
+fn loop_count(laid: [Step]) -> Int { laid.count(step => step.closed_loop() is not none) }
+
+fn name(laid: [Step], strand: Strand) -> Text {
+  match strand {
+    :loop(at) => if loop_count(laid) == 1 { "the loop" } else { "the loop from step {at + 1}" }
+    :laid_in(0) => "the standing part"
+    :laid_in(at) => "the rope from step {at + 1}"
+    :itself => "itself"
+  }
+}
+
+fn going_round(laid: [Step], turn: Turn, post_count: Int) -> Text {
+  post = if post_count == 1 { "the post" } else { "post {turn.post + 1}" }
+  is_repeat = laid.any(step => {
+    step.action is :go_round(before)
+      and before.post == turn.post
+      and before.is_clockwise == turn.is_clockwise
+  })
+
+  again = if is_repeat { " again" } else { "" }
+  "Take the end {direction(turn.is_clockwise)} round {post}{again}."
+}
+
+fn making_loop(laid: [Step], pass: Pass, is_clockwise: Bool) -> Text {
+  action = verb(pass.level).lower_ascii()
+  "Curl the end {direction(is_clockwise)} and {action} it {pass.level} {name(laid, pass.strand)}, "
+    + "to make an {pass.level}hand loop."
+}
+
+fn crossing(laid: [Step], pass: Pass) -> Text {
+  start = "{verb(pass.level)} the end {pass.level}"
+  strand = name(laid, pass.strand)
+  if pass.strand is :loop(at) and laid[at].closed_loop() is some(closed) {
+    way = if closed.is_entered_at(pass.crossing) { "into" } else { "out of" }
+    return "{start} the edge of {strand}, and {way} it."
+  }
+
+  "{start} {strand}."
+}
+
+table crossing_loop(first: Level, second: Level, strand: Str) -> Text {
+  :under | :over  | _ => "Tuck the end up through {strand}: under one side, then over the other."
+  :over  | :under | _ => "Tuck the end down through {strand}: over one side, then under the other."
+  :over  | :over  | _ => "Pass the end over both sides of {strand}."
+  :under | :under | _ => "Tuck the end under both sides of {strand}."
+}
+
+// A caption is given only the steps that came before it.
+fn caption(laid: [Step], action: Action, post_count: Int) -> Text {
+  match action {
+    :lay_out => "Lay out the standing part of the rope."
+    :go_round(turn) => going_round(laid, turn, post_count)
+    :make_loop(pass, closed) => making_loop(laid, pass, closed.is_clockwise)
+    :cross(pass) => crossing(laid, pass)
+    :cross_loop(first, second) => crossing_loop(first.level, second.level, name(laid, first.strand))
+  }
+}
+
+// Returns a caption for each step.
+pub fn write(plan: [Step], post_count: Int) -> List<Text> {
+  List.filled_by(plan.size, i => caption(plan[..i], plan[i].action, post_count))
+}
+
+pub fn numbered(lines: [Text]) -> Text {
+  var text = ""
+  for index, line in lines { text.add("{index + 1}. {line}\n") }
+  text
+}

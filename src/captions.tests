@@ -1,0 +1,70 @@
+import ./diagram { Diagram }
+import ./samples
+
+fn captions_of(text: Str) -> List<Text> {
+  drawn = sketch.parse(text)
+  write(steps.divide(Diagram.of(drawn), drawn.levels), drawn.posts.size)
+}
+
+fn overhand_with(levels: Str) -> List<Text> {
+  captions_of(samples.overhand.replace("over under over", levels))
+}
+
+test "a figure-eight knot" {
+  expect captions_of(samples.figure_eight) == [
+    "Lay out the standing part of the rope.",
+    "Curl the end counterclockwise and pass it over the standing part, to make an overhand loop.",
+    "Tuck the end under the standing part.",
+    "Tuck the end down through the loop: over one side, then under the other.",
+  ]
+}
+
+test "a bowline" {
+  expect captions_of(samples.bowline) == [
+    "Lay out the standing part of the rope.",
+    "Curl the end counterclockwise and pass it over the standing part, to make an overhand loop.",
+    "Take the end counterclockwise round the post.",
+    "Tuck the end up through the loop: under one side, then over the other.",
+    "Tuck the end under the standing part.",
+    "Pass the end over the standing part.",
+    "Tuck the end down through the loop: over one side, then under the other.",
+  ]
+}
+
+test "the words follow the overs and unders" {
+  expect overhand_with("under over under")[1]
+    == "Curl the end counterclockwise and tuck it under the standing part, to make an underhand loop."
+  expect overhand_with("over over over")[2] == "Pass the end over both sides of the loop."
+  expect overhand_with("over under under")[2] == "Tuck the end under both sides of the loop."
+}
+
+test "loops and posts are told apart when there are several" {
+  text = """
+    post 0,200 radius 5
+    post 110,40 radius 5
+    rope 0,100 100,90 140,40 110,10 80,40 120,90 200,100 280,90 320,40 290,10 260,40 300,90
+    rope 360,90 360,40 295,40
+    crossings over under over
+    """
+  expect captions_of(text)[1..] == [
+    "Take the end counterclockwise round post 2.",
+    "Curl the end counterclockwise and pass it over the standing part, to make an overhand loop.",
+    "Curl the end counterclockwise and tuck it under itself, to make an underhand loop.",
+    "Pass the end over the edge of the loop from step 4, and into it.",
+  ]
+}
+
+test "a caption only mentions earlier steps, and loops that are closed" (seed: u32, size: u8) {
+  drawn = samples.scribble(seed, 2 + size % 14)
+  lines = write(steps.divide(Diagram.of(drawn), drawn.levels), drawn.posts.size)
+  for index, line in lines {
+    if line.contains("the loop") {
+      expect lines[..index].any(before => before.contains("hand loop"))
+    }
+
+    (before, some(after)) = line.cut_text("from step ") else continue
+    number = after[..after.bytes.skip(0, ascii_set("0123456789"))].to_int() else panic("no number")
+    expect 1 <= number <= index
+    if before.ends_with("loop ") { expect lines[number - 1].contains("hand loop") }
+  }
+}
