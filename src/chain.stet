@@ -1,0 +1,238 @@
+// A chain of beads that can't pass through itself or a post.
+//
+// Other modules propose where the beads should go, and this one decides. It works in whole numbers,
+// so that rounding has no part in the decision.
+
+// How wide a bead is. All lengths here are in the same units.
+pub const diameter = 100_000
+
+// Along each axis, neighbors are at most `max_link` apart, and a bead moves at most `max_move` at a
+// time. `strands_never_meet` needs max_link + 2 * max_move to be less than diameter / √3.
+pub const max_link = 42_000
+pub const max_move = 7_000
+
+// Beads overlap their neighbors to make a smooth rope. Those that are this many links apart, or
+// more, count as different strands.
+pub const strand_gap = 4
+
+pub data Bead { x: Int, y: Int, z: Int }
+
+// An upright post, which is too tall for the rope to get over.
+pub data Pillar { x: Int, y: Int, radius: Size }
+
+spec fn squared(n: Int) -> Int { n * n }
+
+spec fn is_within(a: Bead, b: Bead, limit: Int) -> Bool {
+  (a.x - b.x).abs() <= limit and (a.y - b.y).abs() <= limit and (a.z - b.z).abs() <= limit
+}
+
+spec fn are_apart(a: Bead, b: Bead) -> Bool {
+  squared(a.x - b.x) + squared(a.y - b.y) + squared(a.z - b.z) >= squared(diameter)
+}
+
+spec fn is_outside(bead: Bead, post: Pillar) -> Bool {
+  squared(bead.x - post.x) + squared(bead.y - post.y) >= squared(post.radius + diameter / 2)
+}
+
+spec fn is_linked(beads: [Bead]) -> Bool {
+  every i in 1..beads.size { is_within(beads[i - 1], beads[i], max_link) }
+}
+
+spec fn is_clear(beads: [Bead], posts: [Pillar]) -> Bool {
+  is_linked(beads)
+    and (every i in 0..beads.size {
+      every j in i + strand_gap..beads.size { are_apart(beads[i], beads[j]) }
+    })
+    and every bead in beads {
+      every post in posts { is_outside(bead, post) }
+    }
+}
+
+spec fn is_small_move(before: [Bead], after: [Bead]) -> Bool {
+  before.size == after.size
+    and every i in 0..before.size { is_within(before[i], after[i], max_move) }
+}
+
+// The distance along whichever axis has the most.
+fn axis_distance(a: Bead, b: Bead) -> Int {
+  max((a.x - b.x).abs(), max((a.y - b.y).abs(), (a.z - b.z).abs()))
+}
+
+fn overlap(a: Bead, b: Bead) -> Bool {
+  claim result == not are_apart(a, b)
+
+  (x, y, z) = (a.x - b.x, a.y - b.y, a.z - b.z)
+  axis_distance(a, b) < diameter and x * x + y * y + z * z < diameter * diameter
+}
+
+fn touches(bead: Bead, post: Pillar) -> Bool {
+  claim result == not is_outside(bead, post)
+
+  (x, y, reach) = (bead.x - post.x, bead.y - post.y, post.radius + diameter / 2)
+  x.abs() < reach and y.abs() < reach and x * x + y * y < reach * reach
+}
+
+// A few links can't take the chain far.
+proof fn stays_near(beads: [Bead], from: Int, to: Int) {
+  require is_linked(beads), 0 <= from <= to < beads.size
+  claim is_within(beads[from], beads[to], (to - from) * max_link)
+
+  if from < to { stays_near(beads, from, to - 1) }
+}
+
+proof fn far_is_apart(a: Bead, b: Bead) { claim is_within(a, b, diameter - 1) or are_apart(a, b) }
+
+fn overlaps_later_strand(beads: [Bead], i: Int) -> Bool {
+  proved require is_linked(beads), 0 <= i < beads.size
+  claim result == not every j in i + strand_gap..beads.size { are_apart(beads[i], beads[j]) }
+
+  var j = i + strand_gap
+  while j < beads.size {
+    invariant every k in i + strand_gap..min(j, beads.size) { are_apart(beads[i], beads[k]) }
+
+    if overlap(beads[i], beads[j]) { return true }
+
+    // The beads after a distant one are distant too, so they needn't be looked at.
+    next = j + 1 + max(axis_distance(beads[i], beads[j]) - diameter, 0) / max_link
+    prove every k in j + 1..min(next, beads.size) { are_apart(beads[i], beads[k]) } by {
+      stays_near(beads, j, k)
+      far_is_apart(beads[i], beads[k])
+    }
+
+    j = next
+  }
+
+  false
+}
+
+// Returns a bead that's too far from its neighbor, or that overlaps another strand or a post.
+fn find_fault(beads: [Bead], posts: [Pillar]) -> Int? {
+  claim (result is none) == is_clear(beads, posts)
+
+  for i in 1..beads.size {
+    if axis_distance(beads[i - 1], beads[i]) > max_link { return i }
+  }
+
+  for i, bead in beads {
+    if overlaps_later_strand(beads, i) or posts.any(post => touches(bead, post)) { return i }
+  }
+
+  none
+}
+
+pub type Chain { pub readonly beads: List<Bead>, pub readonly posts: List<Pillar> }
+  claim is_clear(@beads, @posts)
+
+// The position of a bead that keeps some beads from being a chain.
+pub data Fault { bead: Int }
+
+pub fn Chain.new(beads: [Bead], posts: [Pillar]) -> Chain {
+  claim succeeds == is_clear(beads, posts)
+  claim if succeeds { result.beads == beads and result.posts == posts }
+
+  if find_fault(beads, posts) is some(bead) { fail Fault { bead } }
+  Chain { beads, posts }
+}
+
+// Moves the beads if it's safe to, and returns whether it was. Nothing else can move them.
+pub fn Chain.move_to(edit self, proposed: [Bead]) -> Bool {
+  claim result == (is_small_move(old @beads, proposed) and is_clear(proposed, @posts))
+  claim @beads == if result { proposed } else { old @beads }
+  claim @posts == old @posts
+
+  if proposed.size != @beads.size { return false }
+  for i, bead in proposed {
+    if axis_distance(@beads[i], bead) > max_move { return false }
+  }
+
+  if find_fault(proposed, @posts) is not none { return false }
+  @beads = proposed
+  true
+}
+
+// The rest of this file is about the harm: that rope might jump through something during a move,
+// or slip between two beads, though it's clear both before and after.
+
+// Whether `value` is between the least and the greatest of the others.
+spec fn is_among(value: Int, a: Int, b: Int, c: Int, d: Int) -> Bool {
+  min(min(a, b), min(c, d)) <= value <= max(max(a, b), max(c, d))
+}
+
+// The middle of the rope is made of half links, each from a bead halfway to a neighbor. This says
+// whether a point is in the box around all that one of them sweeps as the chain moves. It doubles
+// each coordinate, so that the halfway points are whole numbers.
+spec fn is_swept(point: Bead, before: [Bead], after: [Bead], bead: Int, neighbor: Int) -> Bool {
+  if not (before.size == after.size and 0 <= bead < before.size and 0 <= neighbor < before.size) {
+    return false
+  }
+
+  (a, b, c, d) = (before[bead], before[neighbor], after[bead], after[neighbor])
+  (bead - neighbor).abs() == 1
+    and is_among(2 * point.x, 2 * a.x, a.x + b.x, 2 * c.x, c.x + d.x)
+    and is_among(2 * point.y, 2 * a.y, a.y + b.y, 2 * c.y, c.y + d.y)
+    and is_among(2 * point.z, 2 * a.z, a.z + b.z, 2 * c.z, c.z + d.z)
+}
+
+proof fn sweeps_little(point: Bead, before: Chain, after: Chain, bead: Int, neighbor: Int) {
+  require is_small_move(before.beads, after.beads)
+  require is_swept(point, before.beads, after.beads, bead, neighbor)
+  claim is_within(point, before.beads[bead], max_link / 2 + max_move)
+}
+
+// At no moment of a move do two strands come within a hundredth of a diameter of each other.
+pub proof fn strands_never_meet(
+  before: Chain,
+  after: Chain,
+  p: Bead,
+  i: Int,
+  beside_i: Int,
+  q: Bead,
+  j: Int,
+  beside_j: Int,
+) {
+  require is_small_move(before.beads, after.beads), i + strand_gap <= j
+  require is_swept(p, before.beads, after.beads, i, beside_i)
+  require is_swept(q, before.beads, after.beads, j, beside_j)
+  claim not is_within(p, q, diameter / 100)
+
+  sweeps_little(p, before, after, i, beside_i)
+  sweeps_little(q, before, after, j, beside_j)
+  prove are_apart(before.beads[i], before.beads[j])
+  prove not is_within(before.beads[i], before.beads[j], 57_700)
+}
+
+// From a point within a post's circle, a step of 0.28 diameters along each axis doesn't get half a
+// diameter beyond it.
+proof fn stays_beside_post(x: Int, y: Int, step_x: Int, step_y: Int, radius: Int) {
+  require radius >= 0, x * x + y * y <= radius * radius
+  require step_x.abs() <= 28_000, step_y.abs() <= 28_000
+  claim squared(x + step_x) + squared(y + step_y) < squared(radius + diameter / 2)
+
+  prove squared(x.abs() - y.abs()) >= 0
+  prove squared(x.abs() + y.abs()) <= 2 * radius * radius
+  prove 2 * (x.abs() + y.abs()) <= 3 * radius
+  prove x * step_x <= 28_000 * x.abs() and y * step_y <= 28_000 * y.abs()
+  prove squared(step_x) <= squared(28_000) and squared(step_y) <= squared(28_000)
+}
+
+// At no moment of a move is the middle of the rope inside a post.
+pub proof fn rope_never_enters_post(
+  before: Chain,
+  after: Chain,
+  point: Bead,
+  bead: Int,
+  neighbor: Int,
+  post: Pillar,
+) {
+  require is_small_move(before.beads, after.beads), before.posts.has(post)
+  require is_swept(point, before.beads, after.beads, bead, neighbor)
+  claim squared(point.x - post.x) + squared(point.y - post.y) > squared(post.radius)
+
+  sweeps_little(point, before, after, bead, neighbor)
+  center = before.beads[bead]
+  prove is_outside(center, post)
+  (x, y) = (point.x - post.x, point.y - post.y)
+  if x * x + y * y <= post.radius * post.radius {
+    stays_beside_post(x, y, center.x - point.x, center.y - point.y, post.radius)
+  }
+}

@@ -1,0 +1,37 @@
+const link = 40_000
+
+// A hairpin of two strands that are `width` apart. It has no beads beyond x = 10 links.
+fn hairpin(width: Int) -> List<Bead> {
+  var beads = List.filled_by(10, i => Bead { x: i * link, y: 0, z: 0 })
+  beads.extend([
+    Bead { x: 10 * link, y: width / 3, z: 0 },
+    Bead { x: 10 * link, y: width * 2 / 3, z: 0 },
+  ])
+  beads + List.filled_by(10, i => Bead { x: (9 - i) * link, y: width, z: 0 })
+}
+
+fn shifted(beads: [Bead], y: Int) -> List<Bead> {
+  beads.map(bead => Bead { ..bead, y: bead.y + y })
+}
+
+test "strands may touch, but not overlap" {
+  var rope = Chain(hairpin(diameter + 1), [])
+  expect rope.move_to(hairpin(diameter))
+  expect not rope.move_to(hairpin(diameter - 1))
+  expect rope.beads == hairpin(diameter)
+  expect Chain(hairpin(diameter - 1), []) fails Fault { bead: 0 }
+}
+
+test "rope stops at a post, and can't jump to its far side" {
+  start = hairpin(diameter)
+  var rope = Chain(start, [Pillar { x: link, y: -diameter, radius: diameter / 2 }])
+  expect not rope.move_to(shifted(start, -1))
+  expect not rope.move_to(shifted(start, -5 * diameter))
+  expect rope.move_to(shifted(start, max_move))
+}
+
+test "a chain can't have a gap for a strand to slip through" {
+  var beads = hairpin(diameter)
+  beads[0].x -= link
+  expect Chain(beads, []) fails Fault { bead: 1 }
+}
