@@ -3,6 +3,8 @@ import random
 import vectors { vec2 }
 import ./sketch { Level, Sketch }
 import ./diagram { Diagram }
+import ./layout
+import ./weave
 
 pub const overhand: Str = embed "../knots/overhand.knot"
 pub const figure_eight: Str = embed "../knots/figure-eight.knot"
@@ -23,4 +25,9 @@ pub fn scribble(seed: Int, point_count: Size) -> Sketch {
   }
 
   drawn
+}
+
+pub fn laid_out(drawn: Sketch) -> layout.Layout {
+  page = Diagram.of(drawn)
+  layout.lay_out(page, weave.visits(page.crossings, drawn.levels))
 }
