@@ -63,18 +63,6 @@ fn follows(rope: Chain, route: [Visit]) -> Bool {
     == route.map(visit => (visit.crossing, visit.level))
 }
 
-fn places_of_beads(lifted: [Point], bead_count: Size) -> List<Int> {
-  var distances: List<F64> = [0.0]
-  for i in 1..lifted.size {
-    distances.push(distances[i - 1] + (lifted[i] - lifted[i - 1]).length())
-  }
-
-  List.filled_by(bead_count, bead => {
-    (distances.partition_point(distance => distance <= F64(bead) * beads.spacing) - 1)
-      * places_per_link
-  })
-}
-
 fn no_room_at(page: Diagram, point: Vec2<F64>, thickness: F64) -> Refusal {
   is_at_post = page.posts.any(post => (point - post.center).length() < post.radius + thickness)
   problem = if is_at_post { "runs into a post" } else { "is too crowded, or bends too sharply," }
@@ -88,7 +76,12 @@ fn with_thickness(page: Diagram, route: [Visit], thickness: F64) -> Layout {
     Point.of(page.curve[i].xy() / thickness, height_at(route, i * places_per_link))
   })
 
-  points = polyline.respace(lifted, beads.spacing)
+  var points = List<Point>(), places = List<Int>()
+  polyline.step_along(lifted, beads.spacing, (point, link) => {
+    points.push(point)
+    places.push(link * places_per_link)
+  })
+
   if points.size <= chain.strand_gap { fail Refusal { message: "the rope is too short to tie" } }
 
   posts = page.posts.map(post => {
@@ -103,7 +96,7 @@ fn with_thickness(page: Diagram, route: [Visit], thickness: F64) -> Layout {
     fail Refusal { message: "the rope only grazes itself somewhere, so its crossings are unclear" }
   }
 
-  Layout { rope, thickness, places: places_of_beads(lifted, points.size) }
+  Layout { rope, thickness, places }
 }
 
 pub fn lay_out(page: Diagram, route: [Visit]) -> Layout {

@@ -3,22 +3,31 @@ import vectors { Vec3 }
 
 pub type Point = Vec3<F64>
 
-// Walks along the path from its first point, and drops a point each time it has gone `spacing`
-// farther. The remainder at the end, which is shorter than that, is left out.
-pub fn respace(path: [Point], spacing: F64) -> List<Point> {
+// Steps along the path from its first point, as with a pair of dividers that are set to `spacing`.
+// It passes on each point that it lands on, and the link that it's on. What's left at the end is
+// too short for a step. Stepping along the result again would land on the same points.
+pub fn step_along(path: [Point], spacing: F64, land: fn(Point, Int)) {
   require path.size > 0, spacing > 0.0
 
-  var points: List<Point> = [path[0]], to_next = spacing
-  for i in 1..path.size {
-    length = (path[i] - path[i - 1]).length()
-    while to_next <= length {
-      points.push(path[i - 1].mix(path[i], to_next / length))
-      to_next += spacing
+  var last = path[0]
+  land(last, 0)
+  for link in 0..path.size - 1 {
+    (from, to) = (path[link], path[link + 1])
+    while (to - last).length_squared() >= spacing * spacing {
+      // Solve for where the link leaves the sphere around the last point.
+      (along, offset) = (to - from, from - last)
+      (a, b) = (along.length_squared(), along.dot(offset))
+      c = offset.length_squared() - spacing * spacing
+      last = from + along * (((b * b - a * c).sqrt() - b) / a)
+      land(last, link)
     }
-
-    to_next -= length
   }
+}
 
+// Returns a path of the same shape, whose links are all `spacing` long.
+pub fn respace(path: [Point], spacing: F64) -> List<Point> {
+  var points = List<Point>()
+  step_along(path, spacing, (point, _) => points.push(point))
   points
 }
 

@@ -2,9 +2,9 @@ import vectors { vec3 }
 
 fn flat(x: F64, y: F64) -> Point { vec3(x, y, 0.0) }
 
-test "respacing measures along the path, round its corners" {
-  path = [flat(0.0, 0.0), flat(4.0, 0.0), flat(4.0, 0.0), flat(4.0, 4.0)]
-  expect respace(path, 3.0) == [flat(0.0, 0.0), flat(3.0, 0.0), flat(4.0, 2.0)]
+test "respacing makes links of one length, even round a corner" {
+  path = [flat(0.0, 0.0), flat(8.0, 0.0), flat(8.0, 0.0), flat(8.0, 8.0)]
+  expect respace(path, 5.0) == [flat(0.0, 0.0), flat(5.0, 0.0), flat(8.0, 4.0)]
 }
 
 test "the smooth curve passes through every point" {

@@ -1,0 +1,48 @@
+// Chooses the direction in which to pull the moving end. Lengths are in rope diameters.
+import vectors { Vec2, vec2, vec3 }
+import ./chain
+import ./polyline { Point }
+import ./sketch { Post }
+
+// How wide a berth the end gives to what's in its way.
+const berth = 2.0
+
+// Returns how far along the ray a circle is, if the ray comes too near it.
+fn distance_ahead(from: Vec2<F64>, direction: Vec2<F64>, center: Vec2<F64>, radius: F64) -> F64? {
+  along = direction.dot(center - from)
+  if along > 0.0 and direction.cross(center - from).abs() < radius + berth { along } else { none }
+}
+
+// Returns the direction nearest to `drawn` that misses every post.
+fn steer(from: Vec2<F64>, drawn: Vec2<F64>, posts: [Post]) -> Vec2<F64>? {
+  for degrees in 0..=180 by 5 {
+    for side in [1.0, -1.0] {
+      angle = (side * F64(degrees)).to_radians()
+      direction = drawn.rotate(vec2(angle.cos(), angle.sin()))
+      if posts.all(post => distance_ahead(from, direction, post.center, post.radius) is none) {
+        return direction
+      }
+    }
+  }
+
+  none
+}
+
+// The end goes the way that it was drawn pointing, but swerves round posts and climbs over rope.
+// If posts fence it in, it goes straight up.
+pub fn choose(points: [Point], posts: [Post]) -> Point {
+  require points.size > chain.strand_gap
+
+  end = points[points.size - 1]
+  up = vec3(0.0, 0.0, 1.0)
+  drawn = (end - points[points.size - 2]).xy().normalize() else return up
+  direction = steer(end.xy(), drawn, posts) else return up
+
+  var slope = 0.0
+  for point in points[..points.size - chain.strand_gap] {
+    along = distance_ahead(end.xy(), direction, point.xy(), 0.0) else continue
+    slope = max(slope, (point.z + berth - end.z) / max(along, berth))
+  }
+
+  Point.of(direction, slope).normalize_or_zero()
+}
