@@ -1,0 +1,165 @@
+// Pulls a loose chain snug. The standing end is held, and the moving end is drawn out.
+//
+// At each tick, tension draws every bead toward the line between its neighbors, while strands and
+// posts push back. The slack that this gains slides along the rope and out at the moving end. All
+// of that is only a proposal, which the chain refuses if it isn't safe. Lengths are in diameters.
+import ./beads
+import ./chain { Chain }
+import ./heading
+import ./polyline { Point }
+import ./sketch { Post }
+
+// Strands start to push on each other a little before they touch.
+const cushion = 1.12
+
+// Much more tension would crush the cushion, and much more stiffness would make the beads rattle.
+const tension = 0.2
+const strand_stiffness = 0.2
+const post_stiffness = 0.6
+
+// How much of its speed a bead keeps at each tick. Without this, a large loop takes ages to shrink.
+const free_momentum = 0.985
+const pressed_momentum = 0.7
+
+// The rope is snug when its end gains less than this much in this many ticks.
+const least_gain = 0.1
+const ticks_per_check = 200
+
+// A pull keeps up to twice this many snapshots.
+const least_snapshots = 40
+
+pub type Outcome =
+  | snug      // the slack is out, and the rope presses on itself or on a post
+  | straight  // nothing held
+  | jammed    // slack remains, but any move would take the rope into something
+
+pub data Pull {
+  // From the loose rope to the tight one, about evenly spaced by how far the end has moved.
+  snapshots: List<Chain>,
+  // The beads that end up pressed against another strand or a post.
+  pressed: List<Int>,
+  outcome: Outcome,
+}
+
+// Returns the push of strands and posts on each bead, or none for a bead that's free of them.
+fn pushes_on(points: [Point], posts: [Post]) -> List<Point?> {
+  var pushes = List<Point?>.filled(points.size, none)
+  for (i, j) in polyline.close_pairs(points, cushion, chain.strand_gap) {
+    apart = points[j] - points[i]
+    push = apart * (strand_stiffness * (cushion / apart.length() - 1.0))
+    pushes[i] = (pushes[i] else Point.zero()) - push
+    pushes[j] = (pushes[j] else Point.zero()) + push
+  }
+
+  for post in posts {
+    for i, point in points {
+      away = Point.of(point.xy() - post.center, 0.0)
+      depth = post.radius + cushion / 2.0 - away.length()
+      if depth > 0.0 {
+        pushes[i] = (pushes[i] else Point.zero()) + away * (post_stiffness * depth / away.length())
+      }
+    }
+  }
+
+  pushes
+}
+
+// Moves the beads, and then slides them along the rope until their links are the right length
+// again.
+fn propose(points: [Point], velocities: [Point], toward: Point) -> List<Point> {
+  var path = List.filled_by(points.size, i => points[i] + velocities[i])
+
+  // Carry the path on past the end, so that there's somewhere for the slack to go.
+  path.push(path[path.size - 1] + toward * 2.0)
+  var proposed = polyline.respace(path, beads.spacing)
+  proposed.truncate(points.size)
+  proposed
+}
+
+type Motion { rope: Chain, posts: List<Post>, toward: Point, velocities: List<Point> }
+
+// Moves the rope by its velocities, slowed as much as the chain demands.
+fn Motion.try_moving(edit self, points: [Point]) -> Bool {
+  for _ in 0..10 {
+    if @rope.move_to(beads.from_points(propose(points, @velocities, @toward))) { return true }
+    for edit velocity in @velocities { velocity *= 0.6 }
+  }
+
+  false
+}
+
+// Returns false if the rope has jammed.
+fn Motion.tick(edit self) -> Bool {
+  points = beads.to_points(@rope.beads)
+  pushes = pushes_on(points, @posts)
+  last = points.size - 1
+  for i in 1..last {
+    tug = (points[i - 1].mix(points[i + 1], 0.5) - points[i]) * tension
+    @velocities[i] = match pushes[i] {
+      some(push) => @velocities[i] * pressed_momentum + tug + push
+      none => @velocities[i] * free_momentum + tug
+    }
+  }
+
+  @velocities[last] = pushes[last] else Point.zero()
+  if @try_moving(points) { return true }
+
+  // Ease off the tension for a tick, so that crushed strands can spring apart.
+  for i in 1..=last { @velocities[i] = pushes[i] else Point.zero() }
+  @try_moving(points)
+}
+
+// Keeps evenly spaced snapshots of a pull whose length isn't known in advance.
+type Album { snapshots: List<Chain>, interval: F64 = 0.05 }
+
+fn Album.offer(edit self, rope: Chain, gained: F64) {
+  if gained < F64(@snapshots.size) * @interval { return }
+  @snapshots.push(rope)
+  if @snapshots.size == 2 * least_snapshots {
+    @snapshots = List.filled_by(least_snapshots, i => @snapshots[2 * i])
+    @interval *= 2.0
+  }
+}
+
+fn end_of(rope: Chain) -> Point { beads.to_points(rope.beads.last_items(1))[0] }
+
+pub fn pull(loose: Chain) -> Pull {
+  require loose.beads.size > chain.strand_gap
+
+  posts = loose.posts.map(post => beads.to_post(post))
+  toward = heading.choose(beads.to_points(loose.beads), posts)
+  velocities = List.filled(loose.beads.size, Point.zero())
+  var motion = Motion { rope: loose, posts, toward, velocities }
+  var album = Album { snapshots: [loose] }
+  var ticks = 0, gained_at_check = 0.0, is_jammed = false
+
+  // The standing end is held, so the other can't gain forever, and one of the checks ends this
+  // loop.
+  loop {
+    is_jammed = not motion.tick()
+    if is_jammed { break }
+    gained = (end_of(motion.rope) - end_of(loose)).dot(toward)
+    album.offer(motion.rope, gained)
+
+    ticks += 1
+    if ticks % ticks_per_check == 0 {
+      if gained < gained_at_check + least_gain { break }
+      gained_at_check = gained
+    }
+  }
+
+  var pressed = List<Int>()
+  for i, push in pushes_on(beads.to_points(motion.rope.beads), posts) {
+    if push is not none { pressed.push(i) }
+  }
+
+  outcome: Outcome = if is_jammed {
+    :jammed
+  } else if pressed.is_empty() {
+    :straight
+  } else {
+    :snug
+  }
+
+  Pull { snapshots: album.snapshots + [motion.rope], pressed, outcome }
+}

@@ -1,0 +1,111 @@
+import ./layout
+import ./samples
+import ./sketch { Level }
+
+fn final_points(pulled: Pull) -> List<Point> {
+  beads.to_points(pulled.snapshots[pulled.snapshots.size - 1].beads)
+}
+
+// How much rope a knot uses up: its length, less the distance between its ends.
+fn rope_in_knot(points: [Point]) -> F64 {
+  F64(points.size - 1) * beads.spacing - (points[points.size - 1] - points[0]).length()
+}
+
+// A knot's determinant is worked out from its overs and unders. No amount of pushing the rope about
+// changes it, but passing one strand through another usually does.
+fn determinant(points: [Point]) -> F64 {
+  route = layout.read_route(points)
+  size = route.size / 2
+  var matrix = List.filled(size, List.filled(size, 0.0)), arc = 0
+  for visit in route {
+    if visit.level is :over {
+      matrix[visit.crossing][arc % size] += 2.0
+    } else {
+      matrix[visit.crossing][arc] -= 1.0
+      arc += 1
+      matrix[visit.crossing][arc % size] -= 1.0
+    }
+  }
+
+  // Gaussian elimination, without the first row and column.
+  var product = 1.0
+  for k in 1..size {
+    pivot = matrix[k..].find_max_by(row => row[k].abs()) else panic("no rows")
+    matrix.swap(k, k + pivot)
+    product *= matrix[k][k]
+    for row in k + 1..size {
+      factor = matrix[row][k] / matrix[k][k]
+      for column in k..size { matrix[row][column] -= factor * matrix[k][column] }
+    }
+  }
+
+  product.abs().round()
+}
+
+// The tightest possible overhand knot uses about 10 diameters of rope, and a figure-eight 13.7.
+test "knots pull tight, and are still the same knots" {
+  (text, expected, least) = each((samples.overhand, 3.0, 10.0), (samples.figure_eight, 5.0, 13.7))
+  pulled = pull(samples.laid_out(sketch.parse(text)).rope)
+  expect pulled.outcome == :snug
+  expect least < rope_in_knot(final_points(pulled)) < 1.3 * least
+  expect pulled.snapshots.all(rope => determinant(beads.to_points(rope.beads)) == expected)
+}
+
+test "whatever the overs and unders, a real knot holds and a false one comes straight" {
+  set_time_limit(120s)
+  var drawn = sketch.parse(samples.figure_eight)
+  drawn.levels = [:over, each(Level.all), each(Level.all), each(Level.all)]
+  loose = samples.laid_out(drawn).rope
+  before = determinant(beads.to_points(loose.beads))
+
+  pulled = pull(loose)
+  expect determinant(final_points(pulled)) == before
+  expect pulled.outcome == if before == 1.0 { :straight } else { :snug }
+}
+
+fn turns_round(post: Post, points: [Point]) -> F64 {
+  var angle = 0.0
+  for i in 1..points.size {
+    (from, to) = (points[i - 1].xy() - post.center, points[i].xy() - post.center)
+    angle += from.cross(to).atan2(from.dot(to))
+  }
+
+  angle.to_degrees().abs() / 360.0
+}
+
+test "a hitch hugs its post, and keeps both turns round it" {
+  loose = samples.laid_out(sketch.parse(samples.clove_hitch)).rope
+  post = beads.to_post(loose.posts[0])
+  tight = final_points(pull(loose))
+  expect 2.0 < turns_round(post, tight) < 2.5
+
+  hugging = tight.filter(point => (point.xy() - post.center).length() < post.radius + 0.7)
+  expect F64(hugging.size) * beads.spacing > 1.4 * 6.28 * (post.radius + 0.5)
+}
+
+test "the rope keeps its length, its held end stays put, and nothing overlaps" {
+  set_time_limit(120s)
+  loose = samples.laid_out(sketch.parse(samples.bowline)).rope
+  post = beads.to_post(loose.posts[0])
+  pulled = pull(loose)
+  expect pulled.outcome == :snug
+  expect least_snapshots <= pulled.snapshots.size <= 2 * least_snapshots
+
+  for rope in pulled.snapshots {
+    expect rope.beads.size == loose.beads.size and rope.beads[0] == loose.beads[0]
+    points = beads.to_points(rope.beads)
+    for i, point in points {
+      if i > 0 {
+        expect ((point - points[i - 1]).length() - beads.spacing).abs() < 1e-4
+      }
+
+      expect (point.xy() - post.center).length() >= post.radius + 0.5
+      expect points[min(i + 4, points.size)..].all(other => (other - point).length() >= 1.0)
+    }
+  }
+}
+
+test "a rope with no slack stays as it is" {
+  pulled = pull(samples.laid_out(sketch.parse("rope 0,0 9,0")).rope)
+  expect pulled.outcome == :straight and pulled.snapshots.size == 2
+}
