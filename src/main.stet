@@ -4,9 +4,8 @@ import io
 import system
 import ./captions
 import ./diagram { Diagram }
+import ./lesson { Lesson }
 import ./sketch { Refusal }
-import ./steps
-import ./weave
 
 // Turns a sketch of a knot into a lesson on how to tie it.
 data Options { command: Command }
@@ -24,13 +23,7 @@ fn read_sketch(file: cli.FileOrDash) -> sketch.Sketch {
 
 fn run(options: Options) {
   match options.command {
-    :steps(file) => {
-      drawn = read_sketch(file)
-      page = Diagram.of(drawn)
-      _ = weave.visits(page.crossings, drawn.levels)
-      plan = steps.divide(page, drawn.levels)
-      io.write_stdout(captions.numbered(captions.write(plan, page.posts.size)))
-    }
+    :steps(file) => io.write_stdout(captions.numbered(Lesson.of(read_sketch(file)).captions))
     :crossings(file) => io.write_stdout(Diagram.of(read_sketch(file)).list_crossings())
   }
 }

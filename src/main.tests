@@ -32,9 +32,17 @@ test "prints the steps of an overhand knot" with scenarios {
     1. Lay out the standing part of the rope.
     2. Curl the end counterclockwise and pass it over the standing part, to make an overhand loop.
     3. Tuck the end up through the loop: under one side, then over the other.
+    4. Hold the standing part, and pull the end until the knot is snug.
 
     """
   with_tool(() => {
     expect run_command("steps -", input: samples.overhand) == CommandResult { stdout: expected }
+  })
+}
+
+test "says so when the overs and unders make no knot" with scenarios {
+  with_tool(() => {
+    input = samples.overhand.replace("over under over", "over over over")
+    expect run_command("steps -", input: input).stdout.ends_with("so the rope comes straight.\n")
   })
 }
