@@ -1,0 +1,91 @@
+// Draws rope and posts as SVG. Inside a `Camera.frame`, a unit is a hundredth of a rope diameter.
+import markup
+import vectors { Vec2, vec2, vec3 }
+import ./diagram { Bounds }
+import ./polyline { Point }
+import ./sketch { Post }
+import ./view
+
+// The part of the page that the rope is drawn in, in pixels.
+pub const stage = Bounds { low: vec2(0.0, 64.0), high: vec2(960.0, 620.0) }
+
+pub const styles: Html = embed "styles.svg"
+
+// `bounds` is what has to fit on the stage, after the tilt.
+pub data Camera { bounds: Bounds, tilt: F64 = 0.0 }
+
+pub fn Camera.frame(self, content: [Html]) -> Html {
+  fit = (stage.high - stage.low) / (@bounds.high - @bounds.low)
+  scale = min(fit.x, fit.y)
+  shift = stage.low.mix(stage.high, 0.5) - @bounds.low.mix(@bounds.high, 0.5) * scale
+  transform =
+    "translate({shift.x.to_fixed(1)} {shift.y.to_fixed(1)}) scale({(scale / 100.0).to_fixed(6)})"
+  "<g transform='{transform}'>{content}</g>"
+}
+
+// A point of the picture. Both numbers are even, so that the point halfway between two is exact.
+pub data Dot { x: Int, y: Int }
+
+fn to_units(length: F64) -> Int {
+  2 * ((length * 50.0).round().to_int() else panic("a point isn't finite"))
+}
+
+pub fn Dot.of(point: Point, tilt: F64) -> Dot {
+  seen = view.project(point, tilt)
+  Dot { x: to_units(seen.x), y: to_units(seen.y) }
+}
+
+// The point halfway between a bead and the one before it. At either end, it's the end itself.
+fn joint_before(dots: [Dot], bead: Int) -> Dot {
+  (a, b) = (dots[max(bead - 1, 0)], dots[min(bead, dots.size - 1)])
+  Dot { x: (a.x + b.x) / 2, y: (a.y + b.y) / 2 }
+}
+
+// Returns SVG path data for a smooth curve along the beads in from..to. Two such curves meet
+// without a kink. Each `t` reflects the last control point in a joint, which gives the next bead.
+pub fn curve(dots: [Dot], from: Int, to: Int) -> Text {
+  require 0 <= from < to <= dots.size
+
+  start = joint_before(dots, from)
+  var last = joint_before(dots, from + 1)
+  var path = "M{start.x} {start.y}Q{dots[from].x} {dots[from].y} {last.x} {last.y}"
+  for bead in from + 1..to {
+    next = joint_before(dots, bead + 1)
+    path.add("t{next.x - last.x} {next.y - last.y}")
+    last = next
+  }
+
+  path
+}
+
+// Something to paint, and the layer that it goes in.
+pub data Piece { layer: Int, svg: Html }
+
+pub fn in_painting_order(pieces: [Piece]) -> List<Html> {
+  pieces.sorted_by(piece => piece.layer).map(piece => piece.svg)
+}
+
+pub fn rope(dots: [Dot], from: Int, to: Int) -> Html {
+  path = curve(dots, from, to)
+  "<path class='edge' d='{path}'/><path class='rope' d='{path}'/>"
+}
+
+// Each end of the rope is whipped with twine, for this many beads.
+pub const whipped_beads = 3
+
+pub type End = standing | moving
+
+pub fn whipping(dot: Dot, end: End) -> Html {
+  "<circle class='{end.name}' cx='{dot.x}' cy='{dot.y}' r='50'/>"
+}
+
+// Draws the part of a post that's between two heights.
+pub fn post(drawn: Post, low: F64, high: F64, tilt: F64) -> Html {
+  top = Dot.of(vec3(drawn.center.x, drawn.center.y, high), tilt)
+  length = Dot.of(vec3(drawn.center.x, drawn.center.y, low), tilt).y - top.y
+  (wide, deep) = (to_units(drawn.radius), to_units(drawn.radius * tilt.cos()))
+  side = "M{top.x - wide} {top.y}v{length}a{wide} {deep} 0 0 0 {2 * wide} 0v{-length}z"
+  """
+    <path class='bark' d='{side}'/><ellipse class='grain' cx='{top.x}' cy='{top.y}' rx='{wide}' ry='{deep}'/>
+    """
+}
