@@ -33,6 +33,10 @@ pub fn Bounds.of(rope: [Vec2<F64>], posts: [Post]) -> Bounds {
 
 pub fn Bounds.longer_side(self) -> F64 { (@high - @low).max_abs_component() }
 
+pub fn Bounds.padded(self, margin: F64) -> Bounds {
+  Bounds { low: @low - vec2(margin, margin), high: @high + vec2(margin, margin) }
+}
+
 pub data Diagram {
   curve: List<Point>,
   posts: List<Post>,

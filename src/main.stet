@@ -4,6 +4,7 @@ import io
 import system
 import ./captions
 import ./diagram { Diagram }
+import ./film
 import ./lesson { Lesson }
 import ./sketch { Refusal }
 
@@ -11,18 +12,36 @@ import ./sketch { Refusal }
 data Options { command: Command }
 
 type Command =
-  | steps(sketch: cli.FileOrDash)      // print the captions
-  | crossings(sketch: cli.FileOrDash)  // list the crossings, in the order they're made
+  | lesson(sketch: cli.FileOrDash, Output)  // make the lesson, as an animated SVG
+  | steps(sketch: cli.FileOrDash)           // print the captions
+  | crossings(sketch: cli.FileOrDash)       // list the crossings, in the order they're made
+
+data Output {
+  out: cli.File?,  // save the picture here, instead of printing it
+}
 
 Options is cli.Cli { command as "COMMAND" }
+Output is cli.Cli { out as "-o --out FILE" }
 
 fn read_sketch(file: cli.FileOrDash) -> sketch.Sketch {
   bytes = io.reader_or_stdin(file.path()).read_all()
   sketch.parse(bytes.utf8() else fail Refusal { message: "the sketch isn't UTF-8 text" })
 }
 
+fn deliver(svg: Str, sketch_file: cli.FileOrDash, output: Output) {
+  out = output.out?.path()
+  if out is some(target)
+      and sketch_file.path() is some(source)
+      and io.is_same_file(source, target) {
+    fail Refusal { message: "the picture would overwrite the sketch" }
+  }
+
+  io.save_or_print(out, add => add(svg))
+}
+
 fn run(options: Options) {
   match options.command {
+    :lesson(file, output) => deliver(film.render(Lesson.of(read_sketch(file))), file, output)
     :steps(file) => io.write_stdout(captions.numbered(Lesson.of(read_sketch(file)).captions))
     :crossings(file) => io.write_stdout(Diagram.of(read_sketch(file)).list_crossings())
   }

@@ -46,3 +46,23 @@ test "says so when the overs and unders make no knot" with scenarios {
     expect run_command("steps -", input: input).stdout.ends_with("so the rope comes straight.\n")
   })
 }
+
+test "prints the lesson or saves it, but never over the sketch" with scenarios {
+  with_tool(() => {
+    printed = run_command("lesson line").stdout
+    expect printed.starts_with("<svg ") and printed.contains("Lay out the standing part")
+    expect run_command("lesson line -o out.svg") == CommandResult {}
+    expect scenarios.read_file("out.svg") == printed
+
+    expect run_command("lesson line -o ./line")
+      == CommandResult { exit_code: 1, stderr: "knot: the picture would overwrite the sketch\n" }
+    expect scenarios.read_file("line") == "rope 0,0 9,0\n"
+  })
+}
+
+test "a title can't add markup to the picture" with scenarios {
+  with_tool(() => {
+    svg = run_command("lesson -", input: "title <script>&\nrope 0,0 9,0").stdout
+    expect svg.contains("&lt;script&gt;&amp;") and not svg.contains("<script")
+  })
+}

@@ -7,9 +7,28 @@ import ./sketch { Post }
 import ./view
 
 // The part of the page that the rope is drawn in, in pixels.
-pub const stage = Bounds { low: vec2(0.0, 64.0), high: vec2(960.0, 620.0) }
+const stage = Bounds { low: vec2(0.0, 64.0), high: vec2(960.0, 620.0) }
 
-pub const styles: Html = embed "styles.svg"
+const styles: Html = embed "styles.svg"
+
+// Returns a whole SVG file. The bands above and below the stage cover any rope that runs off it.
+pub fn page(title: Str, scene: Html, captions: Html) -> Text {
+  // A long title is set smaller, to fit.
+  size = min(30, 1300 / max(title.char_count(), 1))
+  svg: Html = """
+    <svg xmlns='http://www.w3.org/2000/svg' viewBox='0 0 960 720'>
+    <title>{title}</title>
+    {styles}<rect width='960' height='720' fill='#fbf5e6'/>
+    <g class='scene'>{scene}</g>
+    <rect width='960' height='64' fill='#efe4c8'/>
+    <text class='title' x='32' y='43' font-size='{size}'>{title}</text>
+    <rect y='620' width='960' height='100' fill='#22392d'/>
+    {captions}
+    </svg>
+
+    """
+  svg.xml()
+}
 
 // `bounds` is what has to fit on the stage, after the tilt.
 pub data Camera { bounds: Bounds, tilt: F64 = 0.0 }
@@ -68,6 +87,20 @@ pub fn in_painting_order(pieces: [Piece]) -> List<Html> {
 pub fn rope(dots: [Dot], from: Int, to: Int) -> Html {
   path = curve(dots, from, to)
   "<path class='edge' d='{path}'/><path class='rope' d='{path}'/>"
+}
+
+// A very short step may have no beads to mark.
+pub fn glow(dots: [Dot], from: Int, to: Int) -> Html {
+  if from == to { "" } else { "<path class='glow' d='{curve(dots, from, to)}'/>" }
+}
+
+pub fn guide(dots: [Dot], from: Int, to: Int) -> Html {
+  if from == to { "" } else { "<path class='guide' d='{curve(dots, from, to)}'/>" }
+}
+
+pub fn glow_round(drawn: Post) -> Html {
+  center = Dot.of(Point.of(drawn.center, 0.0), 0.0)
+  "<circle class='glow' cx='{center.x}' cy='{center.y}' r='{to_units(max(drawn.radius - 0.5, 0.1))}'/>"
 }
 
 // Each end of the rope is whipped with twine, for this many beads.

@@ -142,8 +142,19 @@ fn end_of_standing_part(page: Diagram, events: [Event]) -> Int {
   }
 }
 
+// A turn has no exact spot, so it makes way for crossings. Otherwise a step could stop with the end
+// halfway across a strand.
+fn clear_of_crossings(page: Diagram, turn: Turn) -> Turn {
+  made = page.crossings.partition_point(crossing => crossing.later <= turn.place)
+  previous = page.crossings.get(made - 1)?.later else 0
+  next = page.crossings.get(made)?.later else page.end()
+  room = min(2 * follow_through, (next - previous) / 2)
+  Turn { ..turn, place: turn.place.clamp(previous + room, next - room) }
+}
+
 fn list_events(page: Diagram, levels: [Level]) -> List<Event> {
-  var events = turns.find(page.curve, page.posts).map(turn => Event.turns(turn))
+  var events =
+    turns.find(page.curve, page.posts).map(turn => Event.turns(clear_of_crossings(page, turn)))
   for i, crossing in page.crossings { events.push(:meets(crossing, levels[i])) }
   events.sort_by(event => event.place())
   events

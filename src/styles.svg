@@ -1,8 +1,9 @@
 <style>
 text { font-family: Georgia, 'DejaVu Serif', serif; fill: #33291c }
-.title { font-size: 30px; font-weight: bold }
+.title { font-weight: bold }
 .caption { font-size: 22px; fill: #fdf8ec }
 .number { font-size: 24px; font-weight: bold; text-anchor: middle; fill: #22392d }
+.scene { clip-path: url(#page) }
 .edge, .rope, .glow, .guide { fill: none; stroke-linejoin: round }
 .edge { stroke: #4a3116; stroke-width: 106 }
 .rope { stroke: #d3a35c; stroke-width: 88; marker-start: url(#joint); marker-mid: url(#lay); marker-end: url(#joint) }
@@ -14,6 +15,7 @@ text { font-family: Georgia, 'DejaVu Serif', serif; fill: #33291c }
 .grain { fill: url(#grain); stroke: #3b2a1c; stroke-width: 8 }
 </style>
 <defs>
+<clipPath id="page"><rect width="960" height="720"/></clipPath>
 <g id="strand" fill="none" stroke-linecap="round">
 <path d="M-22-41C-4-28 4 28 22 41" stroke="#8d6128" stroke-width="6"/>
 <path d="M10-24Q17-8 22 12" stroke="#efcf94" stroke-width="10"/>

@@ -1,0 +1,35 @@
+// Puts a whole lesson together as one animated SVG.
+import markup
+import unicode/wrapping
+import ./lesson { Lesson }
+import ./picture
+import ./threading
+import ./timeline { Reel }
+
+const caption_columns = 66.0
+
+fn caption(number: Int, count: Int, text: Str) -> Html {
+  lines = wrapping.at_spaces(text, caption_columns, part => F64(part.size))
+  var rows = List<Html>()
+  for i, line in lines {
+    y = 692 + 28 * i - 14 * lines.size
+    rows.push("<text class='caption' x='110' y='{y}'>{line}</text>")
+  }
+
+  """
+    <circle cx='60' cy='670' r='28' fill='#f2c14e'/><text class='number' x='60' y='678'>{number}</text>
+    <rect y='620' width='{960 * number / count}' height='5' fill='#f2c14e'/>{rows}
+    """
+}
+
+pub fn render(taught: Lesson) -> Text {
+  times = threading.schedule(taught)
+  reel = Reel { length: times.end }
+
+  var captions = List<Html>()
+  for i, span in times.steps {
+    captions.push(reel.show(span, caption(i + 1, taught.captions.size, taught.captions[i])))
+  }
+
+  picture.page(taught.title, threading.draw(taught, times, reel), Html.join(captions))
+}

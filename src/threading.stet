@@ -1,0 +1,92 @@
+// Animates the end as it threads through the knot, a bead at a time.
+import markup
+import ./beads
+import ./diagram { Bounds }
+import ./layout { Layout }
+import ./lesson { Lesson }
+import ./picture { Camera, Dot, Piece, whipped_beads }
+import ./steps { Step, Strand }
+import ./timeline { Reel, Span, Timeline }
+import ./view
+
+// Returns the beads between two places.
+fn beads_between(loose: Layout, start: Int, end: Int) -> Span {
+  Span {
+    start: loose.places.partition_point(place => place < start),
+    end: loose.places.partition_point(place => place < end),
+  }
+}
+
+pub fn schedule(taught: Lesson) -> Timeline {
+  Timeline.of(taught.steps.map(step => {
+    laid = beads_between(taught.loose, step.start, step.end)
+    Size(laid.end - laid.start)
+  }))
+}
+
+pub fn camera(loose: Layout) -> Camera {
+  rope = beads.to_points(loose.rope.beads).map(point => point.xy())
+  Camera { bounds: Bounds.of(rope, loose.rope.posts.map(post => beads.to_post(post))).padded(1.5) }
+}
+
+// Returns the beads of the strand that a caption names.
+fn beads_named(taught: Lesson, strand: Strand) -> Span? {
+  match strand {
+    :loop(at) => taught.steps[at].closed_loop()
+      .map(closed => beads_between(taught.loose, closed.start, closed.end))
+    :laid_in(at) => beads_between(taught.loose, taught.steps[at].start, taught.steps[at].end)
+    :itself => none
+  }
+}
+
+// A glow on what the step's caption names, and a dotted line where the end is about to go.
+fn hints(taught: Lesson, step: Step, dots: [Dot]) -> Html {
+  var marks = List<Html>()
+  if step.passes().first() is some(pass) and beads_named(taught, pass.strand) is some(named) {
+    marks.push(picture.glow(dots, named.start, named.end))
+  }
+
+  if step.action is :go_round(turn) {
+    marks.push(picture.glow_round(beads.to_post(taught.loose.rope.posts[turn.post])))
+  }
+
+  ahead = beads_between(taught.loose, step.start, step.end)
+  marks.push(picture.guide(dots, ahead.start, ahead.end))
+  Html.join(marks)
+}
+
+pub fn draw(taught: Lesson, times: Timeline, reel: Reel) -> Html {
+  points = beads.to_points(taught.loose.rope.beads)
+  posts = taught.loose.rope.posts.map(post => beads.to_post(post))
+  dots = points.map(point => Dot.of(point, 0.0))
+
+  // Each bead has its final layer from the start, so the end slips beneath earlier rope.
+  var pieces = List<Piece>()
+  for bead, layer in view.stack(points, posts, 0.0).beads {
+    laid = Span { start: times.beads[bead], end: times.end }
+    pieces.push(Piece { layer, svg: reel.show_in_still(laid, picture.rope(dots, bead, bead + 1)) })
+    if bead < whipped_beads {
+      pieces.push(Piece {
+        layer,
+        svg: reel.show_in_still(laid, picture.whipping(dots[bead], :standing)),
+      })
+    }
+
+    tip = picture.whipping(dots[bead], :moving)
+    svg = match times.beads.get(bead + whipped_beads) {
+      some(passed) => reel.show(Span { ..laid, end: passed }, tip)
+      none => reel.show_in_still(laid, tip)
+    }
+
+    pieces.push(Piece { layer, svg })
+  }
+
+  var content = List<Html>()
+  for i, step in taught.steps {
+    content.push(reel.show(times.steps[i], hints(taught, step, dots)))
+  }
+
+  for post in posts { content.push(picture.post(post, 0.0, 0.0, 0.0)) }
+  content.append(picture.in_painting_order(pieces))
+  reel.show_in_still(Span { start: 0, end: times.end }, camera(taught.loose).frame(content))
+}
