@@ -3,8 +3,9 @@ import markup
 import unicode/wrapping
 import ./lesson { Lesson }
 import ./picture
+import ./pulling
 import ./threading
-import ./timeline { Reel }
+import ./timeline { Reel, Span }
 
 const caption_columns = 66.0
 
@@ -24,12 +25,14 @@ fn caption(number: Int, count: Int, text: Str) -> Html {
 
 pub fn render(taught: Lesson) -> Text {
   times = threading.schedule(taught)
-  reel = Reel { length: times.end }
+  book = pulling.frames(taught)
+  reel = Reel { length: times.end + book.sum(frame => frame.duration) }
 
   var captions = List<Html>()
-  for i, span in times.steps {
+  for i, span in times.steps + [Span { start: times.end, end: reel.length }] {
     captions.push(reel.show(span, caption(i + 1, taught.captions.size, taught.captions[i])))
   }
 
-  picture.page(taught.title, threading.draw(taught, times, reel), Html.join(captions))
+  scenes = [threading.draw(taught, times, reel), pulling.draw(taught, book, times.end, reel)]
+  picture.page(taught.title, Html.join(scenes), Html.join(captions))
 }

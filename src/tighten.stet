@@ -41,6 +41,8 @@ pub data Pull {
   outcome: Outcome,
 }
 
+pub fn Pull.tight(self) -> Chain { @snapshots[@snapshots.size - 1] }
+
 // Returns the push of strands and posts on each bead, or none for a bead that's free of them.
 fn pushes_on(points: [Point], posts: [Post]) -> List<Point?> {
   var pushes = List<Point?>.filled(points.size, none)

@@ -2,9 +2,7 @@ import ./layout
 import ./samples
 import ./sketch { Level }
 
-fn final_points(pulled: Pull) -> List<Point> {
-  beads.to_points(pulled.snapshots[pulled.snapshots.size - 1].beads)
-}
+fn final_points(pulled: Pull) -> List<Point> { beads.to_points(pulled.tight().beads) }
 
 // How much rope a knot uses up: its length, less the distance between its ends.
 fn rope_in_knot(points: [Point]) -> F64 {

@@ -2,7 +2,7 @@
 import markup
 
 // A step starts with time to read its caption, and ends with time to see what it did.
-const reading_time = 1400
+pub const reading_time = 1400
 const resting_time = 900
 const time_per_bead = 40
 

@@ -1,0 +1,26 @@
+import ./samples
+
+fn is_inside(point: Point, camera: Camera) -> Bool {
+  seen = view.project(point, camera.tilt).xy()
+  seen.max(camera.bounds.low).min(camera.bounds.high) == seen
+}
+
+test "the flip book starts where the threading stops, and ends on the snug knot from the side" {
+  taught = Lesson.of(sketch.parse(each(samples.overhand, samples.clove_hitch)))
+  book = frames(taught)
+  expect book[0].rope.beads == taught.loose.rope.beads
+  expect book[0].camera == threading.camera(taught.loose)
+
+  last = book[book.size - 1]
+  tight = beads.to_points(last.rope.beads)
+  expect last.rope.beads == taught.pull.tight().beads and last.camera.tilt == full_tilt
+  expect taught.pull.pressed.all(bead => is_inside(tight[bead], last.camera))
+  expect last.camera.bounds.longer_side() < 0.7 * book[0].camera.bounds.longer_side()
+}
+
+test "a rope that comes straight is shown whole, from above" {
+  book = frames(Lesson.of(sketch.parse("rope 0,0 5,3 10,0")))
+  last = book[book.size - 1]
+  expect last.camera.tilt == 0.0
+  expect beads.to_points(last.rope.beads).all(point => is_inside(point, last.camera))
+}
