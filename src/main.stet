@@ -6,6 +6,7 @@ import ./captions
 import ./diagram { Diagram }
 import ./film
 import ./lesson { Lesson }
+import ./map
 import ./sketch { Refusal }
 
 // Turns a sketch of a knot into a lesson on how to tie it.
@@ -13,8 +14,9 @@ data Options { command: Command }
 
 type Command =
   | lesson(sketch: cli.FileOrDash, Output)  // make the lesson, as an animated SVG
-  | steps(sketch: cli.FileOrDash)           // print the captions
-  | crossings(sketch: cli.FileOrDash)       // list the crossings, in the order they're made
+  | steps(sketch: cli.FileOrDash)  // print the captions
+  | map(sketch: cli.FileOrDash, Output)  // draw the sketch as an SVG, with its crossings numbered
+  | crossings(sketch: cli.FileOrDash)  // list the crossings, in the order they're made
 
 data Output {
   out: cli.File?,  // save the picture here, instead of printing it
@@ -43,6 +45,10 @@ fn run(options: Options) {
   match options.command {
     :lesson(file, output) => deliver(film.render(Lesson.of(read_sketch(file))), file, output)
     :steps(file) => io.write_stdout(captions.numbered(Lesson.of(read_sketch(file)).captions))
+    :map(file, output) => {
+      drawn = read_sketch(file)
+      deliver(map.render(drawn.title, Diagram.of(drawn)), file, output)
+    }
     :crossings(file) => io.write_stdout(Diagram.of(read_sketch(file)).list_crossings())
   }
 }

@@ -66,3 +66,16 @@ test "a title can't add markup to the picture" with scenarios {
     expect svg.contains("&lt;script&gt;&amp;") and not svg.contains("<script")
   })
 }
+
+test "the map numbers the crossings of a sketch that has no overs or unders yet" with scenarios {
+  with_tool(() => {
+    input = samples.overhand.replace("crossings over under over", "")
+    expect run_command("lesson -", input: input) == CommandResult {
+      exit_code: 1,
+      stderr: "knot: the rope has 3 crossings, but the sketch says over or under for 0\n",
+    }
+
+    svg = run_command("map -", input: input).stdout
+    expect svg.count("<circle class='tag'") == 3 and svg.contains(">3</text>")
+  })
+}

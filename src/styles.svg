@@ -13,6 +13,9 @@ text { font-family: Georgia, 'DejaVu Serif', serif; fill: #33291c }
 .moving { fill: #dc3d30; stroke: #6b150f; stroke-width: 8 }
 .bark { fill: url(#bark); stroke: #3b2a1c; stroke-width: 8 }
 .grain { fill: url(#grain); stroke: #3b2a1c; stroke-width: 8 }
+.pencil { fill: none; stroke: #8d6128; stroke-width: 20 }
+.tag { fill: #f2c14e; stroke: #4a3116; stroke-width: 6 }
+.label { font-size: 76px; font-weight: bold; text-anchor: middle }
 </style>
 <defs>
 <clipPath id="page"><rect width="960" height="720"/></clipPath>
