@@ -36,6 +36,12 @@ fn going_round(laid: [Step], turn: Turn, post_count: Int) -> Text {
 }
 
 fn making_loop(laid: [Step], pass: Pass, is_clockwise: Bool) -> Text {
+  // If other steps have already taken the end round, all that's left is to close the loop.
+  if laid.any(step => step.start > pass.crossing.earlier) {
+    return "{verb(pass.level)} the end {pass.level} {name(laid, pass.strand)}, "
+      + "to close an {pass.level}hand loop."
+  }
+
   action = verb(pass.level).lower_ascii()
   "Curl the end {direction(is_clockwise)} and {action} it {pass.level} {name(laid, pass.strand)}, "
     + "to make an {pass.level}hand loop."

@@ -31,6 +31,18 @@ test "a bowline" {
   ]
 }
 
+test "a clove hitch" {
+  expect captions_of(samples.clove_hitch) == [
+    "Lay out the standing part of the rope.",
+    "Take the end counterclockwise round the post.",
+    "Pass the end over the standing part, to close an overhand loop.",
+    "Tuck the end under the edge of the loop, and into it.",
+    "Take the end counterclockwise round the post again.",
+    "Tuck the end under the edge of the loop, and out of it.",
+    "Pass the end over the rope from step 4, to close an overhand loop.",
+  ]
+}
+
 test "the words follow the overs and unders" {
   expect overhand_with("under over under")[1]
     == "Curl the end counterclockwise and tuck it under the standing part, to make an underhand loop."
@@ -48,7 +60,7 @@ test "loops and posts are told apart when there are several" {
     """
   expect captions_of(text)[1..] == [
     "Take the end counterclockwise round post 2.",
-    "Curl the end counterclockwise and pass it over the standing part, to make an overhand loop.",
+    "Pass the end over the standing part, to close an overhand loop.",
     "Curl the end counterclockwise and tuck it under itself, to make an underhand loop.",
     "Pass the end over the edge of the loop from step 4, and into it.",
   ]
