@@ -5,7 +5,7 @@ pub type Point = Vec3<F64>
 
 // Steps along the path from its first point, as with a pair of dividers that are set to `spacing`.
 // It passes on each point that it lands on, and the link that it's on. What's left at the end is
-// too short for a step. Stepping along the result again would land on the same points.
+// too short for a step.
 pub fn step_along(path: [Point], spacing: F64, land: fn(Point, Int)) {
   require path.size > 0, spacing > 0.0
 

@@ -31,11 +31,8 @@ data Subject { points: List<Point>, posts: List<Post>, low: F64, high: F64 }
 fn Subject.of(taught: Lesson) -> Subject {
   tight = taught.pull.tight()
   all = beads.to_points(tight.beads)
-  points = if taught.pull.outcome is :snug {
-    taught.pull.pressed.map(bead => all[bead])
-  } else {
-    all
-  }
+  pressed = taught.pull.pressed.map(bead => all[bead])
+  points = if pressed.is_empty() { all } else { pressed }
 
   posts = tight.posts.map(post => beads.to_post(post)).filter(post => {
     points.any(point => (point.xy() - post.center).length() < post.radius + 1.0)

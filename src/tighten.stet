@@ -31,7 +31,7 @@ const least_snapshots = 40
 pub type Outcome =
   | snug      // the slack is out, and the rope presses on itself or on a post
   | straight  // nothing held
-  | jammed    // slack remains, but any move would take the rope into something
+  | jammed    // pulling any farther would take the rope into something
 
 pub data Pull {
   // From the loose rope to the tight one, about evenly spaced by how far the end has moved.
@@ -44,11 +44,11 @@ pub data Pull {
 pub fn Pull.tight(self) -> Chain { @snapshots[@snapshots.size - 1] }
 
 // Returns the push of strands and posts on each bead, or none for a bead that's free of them.
-fn pushes_on(points: [Point], posts: [Post]) -> List<Point?> {
+fn pushes_on(points: [Point], posts: [Post], reach: F64 = cushion) -> List<Point?> {
   var pushes = List<Point?>.filled(points.size, none)
-  for (i, j) in polyline.close_pairs(points, cushion, chain.strand_gap) {
+  for (i, j) in polyline.close_pairs(points, reach, chain.strand_gap) {
     apart = points[j] - points[i]
-    push = apart * (strand_stiffness * (cushion / apart.length() - 1.0))
+    push = apart * (strand_stiffness * (reach / apart.length() - 1.0))
     pushes[i] = (pushes[i] else Point.zero()) - push
     pushes[j] = (pushes[j] else Point.zero()) + push
   }
@@ -56,7 +56,7 @@ fn pushes_on(points: [Point], posts: [Post]) -> List<Point?> {
   for post in posts {
     for i, point in points {
       away = Point.of(point.xy() - post.center, 0.0)
-      depth = post.radius + cushion / 2.0 - away.length()
+      depth = post.radius + reach / 2.0 - away.length()
       if depth > 0.0 {
         pushes[i] = (pushes[i] else Point.zero()) + away * (post_stiffness * depth / away.length())
       }
@@ -66,15 +66,39 @@ fn pushes_on(points: [Point], posts: [Post]) -> List<Point?> {
   pushes
 }
 
+// Returns a point of a smooth curve through the path, where path[i] is at position i. Beyond the
+// last three links, which must be straight and equal, the curve carries straight on.
+fn along_curve(path: [Point], position: F64) -> Point {
+  i = position.to_int_clamped(1, path.size - 3)
+  t = position - F64(i)
+  (a, b, c, d) = (path[i - 1], path[i], path[i + 1], path[i + 2])
+  cubic = (b - c) * 3.0 + d - a
+  square = a * 2.0 - b * 5.0 + c * 4.0 - d
+  b + (c - a + (square + cubic * t) * t) * (t / 2.0)
+}
+
 // Moves the beads, and then slides them along the rope until their links are the right length
-// again.
+// again. They slide on a smooth curve. On the straight links they'd cut each corner, which frees
+// more slack to cut the next, and a rope with many bends could hardly move at all.
 fn propose(points: [Point], velocities: [Point], toward: Point) -> List<Point> {
   var path = List.filled_by(points.size, i => points[i] + velocities[i])
 
-  // Carry the path on past the end, so that there's somewhere for the slack to go.
-  path.push(path[path.size - 1] + toward * 2.0)
-  var proposed = polyline.respace(path, beads.spacing)
-  proposed.truncate(points.size)
+  // Carry the path on past the end, so that there's somewhere for the slack to go. It turns only
+  // gradually to the heading, which may be behind it.
+  end = path[path.size - 1]
+  onward = ((end - path[path.size - 2]).normalize_or_zero() + toward * 0.7).normalize_or_zero()
+  for k in 1..=3 { path.push(end + onward * (F64(k) * beads.spacing)) }
+
+  var proposed: List<Point> = [path[0]], position = 0.0
+  for i in 1..points.size {
+    position += 1.0
+    for _ in 0..3 {
+      position += 1.0 - (along_curve(path, position) - proposed[i - 1]).length() / beads.spacing
+    }
+
+    proposed.push(along_curve(path, position))
+  }
+
   proposed
 }
 
@@ -90,7 +114,7 @@ fn Motion.try_moving(edit self, points: [Point]) -> Bool {
   false
 }
 
-// Returns false if the rope has jammed.
+// Returns false if the rope couldn't be pulled at this tick.
 fn Motion.tick(edit self) -> Bool {
   points = beads.to_points(@rope.beads)
   pushes = pushes_on(points, @posts)
@@ -106,9 +130,14 @@ fn Motion.tick(edit self) -> Bool {
   @velocities[last] = pushes[last] else Point.zero()
   if @try_moving(points) { return true }
 
-  // Ease off the tension for a tick, so that crushed strands can spring apart.
-  for i in 1..=last { @velocities[i] = pushes[i] else Point.zero() }
-  @try_moving(points)
+  // Ease off the tension, so that the most crushed strands can spring apart for the next tick.
+  for reach in [1.05, 1.01] {
+    relief = pushes_on(points, @posts, reach)
+    for i in 1..=last { @velocities[i] = relief[i] else Point.zero() }
+    if @try_moving(points) { break }
+  }
+
+  false
 }
 
 // Keeps evenly spaced snapshots of a pull whose length isn't known in advance.
@@ -133,21 +162,20 @@ pub fn pull(loose: Chain) -> Pull {
   velocities = List.filled(loose.beads.size, Point.zero())
   var motion = Motion { rope: loose, posts, toward, velocities }
   var album = Album { snapshots: [loose] }
-  var ticks = 0, gained_at_check = 0.0, is_jammed = false
+  var gained = 0.0, is_jammed = false
 
-  // The standing end is held, so the other can't gain forever, and one of the checks ends this
-  // loop.
+  // The standing end is held, so the other can't gain forever, and this loop ends.
   loop {
-    is_jammed = not motion.tick()
-    if is_jammed { break }
-    gained = (end_of(motion.rope) - end_of(loose)).dot(toward)
-    album.offer(motion.rope, gained)
-
-    ticks += 1
-    if ticks % ticks_per_check == 0 {
-      if gained < gained_at_check + least_gain { break }
-      gained_at_check = gained
+    gained_before = gained
+    var blocked_ticks = 0
+    for _ in 0..ticks_per_check {
+      if not motion.tick() { blocked_ticks += 1 }
+      gained = (end_of(motion.rope) - end_of(loose)).dot(toward)
+      album.offer(motion.rope, gained)
     }
+
+    is_jammed = blocked_ticks > ticks_per_check / 2
+    if gained < gained_before + least_gain { break }
   }
 
   var pressed = List<Int>()

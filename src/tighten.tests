@@ -1,3 +1,6 @@
+import math { tau }
+import vectors { vec2 }
+import ./diagram { Diagram }
 import ./layout
 import ./samples
 import ./sketch { Level }
@@ -106,4 +109,35 @@ test "the rope keeps its length, its held end stays put, and nothing overlaps" {
 test "a rope with no slack stays as it is" {
   pulled = pull(samples.laid_out(sketch.parse("rope 0,0 9,0")).rope)
   expect pulled.outcome == :straight and pulled.snapshots.size == 2
+}
+
+// This rope's many tight bends once stopped it from moving at all.
+test "three overhand knots in a row all pull tight" {
+  one = sketch.parse(samples.overhand)
+  var drawn = sketch.Sketch { ..one, points: [], levels: one.levels + one.levels + one.levels }
+  for i in 0..3 {
+    shape = one.points[..one.points.size - 1] + [vec2(450.0, 170.0)]
+    drawn.points.append(shape.map(point => point + vec2(520.0 * F64(i), 0.0)))
+  }
+
+  pulled = pull(samples.laid_out(drawn).rope)
+  expect pulled.outcome == :snug and determinant(final_points(pulled)) == 27.0
+  expect rope_in_knot(final_points(pulled)) < 3.0 * 13.0
+}
+
+// And this one jammed while it was still loose.
+test "a braid round a post pulls snug" {
+  set_time_limit(120s)
+  var drawn = sketch.parse("post 0,0 radius 30\nrope 0,0 1,1")
+  drawn.points = List.filled_by(201, i => {
+    angle = 0.15 + F64(i) * (3.0 * tau - 0.3) / 200.0
+    vec2(angle.cos(), angle.sin()) * (100.0 + 35.0 * (7.0 * angle / 3.0).cos())
+  })
+
+  drawn.levels = List.filled_by(Diagram.of(drawn).crossings.size, i => Level.all[i % 2])
+
+  loose = samples.laid_out(drawn).rope
+  pulled = pull(loose)
+  expect pulled.outcome == :snug
+  expect 2.5 < turns_round(beads.to_post(loose.posts[0]), final_points(pulled)) < 3.5
 }

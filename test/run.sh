@@ -22,6 +22,19 @@ echo 'rope 0,0 9,0' > line
 expect_exit 0 "$PROGRAM" crossings line
 expect_text out 'never crosses'
 
+cat > hitch <<'END'
+post 50,0 radius 15
+rope -50,40 40,35 85,0 50,-35 15,0 60,35 150,40
+crossings under
+END
+expect_exit 0 "$PROGRAM" lesson hitch -o hitch.svg
+expect_text hitch.svg 'round the post'
+expect_exit 0 "$PROGRAM" lesson - < hitch
+cmp out hitch.svg
+
+expect_exit 1 "$PROGRAM" lesson hitch -o hitch
+expect_text hitch 'crossings under'
+
 expect_exit 2 "$PROGRAM" crossings missing
 expect_text err 'no such file or folder'
 
