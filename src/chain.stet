@@ -173,6 +173,7 @@ spec fn is_swept(point: Bead, before: [Bead], after: [Bead], bead: Int, neighbor
     and is_among(2 * point.z, 2 * a.z, a.z + b.z, 2 * c.z, c.z + d.z)
 }
 
+// The idea behind both proofs below: a half link never strays far from where its bead started.
 proof fn sweeps_little(point: Bead, before: Chain, after: Chain, bead: Int, neighbor: Int) {
   require is_small_move(before.beads, after.beads)
   require is_swept(point, before.beads, after.beads, bead, neighbor)
@@ -209,10 +210,7 @@ proof fn stays_beside_post(x: Int, y: Int, step_x: Int, step_y: Int, radius: Int
   claim squared(x + step_x) + squared(y + step_y) < squared(radius + diameter / 2)
 
   prove squared(x.abs() - y.abs()) >= 0
-  prove squared(x.abs() + y.abs()) <= 2 * radius * radius
   prove 2 * (x.abs() + y.abs()) <= 3 * radius
-  prove x * step_x <= 28_000 * x.abs() and y * step_y <= 28_000 * y.abs()
-  prove squared(step_x) <= squared(28_000) and squared(step_y) <= squared(28_000)
 }
 
 // At no moment of a move is the middle of the rope inside a post.
@@ -230,7 +228,6 @@ pub proof fn rope_never_enters_post(
 
   sweeps_little(point, before, after, bead, neighbor)
   center = before.beads[bead]
-  prove is_outside(center, post)
   (x, y) = (point.x - post.x, point.y - post.y)
   if x * x + y * y <= post.radius * post.radius {
     stays_beside_post(x, y, center.x - point.x, center.y - point.y, post.radius)

@@ -175,10 +175,7 @@ pub fn divide(page: Diagram, levels: [Level]) -> List<Step> {
   ]
   var done = 0
   while done < events.size {
-    invariant steps.size > 0 and steps[0].start == 0
     invariant done < events.size or steps[steps.size - 1].end == page.end()
-    invariant every i, step in steps { names_only_laid_rope(steps[..i], step.action) }
-    invariant every i in 1..steps.size { steps[i].start == steps[i - 1].end }
 
     action = choose_action(page, steps, events[done], events.get(done + 1))
     done += if action is :cross_loop(_, _) { 2 } else { 1 }

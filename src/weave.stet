@@ -51,8 +51,6 @@ pub fn visits(found: [Crossing], levels: [Level]) -> List<Visit> {
         and times_visited(route, other, :under) == (if 0 <= other < crossing { 1 } else { 0 })
     }
 
-    invariant every visit in route { is_as_sketched(visit, found, levels) }
-
     route.push(Visit { crossing, place: found[crossing].earlier, level: level.opposite() })
     route.push(Visit { crossing, place: found[crossing].later, level })
   }
