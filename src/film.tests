@@ -1,5 +1,9 @@
+import ./beads
+import ./chain { Chain }
+import ./picture { Dot }
 import ./samples
 import ./sketch { Refusal }
+import ./viewer { Mark }
 
 // Returns each span in which something is shown, as fractions of the whole animation.
 fn shown_spans(svg: Str) -> List<(F64, F64)> {
@@ -23,6 +27,74 @@ test "one caption is on show at every moment, in order" {
   expect now == 1.0
 }
 
+// Checks that a scene shows this rope, with each thing painted after whatever it hides.
+fn expect_nearest_on_top(scene: Str, rope: Chain, tilt: F64) {
+  painted = viewer.marks(scene)
+  points = beads.to_points(rope.beads)
+  dots = points.map(point => Dot.of(point, tilt))
+  nearness = points.map(point => point.y * tilt.sin() + point.z * tilt.cos())
+  expect painted.count(mark => mark is :bead(_, _)) == dots.size
+
+  // When each bead is painted, and when it's finished, which is later if it has a whipping. Where
+  // turns of rope lie exactly on top of each other, their marks are the same, and either will do.
+  var started = List.filled(dots.size, -1), finished = List.filled(dots.size, -1)
+  for i in List.filled_by(dots.size, i => i).sorted_by(i => nearness[i]) {
+    (dot, next) = (dots[i], dots[min(i + 1, dots.size - 1)])
+    mark = Mark.bead(dot, Dot { x: (dot.x + next.x) / 2, y: (dot.y + next.y) / 2 })
+    var at = painted.find(mark) else panic("a bead isn't drawn")
+    while started.has(at) {
+      at += 1 + (painted[at + 1..].find(mark) else panic("a bead isn't drawn"))
+    }
+
+    started[i] = at
+
+    if i < 3 or i >= dots.size - 3 {
+      class = if i < 3 { "standing" } else { "moving" }
+      at += painted[at..].find(:whipping(class, dot)) else panic("a whipping is hidden")
+    }
+
+    finished[i] = at
+  }
+
+  for i, a in dots {
+    for j in i + 4..dots.size {
+      (x, y) = (a.x - dots[j].x, a.y - dots[j].y)
+      if x * x + y * y >= 106 * 106 { continue }
+      (farther, nearer) = if nearness[i] <= nearness[j] { (i, j) } else { (j, i) }
+      expect finished[farther] < started[nearer]
+    }
+  }
+
+  for post in rope.posts.map(post => beads.to_post(post)) {
+    at = painted.find_where(mark => {
+      mark is :post(top) and (F64(top.x) - 100.0 * post.center.x).abs() <= 1.0
+    }) else panic("a post isn't drawn")
+
+    for i, point in points {
+      if tilt == 0.0 or (point.x - post.center.x).abs() >= post.radius { continue }
+      expect if point.y > post.center.y { at < started[i] } else { finished[i] < at }
+    }
+  }
+}
+
+fn expect_every_scene_right(taught: Lesson, svg: Str) {
+  scenes = viewer.scenes(svg)
+  book = pulling.frames(taught)
+  expect scenes.size == 1 + book.size
+
+  expect_nearest_on_top(scenes[0], taught.loose.rope, 0.0)
+  for i, frame in book {
+    expect_nearest_on_top(scenes[i + 1], frame.rope, frame.camera.tilt)
+  }
+}
+
+test "in every scene, the nearer of two strands, or of a strand and a post, is on top" {
+  set_time_limit(120s)
+  text = each(samples.overhand, samples.figure_eight, samples.bowline, samples.clove_hitch)
+  taught = Lesson.of(sketch.parse(text))
+  expect_every_scene_right(taught, render(taught))
+}
+
 test "a scribble is either refused or taught from start to finish" {
   set_time_limit(120s)
   drawn = samples.scribble(each(0..40), 5)
@@ -33,5 +105,7 @@ test "a scribble is either refused or taught from start to finish" {
 
   taught = Lesson.of(drawn)
   expect taught.pull.outcome != :jammed
-  expect shown_spans(render(taught)).all(((start, end)) => 0.0 <= start < end <= 1.0)
+  svg = render(taught)
+  expect shown_spans(svg).all(((start, end)) => 0.0 <= start < end <= 1.0)
+  expect_every_scene_right(taught, svg)
 }
