@@ -60,6 +60,14 @@ test "prints the lesson or saves it, but never over the sketch" with scenarios {
   })
 }
 
+test "the map is never saved over the sketch either" with scenarios {
+  with_tool(() => {
+    expect run_command("map line -o line")
+      == CommandResult { exit_code: 1, stderr: "knot: the picture would overwrite the sketch\n" }
+    expect scenarios.read_file("line") == "rope 0,0 9,0\n"
+  })
+}
+
 test "a title can't add markup to the picture" with scenarios {
   with_tool(() => {
     svg = run_command("lesson -", input: "title <script>&\nrope 0,0 9,0").stdout

@@ -1,5 +1,4 @@
-// Reads a finished picture back from its SVG text, so that tests can judge what a viewer would
-// show.
+// Reads a picture back from its SVG text, so that tests can judge what a viewer would show.
 import ./picture { Dot }
 
 // Something that's painted. Two beads may be at one spot, so each is also known by where it stops.
@@ -17,6 +16,9 @@ pub fn attribute(tag: Str, name: Str) -> Str {
   rest = tag.cut_text(" {name}='").1 else panic("an attribute is missing")
   rest.cut('\'').0
 }
+
+// Returns the text that follows a tag.
+pub fn words(tag: Str) -> Str { tag.cut('>').1 else "" }
 
 fn numbers(text: Str) -> List<Int> {
   text.split_in(ascii_set("MQt ")).filter_map(word => word.to_int())

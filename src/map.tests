@@ -1,0 +1,57 @@
+import vectors { vec2 }
+import ./samples
+import ./sketch
+import ./viewer
+
+fn is_near(a: Dot, b: Dot, reach: Int) -> Bool {
+  max((a.x - b.x).abs(), (a.y - b.y).abs()) <= reach
+}
+
+// Returns each number on a map, with the middle of the tag that it's written on.
+fn labels(svg: Str) -> List<(Text, Dot)> {
+  tags = viewer.tags(svg, "tag").map(tag => viewer.dot_at(tag, "cx", "cy"))
+  var found = List<(Text, Dot)>()
+  for i, text in viewer.tags(svg, "label") {
+    expect is_near(viewer.dot_at(text, "x", "y"), tags[i], 30)
+    found.push((viewer.words(text), tags[i]))
+  }
+
+  found
+}
+
+// This does what the map's legend tells a leader to do, and looks only at the picture.
+test "from green to red, the rope reaches the numbers for the second time in order" {
+  (text, count) = each(
+    (samples.overhand, 3),
+    (samples.figure_eight, 4),
+    (samples.bowline, 7),
+    (samples.clove_hitch, 4),
+  )
+  svg = render("A knot", Diagram.of(sketch.parse(text)))
+  rope = viewer.curves(viewer.tags(svg, "pencil")[0]).map(((dot, _)) => dot)
+  expect viewer.marks(svg).has(:whipping("standing", rope[0]))
+  expect viewer.marks(svg).has(:whipping("moving", rope[rope.size - 1]))
+
+  numbers = labels(svg)
+  var reached = List<Text>(), reached_again = List<Text>()
+  for i in 1..rope.size {
+    for (number, dot) in numbers {
+      if is_near(rope[i - 1], dot, 10) or not is_near(rope[i], dot, 10) { continue }
+      if reached.has(number) { reached_again.push(number) } else { reached.push(number) }
+    }
+  }
+
+  expect reached_again == List.filled_by(count, i => "{i + 1}")
+}
+
+test "each number is on the crossing that takes that word of the sketch" (seed: u32, size: u8) {
+  page = Diagram.of(samples.scribble(seed, 2 + size % 10))
+  numbers = labels(render("A scribble", page))
+  expect numbers.size == page.crossings.size
+
+  // The page is 4000 of the map's units wide.
+  for i, (number, dot) in numbers {
+    expect number == "{i + 1}"
+    expect (vec2(F64(dot.x), F64(dot.y)) - page.crossings[i].point * 4.0).length() < 2.0
+  }
+}
