@@ -22,6 +22,13 @@ table pull_caption(outcome: Outcome) -> Str {
   :jammed   => "Hold the standing part, and pull the end until the rope jams."
 }
 
+// A learner is told how the pull really turns out, and never that it turns out another way.
+claim every outcome: Outcome {
+  pull_caption(outcome).contains("snug") == (outcome is :snug)
+    and pull_caption(outcome).contains("straight") == (outcome is :straight)
+    and pull_caption(outcome).contains("jams") == (outcome is :jammed)
+}
+
 pub fn Lesson.of(drawn: Sketch) -> Lesson {
   page = Diagram.of(drawn)
   loose = layout.lay_out(page, weave.visits(page.crossings, drawn.levels))

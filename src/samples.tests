@@ -11,6 +11,14 @@ pub const figure_eight: Str = embed "../knots/figure-eight.knot"
 pub const bowline: Str = embed "../knots/bowline.knot"
 pub const clove_hitch: Str = embed "../knots/clove-hitch.knot"
 
+// The end is sketched heading for a row of posts, and jams as it's pulled.
+pub const jamming = """
+  rope 0,0 30,0 54,18 62,47 51,75 41,103 31,132
+  post 16,149 radius 4
+  post 34,156 radius 1
+  post 52,158 radius 1
+  """
+
 // A rope through random points, with random overs and unders, and sometimes a post.
 pub fn scribble(seed: Int, point_count: Size) -> Sketch {
   var rng = random.new(seed)

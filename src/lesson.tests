@@ -1,0 +1,37 @@
+import ./beads
+import ./samples
+import ./sketch { Refusal }
+
+fn last_caption(text: Str) -> Text {
+  Lesson.of(sketch.parse(text)).captions.last() else panic("no captions")
+}
+
+test last_caption {
+  samples.overhand    => "Hold the standing part, and pull the end until the knot is snug."
+  samples.jamming     => "Hold the standing part, and pull the end until the rope jams."
+  "rope 0,0 5,3 10,0" => "Hold the standing part, and pull the end. Nothing holds, so the rope comes straight."
+}
+
+test "the last caption is true of the rope that the pull ends with" {
+  set_time_limit(120s)
+  drawn = samples.scribble(each(0..60), 5)
+
+  // Only thick rope is pulled here, to save time.
+  laid = samples.laid_out(drawn) catch Refusal(_) { return }
+  if laid.rope.beads.size > 400 { return }
+
+  taught = Lesson.of(drawn)
+  points = beads.to_points(taught.pull.tight().beads)
+  posts = laid.rope.posts.map(post => beads.to_post(post))
+  slack = F64(points.size - 1) * beads.spacing - (points[points.size - 1] - points[0]).length()
+  is_held =
+    points.any(point => posts.any(post => (point.xy() - post.center).length() < post.radius + 0.6))
+
+  // With no post to hold it, even the simplest knot takes up 10 diameters of rope.
+  said = taught.captions[taught.steps.size]
+  expect if said.contains("straight") {
+    slack < 0.5 and not is_held
+  } else {
+    slack > 10.0 or is_held
+  }
+}
