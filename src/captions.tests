@@ -51,14 +51,7 @@ test "the words follow the overs and unders" {
 }
 
 test "loops and posts are told apart when there are several" {
-  text = """
-    post 0,200 radius 5
-    post 110,40 radius 5
-    rope 0,100 100,90 140,40 110,10 80,40 120,90 200,100 280,90 320,40 290,10 260,40 300,90
-    rope 360,90 360,40 295,40
-    crossings over under over
-    """
-  expect captions_of(text)[1..] == [
+  expect captions_of(samples.two_posts)[1..] == [
     "Take the end counterclockwise round post 2.",
     "Pass the end over the standing part, to close an overhand loop.",
     "Curl the end counterclockwise and tuck it under itself, to make an underhand loop.",

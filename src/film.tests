@@ -1,6 +1,7 @@
 import ./beads
 import ./chain { Chain }
 import ./picture { Dot }
+import ./polyline { Point }
 import ./samples
 import ./sketch { Refusal }
 import ./viewer { Mark }
@@ -27,8 +28,9 @@ test "one caption is on show at every moment, in order" {
   expect now == 1.0
 }
 
-// Checks that a scene shows this rope, with each thing painted after whatever it hides.
-fn expect_nearest_on_top(scene: Str, rope: Chain, tilt: F64) {
+// Checks that a scene shows this rope, with each thing painted after whatever it hides. In
+// the threading, the moving end's whipping passes over every bead.
+fn expect_nearest_on_top(scene: Str, rope: Chain, tilt: F64, is_threading: Bool = false) {
   painted = viewer.marks(scene)
   points = beads.to_points(rope.beads)
   dots = points.map(point => Dot.of(point, tilt))
@@ -48,9 +50,12 @@ fn expect_nearest_on_top(scene: Str, rope: Chain, tilt: F64) {
 
     started[i] = at
 
-    if i < 3 or i >= dots.size - 3 {
-      class = if i < 3 { "standing" } else { "moving" }
-      at += painted[at..].find(:whipping(class, dot)) else panic("a whipping is hidden")
+    if i < 3 {
+      at += painted[at..].find(:whipping("standing", dot)) else panic("an end is hidden")
+    }
+
+    if is_threading or i >= dots.size - 3 {
+      at += painted[at..].find(:whipping("moving", dot)) else panic("an end is hidden")
     }
 
     finished[i] = at
@@ -82,7 +87,7 @@ fn expect_every_scene_right(taught: Lesson, svg: Str) {
   book = pulling.frames(taught)
   expect scenes.size == 1 + book.size
 
-  expect_nearest_on_top(scenes[0], taught.loose.rope, 0.0)
+  expect_nearest_on_top(scenes[0], taught.loose.rope, 0.0, is_threading: true)
   for i, frame in book {
     expect_nearest_on_top(scenes[i + 1], frame.rope, frame.camera.tilt)
   }
@@ -93,6 +98,79 @@ test "in every scene, the nearer of two strands, or of a strand and a post, is o
   text = each(samples.overhand, samples.figure_eight, samples.bowline, samples.clove_hitch)
   taught = Lesson.of(sketch.parse(text))
   expect_every_scene_right(taught, render(taught))
+}
+
+// Returns the number and the words of the caption in a still.
+fn caption_in(still: Str) -> Text {
+  (viewer.tags(still, "number") + viewer.tags(still, "caption"))
+    .map(tag => viewer.words(tag))
+    .join(" ")
+}
+
+// Returns the beads that a still's paths of one class go through.
+fn dots_in(still: Str, class: Str) -> Set<Dot> {
+  Set.of(viewer.tags(still, class).flat_map(tag => viewer.curves(tag)).map(((dot, _)) => dot))
+}
+
+// Returns the beads of the loose rope that come before a place.
+fn dots_before(taught: Lesson, place: Int) -> List<Dot> {
+  count = taught.loose.places.count(other => other < place)
+  beads.to_points(taught.loose.rope.beads[..count]).map(point => Dot.of(point, 0.0))
+}
+
+fn expect_steps_played(taught: Lesson, svg: Str) {
+  for i, span in threading.schedule(taught).steps {
+    step = taught.steps[i]
+    (opening, closing) = (viewer.still(svg, span.start + 5), viewer.still(svg, span.end - 5))
+    expect caption_in(opening) == "{i + 1} {taught.captions[i]}"
+    expect caption_in(closing) == caption_in(opening)
+    expect dots_in(opening, "rope") == Set.of(dots_before(taught, step.start))
+    expect dots_in(closing, "rope") == Set.of(dots_before(taught, step.end))
+
+    // What glows is the post that the end goes round, or rope that's laid and is about to be
+    // crossed.
+    glows = viewer.tags(opening, "glow")
+    if step.action is :go_round(turn) {
+      center = Point.of(beads.to_post(taught.loose.rope.posts[turn.post]).center, 0.0)
+      expect glows.map(tag => viewer.dot_at(tag, "cx", "cy")) == [Dot.of(center, 0.0)]
+      continue
+    }
+
+    glowing = dots_in(opening, "glow")
+    expect dots_in(opening, "rope").has_all(glowing)
+    expect glows.size == if step.passes().any(pass => pass.strand != :itself) { 1 } else { 0 }
+    for pass in step.passes() {
+      // The crossing is between the last of these beads and the next.
+      near =
+        dots_before(taught, step.end)[dots_before(taught, pass.crossing.earlier).size - 1..][..2]
+      expect pass.strand == :itself or near.any(dot => glowing.has(dot))
+    }
+  }
+}
+
+test "each step shows its caption, lights up what that names, and lays just its own rope" {
+  set_time_limit(120s)
+  text = each(samples.figure_eight, samples.bowline, samples.clove_hitch, samples.two_posts)
+  taught = Lesson.of(sketch.parse(text))
+  expect_steps_played(taught, render(taught))
+}
+
+test "the pull plays one frame at a time, in order, under the last caption" {
+  set_time_limit(120s)
+  taught = Lesson.of(sketch.parse(samples.overhand))
+  svg = render(taught)
+  scenes = viewer.scenes(svg)
+
+  var now = threading.schedule(taught).end
+  for i, frame in pulling.frames(taught) {
+    for time in [now + 5, now + frame.duration - 5] {
+      still = viewer.still(svg, time)
+      expect viewer.marks(still) == viewer.marks(scenes[i + 1])
+      expect caption_in(still) == "4 {taught.captions[3]}"
+    }
+
+    now += frame.duration
+  }
 }
 
 test "a scribble is either refused or taught from start to finish" {
@@ -108,4 +186,5 @@ test "a scribble is either refused or taught from start to finish" {
   svg = render(taught)
   expect shown_spans(svg).all(((start, end)) => 0.0 <= start < end <= 1.0)
   expect_every_scene_right(taught, svg)
+  expect_steps_played(taught, svg)
 }

@@ -11,6 +11,15 @@ pub const figure_eight: Str = embed "../knots/figure-eight.knot"
 pub const bowline: Str = embed "../knots/bowline.knot"
 pub const clove_hitch: Str = embed "../knots/clove-hitch.knot"
 
+// Two loops, of which the first goes round the second post.
+pub const two_posts = """
+  post 0,200 radius 5
+  post 110,40 radius 5
+  rope 0,100 100,90 140,40 110,10 80,40 120,90 200,100 280,90 320,40 290,10 260,40 300,90
+  rope 360,90 360,40 295,40
+  crossings over under over
+  """
+
 // The end is sketched heading for a row of posts, and jams as it's pulled.
 pub const jamming = """
   rope 0,0 30,0 54,18 62,47 51,75 41,103 31,132

@@ -44,12 +44,17 @@ pub fn curves(tag: Str) -> List<(Dot, Dot)> {
 
 // Returns what's painted, from the bottom to the top.
 pub fn marks(svg: Str) -> List<Mark> {
-  var found = List<Mark>()
+  var found = List<Mark>(), outline = ""
   for tag in svg.split('<') {
     if not tag.contains(" class='") { continue }
     class = attribute(tag, "class")
     match class {
-      "rope" => for (control, end) in curves(tag) { found.push(:bead(control, end)) }
+      "edge" => outline = attribute(tag, "d")
+      "rope" => {
+        // Rope is all one color, so only its dark edge shows which strand is on top.
+        expect attribute(tag, "d") == outline
+        for (control, end) in curves(tag) { found.push(:bead(control, end)) }
+      }
       "standing" | "moving" => found.push(:whipping(class, dot_at(tag, "cx", "cy")))
       "grain" => found.push(:post(dot_at(tag, "cx", "cy")))
       else => {}
@@ -61,3 +66,25 @@ pub fn marks(svg: Str) -> List<Mark> {
 
 // Returns the text of each scene: the threading, and then each frame of the pull.
 pub fn scenes(svg: Str) -> List<Str> { copy svg.split_text("<g transform=").list()[1..] }
+
+// Whether an <animate> tag has its group on show at a time, in milliseconds.
+fn is_displayed(tag: Str, time: Int) -> Bool {
+  expect attribute(tag, "attributeName") == "display" and attribute(tag, "calcMode") == "discrete"
+  length = attribute(tag, "dur").trim_suffix("ms").to_float() else panic("not a length")
+  keys = attribute(tag, "keyTimes").split(';').map(key => key.to_float() else panic("not a time"))
+  passed = keys.count(key => key * length <= F64(time))
+  attribute(tag, "values").split(';').list()[passed - 1] != "none"
+}
+
+// Returns the part of an animation that's on show at a time.
+pub fn still(svg: Str, time: Int) -> Text {
+  var shown = "", groups = List<Bool>()
+  for tag in svg.split('<') {
+    if tag.starts_with("g>") or tag.starts_with("g ") { groups.push(true) }
+    if tag.starts_with("/g>") { _ = groups.pop() }
+    if tag.starts_with("animate ") { groups[groups.size - 1] = is_displayed(tag, time) }
+    if not groups.has(false) { shown.add("<{tag}") }
+  }
+
+  shown
+}
