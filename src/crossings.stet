@@ -48,8 +48,17 @@ fn crossing_of(path: [Point], i: Int, j: Int) -> Crossing? {
   }
 }
 
-// Returns the crossings in the order that the moving end makes them.
+// Whether the crossings are on a path of this many points, in the order that its end makes them.
+pub spec fn are_in_order(found: [Crossing], point_count: Int) -> Bool {
+  (every crossing in found { crossing.later < (point_count - 1) * places_per_link })
+    and every i in 0..found.size {
+      every j in i..found.size { found[i].later <= found[j].later }
+    }
+}
+
 pub fn find(path: [Point]) -> List<Crossing> {
+  claim are_in_order(result, path.size)
+
   shadow = path.map(point => Point.of(point.xy(), 0.0))
   reach = 2.1 * polyline.longest_link(shadow)
   var found = List<Crossing>()

@@ -37,13 +37,14 @@ pub fn Bounds.padded(self, margin: F64) -> Bounds {
   Bounds { low: @low - vec2(margin, margin), high: @high + vec2(margin, margin) }
 }
 
-pub data Diagram {
-  curve: List<Point>,
-  posts: List<Post>,
-  crossings: List<Crossing>,
+pub type Diagram {
+  pub readonly curve: List<Point>,
+  pub readonly posts: List<Post>,
+  pub readonly crossings: List<Crossing>,
   // What the page covers, in the sketch's own units.
   source: Bounds,
 }
+  claim @curve.size > 0 and crossings.are_in_order(@crossings, @curve.size)
 
 fn to_page(source: Bounds, point: Vec2<F64>) -> Vec2<F64> {
   (point - source.low) / source.longer_side() * page_size

@@ -26,6 +26,8 @@ pub fn step_along(path: [Point], spacing: F64, land: fn(Point, Int)) {
 
 // Returns a path of the same shape, whose links are all `spacing` long.
 pub fn respace(path: [Point], spacing: F64) -> List<Point> {
+  claim result.size > 0
+
   var points = List<Point>()
   step_along(path, spacing, (point, _) => points.push(point))
   points
@@ -75,6 +77,7 @@ fn spline_point(a: Point, b: Point, c: Point, d: Point, t: F64) -> Point {
 // differ.
 pub fn smooth_through(points: [Point], spacing: F64) -> List<Point> {
   require points.size >= 2
+  claim result.size > 0
 
   var curve: List<Point> = [points[0]]
   for i in 1..points.size {

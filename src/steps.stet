@@ -46,28 +46,70 @@ pub fn Loop.is_entered_at(self, crossing: Crossing) -> Bool {
   crossing.heads_right == @is_clockwise
 }
 
-// Whether the strand is one that these steps have already laid, and the crossing really is on it.
-spec fn is_laid(laid: [Step], pass: Pass) -> Bool {
+// Whether each step runs forward from where the one before it stopped, and together they lay the
+// rope from its standing end to the place `end`.
+pub spec fn lay_rope_up_to(plan: [Step], end: Int) -> Bool {
+  plan.size > 0
+    and plan[0].start == 0
+    and plan[plan.size - 1].end == end
+    and (every i in 1..plan.size { plan[i].start == plan[i - 1].end })
+    and every step in plan { 0 <= step.start <= step.end <= end }
+}
+
+// Whether the crossing really is on the strand that's named, and that strand is there to be named.
+// It's all laid when the step begins, at `start`, or else the step lays it before it crosses it.
+pub spec fn is_laid(laid: [Step], start: Int, pass: Pass) -> Bool {
   place = pass.crossing.earlier
   match pass.strand {
     :loop(at) => 0 <= at < laid.size
       and laid[at].action is :make_loop(_, closed)
-      and closed.start < place < closed.end
-    :laid_in(at) => 0 <= at < laid.size and laid[at].start <= place < laid[at].end
-    :itself => every step in laid { not (step.start <= place < step.end) }
+      and closed.start < place < closed.end <= start
+    :laid_in(at) => 0 <= at < laid.size and laid[at].start <= place < laid[at].end <= start
+    :itself => start <= place < pass.crossing.later
   }
 }
 
-spec fn names_only_laid_rope(laid: [Step], action: Action) -> Bool {
+// A step that makes a loop names that too, and one that crosses a loop has one name for both sides.
+pub spec fn names_only_laid_rope(laid: [Step], start: Int, action: Action) -> Bool {
   match action {
     :lay_out | :go_round(_) => true
-    :make_loop(pass, _) | :cross(pass) => is_laid(laid, pass)
-    :cross_loop(first, second) => is_laid(laid, first) and is_laid(laid, second)
+    :cross(pass) => is_laid(laid, start, pass)
+    :make_loop(pass, closed) => is_laid(laid, start, pass)
+      and closed.start == pass.crossing.earlier
+      and closed.end == pass.crossing.later
+    :cross_loop(first, second) => is_laid(laid, start, first)
+      and is_laid(laid, start, second)
+      and first.strand is :loop(_)
+      and second.strand == first.strand
   }
+}
+
+// Whether the end does all of this between two places.
+spec fn happens_between(action: Action, start: Int, end: Int) -> Bool {
+  match action {
+    :lay_out => true
+    :go_round(turn) => start <= turn.place <= end
+    :make_loop(pass, _) | :cross(pass) => start <= pass.crossing.later <= end
+    :cross_loop(first, second) => start <= first.crossing.later <= second.crossing.later <= end
+  }
+}
+
+// Whether someone can follow these steps one by one, along a rope that ends at the place `end`.
+pub spec fn can_be_followed(plan: [Step], end: Int) -> Bool {
+  lay_rope_up_to(plan, end)
+    and (every step in plan { happens_between(step.action, step.start, step.end) })
+    and every i, step in plan { names_only_laid_rope(plan[..i], step.start, step.action) }
+}
+
+// The steps leave no gap, so each place that they've passed is in one of them.
+proof fn is_in_a_step(plan: [Step], end: Int, place: Int) {
+  require lay_rope_up_to(plan, end), 0 <= place < end
+  claim any step in plan { step.start <= place < step.end }
 }
 
 fn pass_over(laid: [Step], crossing: Crossing, level: Level) -> Pass {
-  claim is_laid(laid, result)
+  proved require laid.size > 0, can_be_followed(laid, laid[laid.size - 1].end)
+  claim is_laid(laid, laid[laid.size - 1].end, result)
 
   place = crossing.earlier
   in_loop = laid.find_where(step => {
@@ -80,6 +122,9 @@ fn pass_over(laid: [Step], crossing: Crossing, level: Level) -> Pass {
     (none, some(at)) => :laid_in(at)
     (none, none) => :itself
   }
+
+  spec start = laid[laid.size - 1].end
+  prove if place < start { in_step is not none } by { is_in_a_step(laid, start, place) }
 
   Pass { crossing, level, strand }
 }
@@ -105,7 +150,8 @@ fn loop_closed_at(page: Diagram, crossing: Crossing) -> Loop {
 
 // Chooses what the next step does about an event. It may deal with the following event too.
 fn choose_action(page: Diagram, laid: [Step], event: Event, following: Event?) -> Action {
-  claim names_only_laid_rope(laid, result)
+  proved require laid.size > 0, can_be_followed(laid, laid[laid.size - 1].end)
+  claim names_only_laid_rope(laid, laid[laid.size - 1].end, result)
 
   match event {
     :turns(turn) => :go_round(turn)
@@ -145,6 +191,8 @@ fn end_of_standing_part(page: Diagram, events: [Event]) -> Int {
 // A turn has no exact spot, so it makes way for crossings. Otherwise a step could stop with the end
 // halfway across a strand.
 fn clear_of_crossings(page: Diagram, turn: Turn) -> Turn {
+  claim 0 <= result.place <= page.end()
+
   made = page.crossings.partition_point(crossing => crossing.later <= turn.place)
   previous = page.crossings.get(made - 1)?.later else 0
   next = page.crossings.get(made)?.later else page.end()
@@ -153,6 +201,9 @@ fn clear_of_crossings(page: Diagram, turn: Turn) -> Turn {
 }
 
 fn list_events(page: Diagram, levels: [Level]) -> List<Event> {
+  claim every event in result { 0 <= event.place() <= page.end() }
+  claim every i in 1..result.size { result[i - 1].place() <= result[i].place() }
+
   var events =
     turns.find(page.curve, page.posts).map(turn => Event.turns(clear_of_crossings(page, turn)))
   for i, crossing in page.crossings { events.push(:meets(crossing, levels[i])) }
@@ -162,12 +213,7 @@ fn list_events(page: Diagram, levels: [Level]) -> List<Event> {
 
 pub fn divide(page: Diagram, levels: [Level]) -> List<Step> {
   require levels.size == page.crossings.size
-
-  claim every i, step in result { names_only_laid_rope(result[..i], step.action) }
-
-  // Each step starts where the one before it stopped, from one end of the rope to the other.
-  claim result.size > 0 and result[0].start == 0 and result[result.size - 1].end == page.end()
-  claim every i in 1..result.size { result[i].start == result[i - 1].end }
+  claim can_be_followed(result, page.end())
 
   events = list_events(page, levels)
   var steps: List<Step> = [
@@ -175,7 +221,12 @@ pub fn divide(page: Diagram, levels: [Level]) -> List<Step> {
   ]
   var done = 0
   while done < events.size {
-    invariant done < events.size or steps[steps.size - 1].end == page.end()
+    invariant steps.size > 0 and can_be_followed(steps, steps[steps.size - 1].end)
+    invariant if done < events.size {
+      steps[steps.size - 1].end <= events[done].place()
+    } else {
+      steps[steps.size - 1].end == page.end()
+    }
 
     action = choose_action(page, steps, events[done], events.get(done + 1))
     done += if action is :cross_loop(_, _) { 2 } else { 1 }
