@@ -101,6 +101,31 @@ pub spec fn can_be_followed(plan: [Step], end: Int) -> Bool {
     and every i, step in plan { names_only_laid_rope(plan[..i], step.start, step.action) }
 }
 
+// A crossing, and what the end does there.
+spec data Meeting { crossing: Crossing, level: Level }
+
+spec fn sketched(found: [Crossing], levels: [Level]) -> [Meeting] {
+  range_list(0, min(found.size, levels.size))
+    .map(i => Meeting { crossing: found[i], level: levels[i] })
+}
+
+spec fn told_by(action: Action) -> [Meeting] {
+  match action {
+    :lay_out | :go_round(_) => []
+    :make_loop(pass, _) | :cross(pass) => [Meeting { crossing: pass.crossing, level: pass.level }]
+    :cross_loop(first, second) => [
+      Meeting { crossing: first.crossing, level: first.level },
+      Meeting { crossing: second.crossing, level: second.level },
+    ]
+  }
+}
+
+// Whether the steps tell of these crossings and no others, once each, in order and at these levels.
+pub spec fn tell_every_crossing(plan: [Step], found: [Crossing], levels: [Level]) -> Bool {
+  found.size == levels.size
+    and identical(plan.flat_map(step => told_by(step.action)), sketched(found, levels))
+}
+
 // The steps leave no gap, so each place that they've passed is in one of them.
 proof fn is_in_a_step(plan: [Step], end: Int, place: Int) {
   require lay_rope_up_to(plan, end), 0 <= place < end
@@ -137,6 +162,12 @@ fn Event.place(self) -> Int {
     :meets(crossing, _) => crossing.later
     :turns(turn) => turn.place
   }
+}
+
+spec fn meetings(events: [Event]) -> [Meeting] {
+  events.flat_map(event => {
+    if event is :meets(crossing, level) { [Meeting { crossing, level }] } else { [] }
+  })
 }
 
 fn loop_closed_at(page: Diagram, crossing: Crossing) -> Loop {
@@ -201,19 +232,35 @@ fn clear_of_crossings(page: Diagram, turn: Turn) -> Turn {
 }
 
 fn list_events(page: Diagram, levels: [Level]) -> List<Event> {
+  require levels.size == page.crossings.size
+  claim identical(meetings(result), sketched(page.crossings, levels))
   claim every event in result { 0 <= event.place() <= page.end() }
   claim every i in 1..result.size { result[i - 1].place() <= result[i].place() }
 
-  var events =
-    turns.find(page.curve, page.posts).map(turn => Event.turns(clear_of_crossings(page, turn)))
-  for i, crossing in page.crossings { events.push(:meets(crossing, levels[i])) }
-  events.sort_by(event => event.place())
+  var events = List<Event>()
+  for i, crossing in page.crossings {
+    invariant identical(meetings(events), sketched(page.crossings[..i], levels[..i]))
+
+    events.push(:meets(crossing, levels[i]))
+  }
+
+  // Each turn goes in ahead of whatever else is at its place.
+  for found in reverse turns.find(page.curve, page.posts) {
+    invariant identical(meetings(events), sketched(page.crossings, levels))
+    invariant every event in events { 0 <= event.place() <= page.end() }
+    invariant every i in 1..events.size { events[i - 1].place() <= events[i].place() }
+
+    turn = clear_of_crossings(page, found)
+    events.insert(events.partition_point(event => event.place() < turn.place), :turns(turn))
+  }
+
   events
 }
 
 pub fn divide(page: Diagram, levels: [Level]) -> List<Step> {
   require levels.size == page.crossings.size
   claim can_be_followed(result, page.end())
+  claim tell_every_crossing(result, page.crossings, levels)
 
   events = list_events(page, levels)
   var steps: List<Step> = [
@@ -222,6 +269,8 @@ pub fn divide(page: Diagram, levels: [Level]) -> List<Step> {
   var done = 0
   while done < events.size {
     invariant steps.size > 0 and can_be_followed(steps, steps[steps.size - 1].end)
+    invariant 0 <= done <= events.size
+    invariant identical(steps.flat_map(step => told_by(step.action)), meetings(events[..done]))
     invariant if done < events.size {
       steps[steps.size - 1].end <= events[done].place()
     } else {
