@@ -65,8 +65,35 @@ table crossing_loop(first: Level, second: Level, strand: Str) -> Text {
   :under | :under | _ => "Tuck the end under both sides of {strand}."
 }
 
+spec fn says_level(text: [u8], level: Level) -> Bool {
+  match level {
+    :over => text.starts_with("Pass the end over ")
+      or text.starts_with("Curl the end clockwise and pass it over ")
+      or text.starts_with("Curl the end counterclockwise and pass it over ")
+    :under => text.starts_with("Tuck the end under ")
+      or text.starts_with("Curl the end clockwise and tuck it under ")
+      or text.starts_with("Curl the end counterclockwise and tuck it under ")
+  }
+}
+
+// Whether a caption says over where the end goes over, and under where it goes under.
+pub spec fn says_levels(text: [u8], action: Action) -> Bool {
+  match action {
+    :lay_out | :go_round(_) => true
+    :make_loop(pass, _) | :cross(pass) => says_level(text, pass.level)
+    :cross_loop(first, second) => match (first.level, second.level) {
+      (:under, :over) => text.ends_with(": under one side, then over the other.")
+      (:over, :under) => text.ends_with(": over one side, then under the other.")
+      (:over, :over) => text.starts_with("Pass the end over both sides of ")
+      (:under, :under) => text.starts_with("Tuck the end under both sides of ")
+    }
+  }
+}
+
 // A caption is given only the steps that came before it.
 fn caption(laid: [Step], action: Action, post_count: Int) -> Text {
+  claim says_levels(result, action)
+
   match action {
     :lay_out => "Lay out the standing part of the rope."
     :go_round(turn) => going_round(laid, turn, post_count)
@@ -78,6 +105,9 @@ fn caption(laid: [Step], action: Action, post_count: Int) -> Text {
 
 // Returns a caption for each step.
 pub fn write(plan: [Step], post_count: Int) -> List<Text> {
+  claim result.size == plan.size
+  claim every i, step in plan { says_levels(result[i], step.action) }
+
   List.filled_by(plan.size, i => caption(plan[..i], plan[i].action, post_count))
 }
 

@@ -73,3 +73,56 @@ test "a caption only mentions earlier steps, and loops that are closed" (seed: u
     if before.ends_with("loop ") { expect lines[number - 1].contains("hand loop") }
   }
 }
+
+test "the captions say the sketch's overs and unders, in order, and no others" (
+  seed: u32,
+  size: u8,
+) {
+  drawn = samples.scribble(seed, 2 + size % 14)
+  var said = List<Level>()
+  for line in write(steps.divide(Diagram.of(drawn), drawn.levels), drawn.posts.size) {
+    for word in line.words() {
+      level = Level.from_name(word) else continue
+      said.grow_by(if line.contains("both sides") { 2 } else { 1 }, level)
+    }
+  }
+
+  expect said == drawn.levels
+}
+
+// Returns the places between which a reader would look for the rope that a caption names.
+fn rope_named(plan: [Step], index: Int, line: Str) -> (Int, Int) {
+  if line.contains("itself") { return (plan[index].start, plan[index].end) }
+  if line.contains("the standing part") { return (plan[0].start, plan[0].end) }
+
+  var meant = plan[..index].filter(step => step.closed_loop() is not none)
+  if line.cut_text("from step ").1 is some(after) {
+    number = after[..after.bytes.skip(0, ascii_set("0123456789"))].to_int() else panic("no number")
+    meant = [plan[..index][number - 1]]
+  }
+
+  [step] = meant else panic("it isn't clear which loop is meant")
+  if line.contains("the rope from") { return (step.start, step.end) }
+  closed = step.closed_loop() else panic("that step made no loop")
+  (closed.start, closed.end)
+}
+
+test "each crossing is on the rope that its caption names" (seed: u32, size: u8) {
+  drawn = samples.scribble(seed, 2 + size % 14)
+  plan = steps.divide(Diagram.of(drawn), drawn.levels)
+  for index, line in write(plan, drawn.posts.size) {
+    for pass in plan[index].passes() {
+      (start, end) = rope_named(plan, index, line)
+      expect start <= pass.crossing.earlier < end
+    }
+  }
+}
+
+test "a turn is only made again if it's round the same post, the same way" {
+  turn = Turn { post: 0, place: 0, is_clockwise: true }
+  laid = [Step { start: 0, end: 0, action: :go_round(turn) }]
+  expect going_round(laid, turn, 2) == "Take the end clockwise round post 1 again."
+  expect going_round(laid, Turn { ..turn, post: 1 }, 2) == "Take the end clockwise round post 2."
+  expect going_round(laid, Turn { ..turn, is_clockwise: false }, 2)
+    == "Take the end counterclockwise round post 1."
+}

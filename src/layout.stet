@@ -57,7 +57,7 @@ fn point_at(points: [Point], place: Int) -> Point {
 
 // Whether the chain meets the same crossings as the route, in the same order and at the same
 // levels.
-fn follows(rope: Chain, route: [Visit]) -> Bool {
+pub fn follows(rope: Chain, route: [Visit]) -> Bool {
   seen = read_route(beads.to_points(rope.beads))
   seen.map(visit => (visit.crossing, visit.level))
     == route.map(visit => (visit.crossing, visit.level))

@@ -30,6 +30,19 @@ claim every outcome: Outcome {
 }
 
 pub fn Lesson.of(drawn: Sketch) -> Lesson {
+  // The steps and the loose rope both have the sketch's own crossings, overs and unders.
+  claim if succeeds and Diagram.of(drawn) returns page {
+    steps.can_be_followed(result.steps, page.end())
+      and steps.tell_every_crossing(result.steps, page.crossings, drawn.levels)
+      and layout.follows(result.loose.rope, weave.visits(page.crossings, drawn.levels))
+  }
+
+  claim if succeeds {
+    result.captions.size == result.steps.size + 1
+      and (every i, step in result.steps { captions.says_levels(result.captions[i], step.action) })
+      and result.captions[result.steps.size] == pull_caption(result.pull.outcome)
+  }
+
   page = Diagram.of(drawn)
   loose = layout.lay_out(page, weave.visits(page.crossings, drawn.levels))
   plan = steps.divide(page, drawn.levels)
