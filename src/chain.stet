@@ -120,8 +120,22 @@ fn find_fault(beads: [Bead], posts: [Pillar]) -> Int? {
   none
 }
 
-pub type Chain { pub readonly beads: List<Bead>, pub readonly posts: List<Pillar> }
+pub type Chain {
+  pub readonly beads: List<Bead>,
+  pub readonly posts: List<Pillar>,
+  // Everywhere that the beads have been since the chain was made.
+  history: ProofOnly<List<List<Bead>>>,
+}
   claim is_clear(@beads, @posts)
+  claim @history.size > 0 and @history[@history.size - 1] == @beads
+  claim every row in @history { is_clear(row, @posts) }
+  claim every i in 1..@history.size { is_small_move(@history[i - 1], @history[i]) }
+
+// Whether this is the other chain, after any number of moves. A new chain has no history, so making
+// one isn't a way to skip a move.
+pub spec fn Chain.comes_from(self, earlier: Chain) -> Bool {
+  @posts == earlier.posts and earlier.history.is_prefix_of(@history)
+}
 
 // The position of a bead that keeps some beads from being a chain.
 pub data Fault { bead: Int }
@@ -131,14 +145,14 @@ pub fn Chain.new(beads: [Bead], posts: [Pillar]) -> Chain {
   claim if succeeds { result.beads == beads and result.posts == posts }
 
   if find_fault(beads, posts) is some(bead) { fail Fault { bead } }
-  Chain { beads, posts }
+  Chain { beads, posts, history: proof_only([beads]) }
 }
 
 // Moves the beads if it's safe to, and returns whether it was. Nothing else can move them.
 pub fn Chain.move_to(edit self, proposed: [Bead]) -> Bool {
   claim result == (is_small_move(old @beads, proposed) and is_clear(proposed, @posts))
   claim @beads == if result { proposed } else { old @beads }
-  claim @posts == old @posts
+  claim @comes_from(old self)
 
   if proposed.size != @beads.size { return false }
   for i, bead in proposed {
@@ -147,6 +161,7 @@ pub fn Chain.move_to(edit self, proposed: [Bead]) -> Bool {
 
   if find_fault(proposed, @posts) is not none { return false }
   @beads = proposed
+  @history = proof_only(@history + [proposed])
   true
 }
 
@@ -174,16 +189,17 @@ spec fn is_swept(point: Bead, before: [Bead], after: [Bead], bead: Int, neighbor
 }
 
 // The idea behind both proofs below: a half link never strays far from where its bead started.
-proof fn sweeps_little(point: Bead, before: Chain, after: Chain, bead: Int, neighbor: Int) {
-  require is_small_move(before.beads, after.beads)
-  require is_swept(point, before.beads, after.beads, bead, neighbor)
-  claim is_within(point, before.beads[bead], max_link / 2 + max_move)
+proof fn sweeps_little(point: Bead, before: [Bead], after: [Bead], bead: Int, neighbor: Int) {
+  require is_linked(before), is_linked(after), is_small_move(before, after)
+  require is_swept(point, before, after, bead, neighbor)
+  claim is_within(point, before[bead], max_link / 2 + max_move)
 }
 
-// At no moment of a move do two strands come within a hundredth of a diameter of each other.
+// At no moment of a chain's history do two strands come within a hundredth of a diameter of each
+// other.
 pub proof fn strands_never_meet(
-  before: Chain,
-  after: Chain,
+  rope: Chain,
+  move: Int,
   p: Bead,
   i: Int,
   beside_i: Int,
@@ -191,15 +207,16 @@ pub proof fn strands_never_meet(
   j: Int,
   beside_j: Int,
 ) {
-  require is_small_move(before.beads, after.beads), i + strand_gap <= j
-  require is_swept(p, before.beads, after.beads, i, beside_i)
-  require is_swept(q, before.beads, after.beads, j, beside_j)
+  require 1 <= move < rope.history.size, i + strand_gap <= j
+  require is_swept(p, rope.history[move - 1], rope.history[move], i, beside_i)
+  require is_swept(q, rope.history[move - 1], rope.history[move], j, beside_j)
   claim not is_within(p, q, diameter / 100)
 
+  (before, after) = (rope.history[move - 1], rope.history[move])
   sweeps_little(p, before, after, i, beside_i)
   sweeps_little(q, before, after, j, beside_j)
-  prove are_apart(before.beads[i], before.beads[j])
-  prove not is_within(before.beads[i], before.beads[j], 57_700)
+  prove are_apart(before[i], before[j])
+  prove not is_within(before[i], before[j], 57_700)
 }
 
 // From a point within a post's circle, a step of 0.28 diameters along each axis doesn't get half a
@@ -213,21 +230,22 @@ proof fn stays_beside_post(x: Int, y: Int, step_x: Int, step_y: Int, radius: Int
   prove 2 * (x.abs() + y.abs()) <= 3 * radius
 }
 
-// At no moment of a move is the middle of the rope inside a post.
+// At no moment of a chain's history is the middle of the rope inside a post.
 pub proof fn rope_never_enters_post(
-  before: Chain,
-  after: Chain,
+  rope: Chain,
+  move: Int,
   point: Bead,
   bead: Int,
   neighbor: Int,
   post: Pillar,
 ) {
-  require is_small_move(before.beads, after.beads), before.posts.has(post)
-  require is_swept(point, before.beads, after.beads, bead, neighbor)
+  require 1 <= move < rope.history.size, rope.posts.has(post)
+  require is_swept(point, rope.history[move - 1], rope.history[move], bead, neighbor)
   claim squared(point.x - post.x) + squared(point.y - post.y) > squared(post.radius)
 
+  (before, after) = (rope.history[move - 1], rope.history[move])
   sweeps_little(point, before, after, bead, neighbor)
-  center = before.beads[bead]
+  center = before[bead]
   (x, y) = (point.x - post.x, point.y - post.y)
   if x * x + y * y <= post.radius * post.radius {
     stays_beside_post(x, y, center.x - point.x, center.y - point.y, post.radius)

@@ -7,14 +7,16 @@ import ./steps { Step }
 import ./tighten { Outcome, Pull }
 import ./weave
 
-pub data Lesson {
-  title: Text,
-  steps: List<Step>,
+pub type Lesson {
+  pub readonly title: Text,
+  pub readonly steps: List<Step>,
   // One for each step, and a last one for the pull.
-  captions: List<Text>,
-  loose: Layout,
-  pull: Pull,
+  pub readonly captions: List<Text>,
+  pub readonly loose: Layout,
+  pub readonly pull: Pull,
 }
+  // The rope that's pulled is the one that was threaded.
+  claim identical(@pull.snapshots[0], @loose.rope)
 
 table pull_caption(outcome: Outcome) -> Str {
   :snug     => "Hold the standing part, and pull the end until the knot is snug."

@@ -55,6 +55,10 @@ fn Subject.camera(self, tilt: F64) -> Camera {
 }
 
 pub fn frames(taught: Lesson) -> List<Frame> {
+  // The book starts with the threaded rope, and only safe moves lie between one page and the next.
+  claim result.size > 0 and identical(result[0].rope, taught.loose.rope)
+  claim every i in 1..result.size { result[i].rope.comes_from(result[i - 1].rope) }
+
   subject = Subject.of(taught)
   (wide, close) = (threading.camera(taught.loose).bounds, subject.camera(0.0).bounds)
   last = taught.pull.snapshots.size - 1

@@ -33,13 +33,21 @@ pub type Outcome =
   | straight  // nothing held
   | jammed    // pulling any farther would take the rope into something
 
-pub data Pull {
-  // From the loose rope to the tight one, about evenly spaced by how far the end has moved.
-  snapshots: List<Chain>,
-  // The beads that end up pressed against another strand or a post.
-  pressed: List<Int>,
-  outcome: Outcome,
+// Whether each of these ropes is the one before it, after any number of safe moves.
+pub spec fn are_one_rope(ropes: [Chain]) -> Bool {
+  every i in 0..ropes.size {
+    every j in i..ropes.size { ropes[j].comes_from(ropes[i]) }
+  }
 }
+
+pub type Pull {
+  // From the loose rope to the tight one, about evenly spaced by how far the end has moved.
+  pub readonly snapshots: List<Chain>,
+  // The beads that end up pressed against another strand or a post.
+  pub readonly pressed: List<Int>,
+  pub readonly outcome: Outcome,
+}
+  claim @snapshots.size >= 2 and are_one_rope(@snapshots)
 
 pub fn Pull.tight(self) -> Chain { @snapshots[@snapshots.size - 1] }
 
@@ -106,6 +114,8 @@ type Motion { rope: Chain, posts: List<Post>, toward: Point, velocities: List<Po
 
 // Moves the rope by its velocities, slowed as much as the chain demands.
 fn Motion.try_moving(edit self, points: [Point]) -> Bool {
+  claim @rope.comes_from(old @rope)
+
   for _ in 0..10 {
     if @rope.move_to(beads.from_points(propose(points, @velocities, @toward))) { return true }
     for edit velocity in @velocities { velocity *= 0.6 }
@@ -116,6 +126,8 @@ fn Motion.try_moving(edit self, points: [Point]) -> Bool {
 
 // Returns false if the rope couldn't be pulled at this tick.
 fn Motion.tick(edit self) -> Bool {
+  claim @rope.comes_from(old @rope)
+
   points = beads.to_points(@rope.beads)
   pushes = pushes_on(points, @posts)
   last = points.size - 1
@@ -143,7 +155,17 @@ fn Motion.tick(edit self) -> Bool {
 // Keeps evenly spaced snapshots of a pull whose length isn't known in advance.
 type Album { snapshots: List<Chain>, interval: F64 = 0.05 }
 
+spec fn Album.leads(self, from: Chain, to: Chain) -> Bool {
+  @snapshots.size > 0
+    and identical(@snapshots[0], from)
+    and are_one_rope(@snapshots)
+    and every snapshot in @snapshots { to.comes_from(snapshot) }
+}
+
 fn Album.offer(edit self, rope: Chain, gained: F64) {
+  proved require @snapshots.size > 0, @leads(@snapshots[0], rope)
+  claim @leads((old @snapshots)[0], rope)
+
   if gained < F64(@snapshots.size) * @interval { return }
   @snapshots.push(rope)
   if @snapshots.size == 2 * least_snapshots {
@@ -156,6 +178,7 @@ fn end_of(rope: Chain) -> Point { beads.to_points(rope.beads.last_items(1))[0] }
 
 pub fn pull(loose: Chain) -> Pull {
   require loose.beads.size > chain.strand_gap
+  claim identical(result.snapshots[0], loose)
 
   posts = loose.posts.map(post => beads.to_post(post))
   toward = heading.choose(beads.to_points(loose.beads), posts)
@@ -166,9 +189,13 @@ pub fn pull(loose: Chain) -> Pull {
 
   // The standing end is held, so the other can't gain forever, and this loop ends.
   loop {
+    invariant album.leads(loose, motion.rope)
+
     gained_before = gained
     var blocked_ticks = 0
     for _ in 0..ticks_per_check {
+      invariant album.leads(loose, motion.rope)
+
       if not motion.tick() { blocked_ticks += 1 }
       gained = (end_of(motion.rope) - end_of(loose)).dot(toward)
       album.offer(motion.rope, gained)
