@@ -6,8 +6,10 @@
 // How wide a bead is. All lengths here are in the same units.
 pub const diameter = 100_000
 
-// Along each axis, neighbors are at most `max_link` apart, and a bead moves at most `max_move` at a
-// time. `strands_never_meet` needs max_link + 2 * max_move to be less than diameter / √3.
+// Neighbors are between `min_link` and `max_link` apart, and along each axis, a bead moves at most
+// `max_move` at a time. `strands_never_meet` needs max_link + 2 * max_move to be less than
+// diameter / √3.
+pub const min_link = 34_000
 pub const max_link = 42_000
 pub const max_move = 7_000
 
@@ -26,8 +28,14 @@ spec fn is_within(a: Bead, b: Bead, limit: Int) -> Bool {
   (a.x - b.x).abs() <= limit and (a.y - b.y).abs() <= limit and (a.z - b.z).abs() <= limit
 }
 
-spec fn are_apart(a: Bead, b: Bead) -> Bool {
-  squared(a.x - b.x) + squared(a.y - b.y) + squared(a.z - b.z) >= squared(diameter)
+spec fn distance_squared(a: Bead, b: Bead) -> Int {
+  squared(a.x - b.x) + squared(a.y - b.y) + squared(a.z - b.z)
+}
+
+spec fn are_apart(a: Bead, b: Bead) -> Bool { distance_squared(a, b) >= squared(diameter) }
+
+spec fn is_link(a: Bead, b: Bead) -> Bool {
+  is_within(a, b, max_link) and squared(min_link) <= distance_squared(a, b) <= squared(max_link)
 }
 
 spec fn is_outside(bead: Bead, post: Pillar) -> Bool {
@@ -35,7 +43,7 @@ spec fn is_outside(bead: Bead, post: Pillar) -> Bool {
 }
 
 spec fn is_linked(beads: [Bead]) -> Bool {
-  every i in 1..beads.size { is_within(beads[i - 1], beads[i], max_link) }
+  every i in 1..beads.size { is_link(beads[i - 1], beads[i]) }
 }
 
 spec fn is_clear(beads: [Bead], posts: [Pillar]) -> Bool {
@@ -63,6 +71,14 @@ fn overlap(a: Bead, b: Bead) -> Bool {
 
   (x, y, z) = (a.x - b.x, a.y - b.y, a.z - b.z)
   axis_distance(a, b) < diameter and x * x + y * y + z * z < diameter * diameter
+}
+
+fn can_be_linked(a: Bead, b: Bead) -> Bool {
+  claim result == is_link(a, b)
+
+  (x, y, z) = (a.x - b.x, a.y - b.y, a.z - b.z)
+  axis_distance(a, b) <= max_link
+    and min_link * min_link <= x * x + y * y + z * z <= max_link * max_link
 }
 
 fn touches(bead: Bead, post: Pillar) -> Bool {
@@ -105,12 +121,13 @@ fn overlaps_later_strand(beads: [Bead], i: Int) -> Bool {
   false
 }
 
-// Returns a bead that's too far from its neighbor, or that overlaps another strand or a post.
+// Returns a bead that's too near or too far from its neighbor, or that overlaps another strand or a
+// post.
 fn find_fault(beads: [Bead], posts: [Pillar]) -> Int? {
   claim (result is none) == is_clear(beads, posts)
 
   for i in 1..beads.size {
-    if axis_distance(beads[i - 1], beads[i]) > max_link { return i }
+    if not can_be_linked(beads[i - 1], beads[i]) { return i }
   }
 
   for i, bead in beads {

@@ -4,8 +4,8 @@ const link = 40_000
 fn hairpin(width: Int) -> List<Bead> {
   var beads = List.filled_by(10, i => Bead { x: i * link, y: 0, z: 0 })
   beads.extend([
-    Bead { x: 10 * link, y: width / 3, z: 0 },
-    Bead { x: 10 * link, y: width * 2 / 3, z: 0 },
+    Bead { x: 9 * link + 22_000, y: 31_000, z: 0 },
+    Bead { x: 9 * link + 22_000, y: width - 31_000, z: 0 },
   ])
   beads + List.filled_by(10, i => Bead { x: (9 - i) * link, y: width, z: 0 })
 }
@@ -34,4 +34,26 @@ test "a chain can't have a gap for a strand to slip through" {
   var beads = hairpin(diameter)
   beads[0].x -= link
   expect Chain(beads, []) fails Fault { bead: 1 }
+}
+
+// The chain once took these beads, since it only measured a link along each axis. The first link
+// and the fourth cross at the origin.
+test "a chain can't cross itself in a kink of a few beads" {
+  beads = [(-40, -40, -40), (1, 1, 1), (0, 36, 0), (-1, 1, -1), (40, -40, 40)].map(
+    ((x, y, z)) => Bead { x: 1000 * x, y: 1000 * y, z: 1000 * z }
+  )
+  expect Chain(beads, []) fails Fault { bead: 1 }
+}
+
+test "a move can't stretch a link or crush it" {
+  (length, is_taken) =
+    each((min_link - 1, false), (min_link, true), (max_link, true), (max_link + 1, false))
+  var beads = hairpin(diameter), rope = Chain(beads, [])
+  beads[0].x = beads[1].x - length
+  expect rope.move_to(beads) == is_taken
+}
+
+test "a move can't drop a bead" {
+  var rope = Chain(hairpin(diameter), [])
+  expect not rope.move_to(hairpin(diameter)[..21])
 }
