@@ -3,6 +3,8 @@
 // Other modules propose where the beads should go, and this one decides. It works in whole numbers,
 // so that rounding has no part in the decision.
 
+part links
+
 // How wide a bead is. All lengths here are in the same units.
 pub const diameter = 100_000
 
@@ -205,6 +207,20 @@ spec fn is_swept(point: Bead, before: [Bead], after: [Bead], bead: Int, neighbor
     and is_among(2 * point.z, 2 * a.z, a.z + b.z, 2 * c.z, c.z + d.z)
 }
 
+proof fn square_at_most(n: Int, limit: Int) {
+  claim squared(n) >= 0
+  claim if n.abs() <= limit { squared(n) <= squared(limit) }
+}
+
+proof fn apart_is_far(a: Bead, b: Bead) {
+  require are_apart(a, b)
+  claim not is_within(a, b, 57_700)
+
+  square_at_most(a.x - b.x, 57_700)
+  square_at_most(a.y - b.y, 57_700)
+  square_at_most(a.z - b.z, 57_700)
+}
+
 // The idea behind both proofs below: a half link never strays far from where its bead started.
 proof fn sweeps_little(point: Bead, before: [Bead], after: [Bead], bead: Int, neighbor: Int) {
   require is_linked(before), is_linked(after), is_small_move(before, after)
@@ -232,8 +248,7 @@ pub proof fn strands_never_meet(
   (before, after) = (rope.history[move - 1], rope.history[move])
   sweeps_little(p, before, after, i, beside_i)
   sweeps_little(q, before, after, j, beside_j)
-  prove are_apart(before[i], before[j])
-  prove not is_within(before[i], before[j], 57_700)
+  apart_is_far(before[i], before[j])
 }
 
 // From a point within a post's circle, a step of 0.28 diameters along each axis doesn't get half a
