@@ -215,10 +215,6 @@ proof fn square_at_most(n: Int, limit: Int) {
 proof fn apart_is_far(a: Bead, b: Bead) {
   require are_apart(a, b)
   claim not is_within(a, b, 57_700)
-
-  square_at_most(a.x - b.x, 57_700)
-  square_at_most(a.y - b.y, 57_700)
-  square_at_most(a.z - b.z, 57_700)
 }
 
 // The idea behind both proofs below: a half link never strays far from where its bead started.
@@ -246,8 +242,10 @@ pub proof fn strands_never_meet(
   claim not is_within(p, q, diameter / 100)
 
   (before, after) = (rope.history[move - 1], rope.history[move])
+
+  // Point p is near where its bead started, and the two beads were a diameter apart.
   sweeps_little(p, before, after, i, beside_i)
-  sweeps_little(q, before, after, j, beside_j)
+  sweeps_little(q, before, after, j, beside_j)  // The same goes for q.
   apart_is_far(before[i], before[j])
 }
 

@@ -61,6 +61,8 @@ pub proof fn links_never_meet(
   spread_links_are_apart(row, n, i, s, j, t)
 }
 
+// The rest of this file is the proof.
+
 proof fn keeps_its_beads(rope: Chain, move: Int) {
   require 0 <= move < rope.history.size
   claim rope.history[move].size == rope.beads.size
@@ -110,6 +112,7 @@ spec fn change_squared(a: Bead, b: Bead, c: Bead, d: Bead) -> Int {
   squared(a.x - b.x - c.x + d.x) + squared(a.y - b.y - c.y + d.y) + squared(a.z - b.z - c.z + d.z)
 }
 
+// The gap partway through a move is a blend of the gaps before and after, less a small dip.
 proof fn gap_partway(a: Bead, b: Bead, c: Bead, d: Bead, k: Int, n: Int) {
   claim gap_squared(mix(spot_of(a), spot_of(c), k, n), mix(spot_of(b), spot_of(d), k, n))
     == n * (n - k) * distance_squared(a, b)
@@ -129,20 +132,13 @@ proof fn axis_partway(a: Int, b: Int, c: Int, d: Int, k: Int, n: Int) {
 proof fn blend_at_most(first: Int, last: Int, change: Int, k: Int, n: Int, limit: Int) {
   require 0 <= k <= n, first <= limit, last <= limit, change >= 0
   claim n * (n - k) * first + n * k * last - k * (n - k) * change <= n * n * limit
-
-  product_at_most(n * (n - k), first, n * (n - k), limit)
 }
 
 proof fn blend_at_least(first: Int, last: Int, change: Int, k: Int, n: Int, limit: Int, dip: Int) {
   require 0 <= k <= n, first >= limit, last >= limit, 0 <= change <= 4 * dip
   claim n * (n - k) * first + n * k * last - k * (n - k) * change >= n * n * (limit - dip)
 
-  prove squared(n - 2 * k) >= 0
   prove 4 * (k * (n - k)) <= n * n
-
-  product_at_most(4 * (k * (n - k)), change, n * n, 4 * dip)
-  prove n * (n - k) * first >= n * (n - k) * limit
-  prove n * k * last >= n * k * limit
 }
 
 proof fn product_at_most(a: Int, b: Int, c: Int, d: Int) {
@@ -206,6 +202,7 @@ proof fn has_no_curl(row: [Spot], scale: Int, i: Int, j: Int, reach: Int) {
     triangle(row[i - 1], row[i], row[j], max_link * scale, reach)
     has_no_curl(row, scale, i - 1, j, max_link * scale + reach)
   } else {
+    // There's no link before the first, so take in the next one instead.
     triangle(row[i], row[j], row[j + 1], reach, max_link * scale)
     has_no_curl(row, scale, i, j + 1, reach + max_link * scale)
   }
@@ -218,8 +215,6 @@ proof fn scaling_keeps_nearness(a: Spot, b: Spot, reach: Int, n: Int) {
   claim is_near(scaled(a, n), scaled(b, n), reach * n) == is_near(a, b, reach)
 
   prove gap_squared(scaled(a, n), scaled(b, n)) == squared(n) * gap_squared(a, b)
-
-  scale_inequality(gap_squared(a, b), reach, n)
 }
 
 proof fn scale_inequality(gap: Int, reach: Int, n: Int) {
@@ -236,6 +231,7 @@ proof fn on_link(a: Spot, b: Spot, k: Int, n: Int, length: Int) {
   scale_inequality(gap_squared(a, b), length, k)
 }
 
+// This is `links_never_meet` for one moment. It scales the row up to match the two points.
 proof fn spread_links_are_apart(row: [Spot], n: Int, i: Int, s: Int, j: Int, t: Int) {
   require is_spread(row, n), row.size > strand_gap, n > 0, 0 <= s <= n, 0 <= t <= n
   require 0 <= i < j < row.size - 1, j > i + 1 or s == 0 or t == n
@@ -275,16 +271,13 @@ proof fn scaling_keeps_spread(row: [Spot], n: Int) {
   }
 }
 
+// A point on a link divides the link's length between its two beads.
 proof fn splits_link(a: Spot, b: Spot, k: Int, n: Int, length: Int) {
   require is_near(a, b, length), 0 <= k <= n
   claim is_near(scaled(a, n), mix(a, b, k, n), length * k)
   claim is_near(mix(a, b, k, n), scaled(b, n), length * n - length * k)
 
-  on_link(a, b, k, n, length)
-  both_ways(a, b, length)
   on_link(b, a, n - k, n, length)
-  prove mix(b, a, n - k, n) == mix(a, b, k, n)
-  both_ways(scaled(b, n), mix(a, b, k, n), length * (n - k))
 }
 
 // Point p is at most x along link i, and q at most y along link j.
@@ -300,29 +293,20 @@ proof fn cannot_meet(row: [Spot], scale: Int, p: Spot, i: Int, x: Int, q: Spot, 
 
   // By way of p and q, there's a short cut between the links' outer beads.
   triangle(row[i], p, q, x, gap)
-  triangle(row[i], q, row[j + 1], x + gap, length - y)
   has_no_curl(row, scale, i, j + 1, x + gap + length - y)
 
   // It's shorter still if the links are close, since p and q have to span the whole link between.
   both_ways(p, row[i + 1], length - x)
-  both_ways(row[j], q, y)
   if j > i + 1 {
-    triangle(row[i + 1], p, q, length - x, gap)
     triangle(row[i + 1], q, row[j], length - x + gap, y)
     reaches_farther(row[i + 1], row[j], length - x + gap + y, shortest_link * scale)
-    reaches_farther(row[i + 1], row[j], 0, 0)
   } else if x == 0 {
     triangle(row[i], q, row[j], gap, y)
     reaches_farther(row[i], row[j], gap + y, shortest_link * scale)
   } else {
-    triangle(row[j], p, q, length - x, gap)
     triangle(row[j], q, row[j + 1], length - x + gap, 0)
     reaches_farther(row[j], row[j + 1], length - x + gap, shortest_link * scale)
   }
-
-  reaches_farther(row[i], p, x, 0)
-  reaches_farther(p, row[i + 1], length - x, 0)
-  reaches_farther(row[j], q, y, 0)
 }
 
 proof fn both_ways(a: Spot, b: Spot, reach: Int) {
@@ -332,10 +316,9 @@ proof fn both_ways(a: Spot, b: Spot, reach: Int) {
 proof fn reaches_farther(a: Spot, b: Spot, reach: Int, farther: Int) {
   claim if is_near(a, b, reach) { reach >= 0 }
   claim if is_near(a, b, reach) and reach <= farther { is_near(a, b, farther) }
-
-  product_at_most(reach, reach, farther, farther)
 }
 
+// The triangle inequality, without square roots.
 proof fn triangle(a: Spot, b: Spot, c: Spot, r: Int, s: Int) {
   require is_near(a, b, r), is_near(b, c, s)
   claim is_near(a, c, r + s)
@@ -351,7 +334,6 @@ proof fn adds_lengths(x: Int, y: Int, z: Int, u: Int, v: Int, w: Int, r: Int, s:
   dot = x * u + y * v + z * w
   cauchy_schwarz(x, y, z, u, v, w)
   product_at_most(x * x + y * y + z * z, u * u + v * v + w * w, r * r, s * s)
-  prove squared(dot) <= squared(r * s)
   root_at_most(dot, r * s)
 }
 

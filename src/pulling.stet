@@ -65,6 +65,10 @@ pub fn frames(taught: Lesson) -> List<Frame> {
 
   var book = List<Frame>()
   for i, rope in taught.pull.snapshots {
+    // So far, there's a page for each snapshot.
+    invariant book.size == i
+      and every k in 0..i { identical(book[k].rope, taught.pull.snapshots[k]) }
+
     // The camera lags behind the rope, so that the knot never outgrows the picture.
     zoom = (F64(i) / F64(last)).powi(2)
     bounds = Bounds { low: wide.low.mix(close.low, zoom), high: wide.high.mix(close.high, zoom) }

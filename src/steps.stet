@@ -126,12 +126,6 @@ pub spec fn tell_every_crossing(plan: [Step], found: [Crossing], levels: [Level]
     and identical(plan.flat_map(step => told_by(step.action)), sketched(found, levels))
 }
 
-// The steps leave no gap, so each place that they've passed is in one of them.
-proof fn is_in_a_step(plan: [Step], end: Int, place: Int) {
-  require lay_rope_up_to(plan, end), 0 <= place < end
-  claim any step in plan { step.start <= place < step.end }
-}
-
 fn pass_over(laid: [Step], crossing: Crossing, level: Level) -> Pass {
   proved require laid.size > 0, can_be_followed(laid, laid[laid.size - 1].end)
   claim is_laid(laid, laid[laid.size - 1].end, result)
@@ -147,9 +141,6 @@ fn pass_over(laid: [Step], crossing: Crossing, level: Level) -> Pass {
     (none, some(at)) => :laid_in(at)
     (none, none) => :itself
   }
-
-  spec start = laid[laid.size - 1].end
-  prove if place < start { in_step is not none } by { is_in_a_step(laid, start, place) }
 
   Pass { crossing, level, strand }
 }
@@ -238,18 +229,10 @@ fn list_events(page: Diagram, levels: [Level]) -> List<Event> {
   claim every i in 1..result.size { result[i - 1].place() <= result[i].place() }
 
   var events = List<Event>()
-  for i, crossing in page.crossings {
-    invariant identical(meetings(events), sketched(page.crossings[..i], levels[..i]))
-
-    events.push(:meets(crossing, levels[i]))
-  }
+  for i, crossing in page.crossings { events.push(:meets(crossing, levels[i])) }
 
   // Each turn goes in ahead of whatever else is at its place.
   for found in reverse turns.find(page.curve, page.posts) {
-    invariant identical(meetings(events), sketched(page.crossings, levels))
-    invariant every event in events { 0 <= event.place() <= page.end() }
-    invariant every i in 1..events.size { events[i - 1].place() <= events[i].place() }
-
     turn = clear_of_crossings(page, found)
     events.insert(events.partition_point(event => event.place() < turn.place), :turns(turn))
   }

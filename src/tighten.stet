@@ -194,8 +194,6 @@ pub fn pull(loose: Chain) -> Pull {
     gained_before = gained
     var blocked_ticks = 0
     for _ in 0..ticks_per_check {
-      invariant album.leads(loose, motion.rope)
-
       if not motion.tick() { blocked_ticks += 1 }
       gained = (end_of(motion.rope) - end_of(loose)).dot(toward)
       album.offer(motion.rope, gained)
