@@ -1,4 +1,5 @@
 import vectors { vec2, vec3 }
+import ./samples
 
 fn path_of(points: [(Int, Int)]) -> List<Point> {
   points.map(((x, y)) => vec3(F64(x), F64(y), 0.0))
@@ -25,4 +26,32 @@ test "strands that must cross do so an odd number of times" (across: [u8; 4], do
   points.push((1, 5))
 
   expect find(path_of(points)).size % 2 == 1
+}
+
+// A slow model, which solves for where each pair of links meets. It returns the two places.
+fn try_every_pair(path: [Point]) -> List<(F64, F64)> {
+  var found = List<(F64, F64)>()
+  for j in 2..path.size - 1 {
+    for i in 0..j - 1 {
+      offset = (path[j] - path[i]).xy()
+      (first, second) = ((path[i + 1] - path[i]).xy(), (path[j + 1] - path[j]).xy())
+      (s, t) =
+        (offset.cross(second) / first.cross(second), offset.cross(first) / first.cross(second))
+      if 0.0 <= s < 1.0 and 0.0 <= t < 1.0 { found.push((F64(i) + s, F64(j) + t)) }
+    }
+  }
+
+  found.sorted_by(((_, later)) => later)
+}
+
+test "finds the same crossings as trying every pair of links" (seed: u32, size: u8) {
+  // Longer links than a diagram's keep the model quick.
+  points = samples.scribble(seed, 2 + size % 10).points.map(point => Point.of(point * 10.0, 0.0))
+  path = polyline.smooth_through(points, 25.0)
+  (found, expected) = (find(path), try_every_pair(path))
+  expect found.size == expected.size
+  for i, (earlier, later) in expected {
+    expect (F64(found[i].earlier) / 1000.0 - earlier).abs() < 0.01
+    expect (F64(found[i].later) / 1000.0 - later).abs() < 0.01
+  }
 }

@@ -70,7 +70,9 @@ fn no_room_at(page: Diagram, point: Vec2<F64>, thickness: F64) -> Refusal {
 }
 
 fn with_thickness(page: Diagram, route: [Visit], thickness: F64) -> Layout {
-  claim if succeeds { follows(result.rope, route) }
+  claim if succeeds {
+    follows(result.rope, route) and result.rope.posts.size == page.posts.size
+  }
 
   lifted = List.filled_by(page.curve.size, i => {
     Point.of(page.curve[i].xy() / thickness, height_at(route, i * places_per_link))
@@ -100,7 +102,9 @@ fn with_thickness(page: Diagram, route: [Visit], thickness: F64) -> Layout {
 }
 
 pub fn lay_out(page: Diagram, route: [Visit]) -> Layout {
-  claim if succeeds { follows(result.rope, route) }
+  claim if succeeds {
+    follows(result.rope, route) and result.rope.posts.size == page.posts.size
+  }
 
   var thickness = thickest
   while thickness > thinnest {

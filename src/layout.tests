@@ -1,3 +1,4 @@
+import vectors { vec2 }
 import ./samples
 
 fn refusal_of(text: Str) -> Text {
@@ -37,4 +38,52 @@ test "a sketch with no room for rope is refused, with the spot" {
   expect refusal_of("rope 0,0 100,0 0,0.1")
     == "the rope is too crowded, or bends too sharply, near 0,0"
   expect refusal_of("rope 0,0 3,0\npost 1000,0 radius 1") == "the rope is too short to tie"
+}
+
+test "a chain that meets the crossings in another order doesn't follow the sketch" {
+  drawn = sketch.parse(samples.overhand)
+  var route = weave.visits(Diagram.of(drawn).crossings, drawn.levels)
+  rope = samples.laid_out(drawn).rope
+  expect follows(rope, route)
+  expect not follows(rope, route[..5])
+
+  route.swap(0, 2)
+  expect not follows(rope, route)
+}
+
+test "a sketch whose crossings no rope can copy is refused, and not tied as some other knot" {
+  text = """
+    rope 0,0 30,0 60,0 90,1 120,3 150,4 180,7 209,15 222,42 240,66 263,85 289,100 318,109 347,111
+    rope 377,108 399,129 395,159 368,171 344,152 349,122 377,112 400,132 393,161 365,170 343,149
+    crossings under under under
+    """
+  expect refusal_of(text) == "the rope only grazes itself somewhere, so its crossings are unclear"
+}
+
+// This checks the layout without `follows`, which doesn't look at posts or notice a mirror image.
+test "the loose rope and the posts are where the sketch has them" (seed: u32, size: u8) {
+  var drawn = samples.scribble(seed, 2 + size % 5)
+  drawn.posts.push(Post { center: vec2(-20.0, 30.0), radius: 7.0 })
+  drawn.levels =
+    List.filled_by(Diagram.of(drawn).crossings.size, i => drawn.levels.get(i) else :over)
+  laid = samples.laid_out(drawn) catch Refusal(_) { return }
+
+  // In the sketch's units.
+  source = diagram.Bounds.of(drawn.points, drawn.posts)
+  diameter = laid.thickness / page_size * source.longer_side()
+  rope = beads.to_points(laid.rope.beads).map(point => source.low + point.xy() * diameter)
+
+  // The rope passes each point in turn.
+  var passed = 0
+  for point in drawn.points {
+    passed += rope[passed..].find_where(
+      bead => (bead - point).length() < 0.5 * diameter + 0.005 * source.longer_side()
+    ) else panic("a point is missed")
+  }
+
+  expect laid.rope.posts.size == drawn.posts.size
+  for i, post in laid.rope.posts.map(post => beads.to_post(post)) {
+    expect (source.low + post.center * diameter - drawn.posts[i].center).length() < 0.001
+    expect (post.radius * diameter - drawn.posts[i].radius).abs() < 0.001
+  }
 }

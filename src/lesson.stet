@@ -32,11 +32,13 @@ claim every outcome: Outcome {
 }
 
 pub fn Lesson.of(drawn: Sketch) -> Lesson {
-  // The steps and the loose rope both have the sketch's own crossings, overs and unders.
+  // The steps and the loose rope both have the sketch's own crossings, overs and unders, and no
+  // post is left out.
   claim if succeeds and Diagram.of(drawn) returns page {
     steps.can_be_followed(result.steps, page.end())
       and steps.tell_every_crossing(result.steps, page.crossings, drawn.levels)
       and layout.follows(result.loose.rope, weave.visits(page.crossings, drawn.levels))
+      and result.loose.rope.posts.size == drawn.posts.size
   }
 
   claim if succeeds {

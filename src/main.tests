@@ -22,6 +22,10 @@ test "a bad sketch exits with 1, and a missing one with 2" with scenarios {
       stderr: "knot: the rope needs at least two different points\n",
     }
 
+    scenarios.write_file("latin", [u8(0xe9)])
+    expect run_command("steps latin")
+      == CommandResult { exit_code: 1, stderr: "knot: the sketch isn't UTF-8 text\n" }
+
     expect run_command("crossings x")
       == CommandResult { exit_code: 2, stderr: "knot: \"x\": no such file or folder\n" }
   })
