@@ -30,7 +30,7 @@ test "one caption is on show at every moment, in order" {
 
 // Checks that a scene shows this rope, with each thing painted after whatever it hides. In
 // the threading, the moving end's whipping passes over every bead.
-fn expect_nearest_on_top(scene: Str, rope: Chain, tilt: F64, is_threading: Bool = false) {
+fn expect_nearest_on_top(scene: Str, rope: Chain, tilt: F64, gap: Int, is_threading: Bool = false) {
   painted = viewer.marks(scene)
   points = beads.to_points(rope.beads)
   dots = points.map(point => Dot.of(point, tilt))
@@ -62,7 +62,7 @@ fn expect_nearest_on_top(scene: Str, rope: Chain, tilt: F64, is_threading: Bool 
   }
 
   for i, a in dots {
-    for j in i + 4..dots.size {
+    for j in i + gap..dots.size {
       (x, y) = (a.x - dots[j].x, a.y - dots[j].y)
       if x * x + y * y >= 106 * 106 { continue }
       (farther, nearer) = if nearness[i] <= nearness[j] { (i, j) } else { (j, i) }
@@ -76,20 +76,21 @@ fn expect_nearest_on_top(scene: Str, rope: Chain, tilt: F64, is_threading: Bool 
     }) else panic("a post isn't drawn")
 
     for i, point in points {
-      if tilt == 0.0 or (point.x - post.center.x).abs() >= post.radius { continue }
+      if tilt == 0.0 or (point.x - post.center.x).abs() >= post.radius + 0.3 { continue }
       expect if point.y > post.center.y { at < started[i] } else { finished[i] < at }
     }
   }
 }
 
-fn expect_every_scene_right(taught: Lesson, svg: Str) {
+// Beads that are `gap` links apart, or more, are taken to be different strands.
+fn expect_every_scene_right(taught: Lesson, svg: Str, gap: Int = 4) {
   scenes = viewer.scenes(svg)
   book = pulling.frames(taught)
   expect scenes.size == 1 + book.size
 
-  expect_nearest_on_top(scenes[0], taught.loose.rope, 0.0, is_threading: true)
+  expect_nearest_on_top(scenes[0], taught.loose.rope, 0.0, gap, is_threading: true)
   for i, frame in book {
-    expect_nearest_on_top(scenes[i + 1], frame.rope, frame.camera.tilt)
+    expect_nearest_on_top(scenes[i + 1], frame.rope, frame.camera.tilt, gap)
   }
 }
 
@@ -98,6 +99,48 @@ test "in every scene, the nearer of two strands, or of a strand and a post, is o
   text = each(samples.overhand, samples.figure_eight, samples.bowline, samples.clove_hitch)
   taught = Lesson.of(sketch.parse(text))
   expect_every_scene_right(taught, render(taught))
+}
+
+// In each of these, the rope behind the post was once painted over it while the view tilted.
+test "a thin post hides the rope that's wound behind it" {
+  set_time_limit(120s)
+  text = each(
+    """
+      rope 0,0 30,0 60,0 87,13 110,-7 100,-36 86,-62 94,-91 87,-120 111,-138 137,-124 144,-94
+      rope 127,-70 97,-75 70,-89 48,-109 32,-134 23,-163 19,-193 22,-222 31,-251 46,-277
+      post 115,-106 radius 1
+      post 191,-98 radius 1
+      crossings under
+      """,
+    """
+      rope 0,0 30,0 60,0 90,0 120,0 150,3 167,27 160,56 134,70 106,59 96,30 102,1 121,-22 149,-32
+      rope 151,-62 124,-76 101,-56 110,-28 140,-24
+      post 139,31 radius 1
+      crossings under under
+      """,
+  )
+  taught = Lesson.of(sketch.parse(text))
+  expect_every_scene_right(taught, render(taught))
+}
+
+// Here each part of the turn overlaps the next, so no order is right for all of them and the post.
+test "so does one that the rope climbs steeply round" {
+  set_time_limit(120s)
+  text = """
+    rope 0,0 29,-7 56,-20 79,-40 97,-64 109,-91 111,-121 105,-151 90,-177 68,-197 40,-209 11,-213
+    rope -18,-220 -46,-232 -72,-246 -96,-264 -125,-255 -133,-226 -114,-203 -84,-205 -69,-231 -59,-259 -29,-263 -12,-238
+    post -105,-160 radius 4
+    post 76,-229 radius 10
+    post 91,-16 radius 1
+    post 65,-94 radius 4
+    post 97,-1 radius 4
+    post -7,-300 radius 4
+    post 17,-281 radius 10
+    post -156,-192 radius 10
+    crossings under
+    """
+  taught = Lesson.of(sketch.parse(text))
+  expect_every_scene_right(taught, render(taught), gap: 8)
 }
 
 // Returns the number and the words of the caption in a still.

@@ -5,8 +5,20 @@ import ./chain
 import ./polyline { Point }
 import ./sketch { Post }
 
-// Beads that are nearer than this in a picture may paint on each other.
-const paint_reach = 1.4
+// How near a bead has to be in a picture to another bead, or to a post's side, for it to matter
+// which is painted first. It never matters for beads that are fewer than `gap` links apart.
+data Reach { bead: F64, post: F64, gap: Size = chain.strand_gap }
+
+// The first leaves plenty of room. But round a thin post, that can ask for the impossible: the rope
+// behind is painted over the rope in front, which is painted over the post. So the others ask for
+// less and less, and the last treats most of a turn round the post as one strand.
+const reaches = [
+  Reach { bead: 1.4, post: 0.7 },
+  Reach { bead: 1.2, post: 0.6 },
+  Reach { bead: 1.1, post: 0.5 },
+  Reach { bead: 1.1, post: 0.35 },
+  Reach { bead: 1.1, post: 0.35, gap: 8 },
+]
 
 // Returns where a point appears when the camera has tilted from overhead toward the bottom of the
 // page, by an angle in radians. The result's z grows toward the camera.
@@ -19,9 +31,9 @@ pub fn project(point: Point, tilt: F64) -> Point {
 pub data Layers { beads: List<Int>, posts: List<Int> }
 
 // Returns each pair of overlapping beads as (farther, nearer), from the back to the front.
-fn find_overlaps(seen: [Point]) -> List<(Int, Int)> {
+fn find_overlaps(seen: [Point], reach: Reach) -> List<(Int, Int)> {
   flat = seen.map(point => Point.of(point.xy(), 0.0))
-  var pairs = polyline.close_pairs(flat, paint_reach, chain.strand_gap)
+  var pairs = polyline.close_pairs(flat, reach.bead, reach.gap)
     .map(((i, j)) => if seen[i].z <= seen[j].z { (i, j) } else { (j, i) })
   pairs.sort_by(((_, nearer)) => (seen[nearer].z, nearer))
   pairs
@@ -32,8 +44,8 @@ fn raise_nearer_beads(edit layers: [Int], overlaps: [(Int, Int)]) {
 }
 
 // Keeps each bead as low as it can be, so that long stretches of rope share a layer.
-pub fn stack(points: [Point], posts: [Post], tilt: F64) -> Layers {
-  overlaps = find_overlaps(points.map(point => project(point, tilt)))
+fn stack_within(points: [Point], posts: [Post], tilt: F64, reach: Reach) -> Layers {
+  overlaps = find_overlaps(points.map(point => project(point, tilt)), reach)
   var layers = Layers { beads: List.filled(points.size, 0), posts: List.filled(posts.size, -1) }
   raise_nearer_beads(edit layers.beads, overlaps)
   if tilt == 0.0 { return layers }
@@ -44,7 +56,7 @@ pub fn stack(points: [Point], posts: [Post], tilt: F64) -> Layers {
     post = posts[number]
     var in_front = List<Int>()
     for i, point in points {
-      if (point.x - post.center.x).abs() >= post.radius + paint_reach / 2.0 { continue }
+      if (point.x - post.center.x).abs() >= post.radius + reach.post { continue }
       if point.y > post.center.y { in_front.push(i) } else { level = max(level, layers.beads[i]) }
     }
 
@@ -55,4 +67,26 @@ pub fn stack(points: [Point], posts: [Post], tilt: F64) -> Layers {
   }
 
   layers
+}
+
+// Whether every post is painted after the rope that runs behind it, apart from a mere fringe.
+fn posts_hide_rope(layers: Layers, points: [Point], posts: [Post]) -> Bool {
+  for number, post in posts {
+    for i, point in points {
+      is_behind = (point.x - post.center.x).abs() < post.radius + 0.3 and point.y <= post.center.y
+      if is_behind and layers.beads[i] >= layers.posts[number] { return false }
+    }
+  }
+
+  true
+}
+
+// Uses the widest reach that lets each post hide the rope behind it.
+pub fn stack(points: [Point], posts: [Post], tilt: F64) -> Layers {
+  for reach in reaches[..reaches.size - 1] {
+    layers = stack_within(points, posts, tilt, reach)
+    if tilt == 0.0 or posts_hide_rope(layers, points, posts) { return layers }
+  }
+
+  stack_within(points, posts, tilt, reaches[reaches.size - 1])
 }
