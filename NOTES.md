@@ -4,6 +4,7 @@
 - SPEC.md doesn't say how a sketch is written. It's a text file of points, with one word for each crossing: what the moving end does when it meets rope that's already there.
 - A post is taken to stand upright, so it's a circle in the sketch, and rope goes round it but never over it. A spar that lies on the page can't be sketched.
 - SPEC.md doesn't mention friction, and the rope has none. So a bowline's big loop closes onto its post, where a real one would keep its size, and a bowline with no post closes altogether.
+- Rule 5 has one known exception. A post is painted in one piece, so if rope spirals steeply up a thin one, no order may be right. Then the parts of one turn are painted in any order, and if that isn't enough, the rope behind covers the edge of the post for a few frames of the tilt. Is that worth drawing posts in slices?
 
 ## What must always hold
 1. The rope visits every crossing exactly twice, once over and once under, the way I said.
