@@ -249,18 +249,19 @@ pub proof fn strands_never_meet(
   apart_is_far(before[i], before[j])
 }
 
-// From a point within a post's circle, a step of 0.28 diameters along each axis doesn't get half a
-// diameter beyond it.
+// From a point within a circle, a step of 0.28 diameters along each axis doesn't get 0.49 diameters
+// beyond it.
 proof fn stays_beside_post(x: Int, y: Int, step_x: Int, step_y: Int, radius: Int) {
   require radius >= 0, x * x + y * y <= radius * radius
   require step_x.abs() <= 28_000, step_y.abs() <= 28_000
-  claim squared(x + step_x) + squared(y + step_y) < squared(radius + diameter / 2)
+  claim squared(x + step_x) + squared(y + step_y) < squared(radius + 49_000)
 
   prove squared(x.abs() - y.abs()) >= 0
   prove 2 * (x.abs() + y.abs()) <= 3 * radius
 }
 
-// At no moment of a chain's history is the middle of the rope inside a post.
+// At no moment of a chain's history is the middle of the rope within a hundredth of a diameter of a
+// post. That margin covers the points that lie between whole numbers.
 pub proof fn rope_never_enters_post(
   rope: Chain,
   move: Int,
@@ -271,13 +272,15 @@ pub proof fn rope_never_enters_post(
 ) {
   require 1 <= move < rope.history.size, rope.posts.has(post)
   require is_swept(point, rope.history[move - 1], rope.history[move], bead, neighbor)
-  claim squared(point.x - post.x) + squared(point.y - post.y) > squared(post.radius)
+  claim squared(point.x - post.x) + squared(point.y - post.y)
+    > squared(post.radius + diameter / 100)
 
   (before, after) = (rope.history[move - 1], rope.history[move])
   sweeps_little(point, before, after, bead, neighbor)
   center = before[bead]
   (x, y) = (point.x - post.x, point.y - post.y)
-  if x * x + y * y <= post.radius * post.radius {
-    stays_beside_post(x, y, center.x - point.x, center.y - point.y, post.radius)
+  radius = post.radius + diameter / 100
+  if x * x + y * y <= radius * radius {
+    stays_beside_post(x, y, center.x - point.x, center.y - point.y, radius)
   }
 }
