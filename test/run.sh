@@ -34,6 +34,8 @@ cmp out hitch.svg
 
 expect_exit 1 "$PROGRAM" lesson hitch -o hitch
 expect_text hitch 'crossings under'
+expect_exit 1 "$PROGRAM" lesson - -o hitch < hitch
+expect_text hitch 'crossings under'
 
 expect_exit 2 "$PROGRAM" crossings missing
 expect_text err 'no such file or folder'
