@@ -72,6 +72,20 @@ test "the map is never saved over the sketch either" with scenarios {
   })
 }
 
+test "however the sketch is given, a picture replaces any file but the sketch" with scenarios {
+  with_tool(() => {
+    text = "rope 0,0 9,0\n"
+    command = "{each("lesson", "map")} {each("line", "./line", "-")}"
+    expect run_command("{command} -o {each("line", "./line")}", input: text)
+      == CommandResult { exit_code: 1, stderr: "knot: the picture would overwrite the sketch\n" }
+    expect scenarios.read_file("line") == text
+
+    scenarios.write_file("out.svg", each("", "<svg/>", "x".repeat(text.size)))
+    expect run_command("{command} -o out.svg", input: text) == CommandResult {}
+    expect scenarios.read_file("out.svg") == run_command(command, input: text).stdout
+  })
+}
+
 test "a title can't add markup to the picture" with scenarios {
   with_tool(() => {
     svg = run_command("lesson -", input: "title <script>&\nrope 0,0 9,0").stdout
