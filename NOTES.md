@@ -24,4 +24,4 @@
 - As with real rope, a loop can slip off over an end that was sketched inside it.
 - The last caption says whether the knot came snug, the rope came straight, or it jammed.
 - The animation repeats. A viewer that can't animate shows the loose knot.
-- A picture is never saved over its own sketch.
+- A picture is never saved over its own sketch, or an exact copy of it, even if the sketch came on standard input.

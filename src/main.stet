@@ -7,7 +7,7 @@ import ./diagram { Diagram }
 import ./film
 import ./lesson { Lesson }
 import ./map
-import ./sketch { Refusal }
+import ./sketch { Refusal, Sketch }
 
 // Turns a sketch of a knot into a lesson on how to tie it.
 data Options { command: Command }
@@ -25,29 +25,38 @@ data Output {
 Options is cli.Cli { command as "COMMAND" }
 Output is cli.Cli { out as "-o --out FILE" }
 
-fn read_sketch(file: cli.FileOrDash) -> sketch.Sketch {
+fn read_text(file: cli.FileOrDash) -> Text {
   bytes = io.reader_or_stdin(file.path()).read_all()
-  sketch.parse(bytes.utf8() else fail Refusal { message: "the sketch isn't UTF-8 text" })
+  bytes.into_text() else fail Refusal { message: "the sketch isn't UTF-8 text" }
 }
 
-fn deliver(svg: Str, sketch_file: cli.FileOrDash, output: Output) {
+fn read_sketch(file: cli.FileOrDash) -> Sketch { sketch.parse(read_text(file)) }
+
+fn holds(path: Path, text: Str) -> Bool {
+  stat = io.stat(path) else return false
+  stat.kind is :file and stat.size == text.size and io.read(path) == text.bytes
+}
+
+fn make_picture<E>(file: cli.FileOrDash, output: Output, render: fn(Sketch) -> Text fails E) {
+  text = read_text(file)
+  drawn = sketch.parse(text)
+
+  // This goes by what the file holds, because a sketch on standard input has no path to compare.
   out = output.out?.path()
-  if out is some(target)
-      and sketch_file.path() is some(source)
-      and io.is_same_file(source, target) {
+  if out is some(target) and holds(target, text) {
     fail Refusal { message: "the picture would overwrite the sketch" }
   }
 
+  svg = render(drawn)
   io.save_or_print(out, add => add(svg))
 }
 
 fn run(options: Options) {
   match options.command {
-    :lesson(file, output) => deliver(film.render(Lesson.of(read_sketch(file))), file, output)
+    :lesson(file, output) => make_picture(file, output, drawn => film.render(Lesson.of(drawn)))
     :steps(file) => io.write_stdout(captions.numbered(Lesson.of(read_sketch(file)).captions))
     :map(file, output) => {
-      drawn = read_sketch(file)
-      deliver(map.render(drawn.title, Diagram.of(drawn)), file, output)
+      make_picture(file, output, drawn => map.render(drawn.title, Diagram.of(drawn)))
     }
     :crossings(file) => io.write_stdout(Diagram.of(read_sketch(file)).list_crossings())
   }
