@@ -55,3 +55,11 @@ test "finds the same crossings as trying every pair of links" (seed: u32, size: 
     expect (F64(found[i].later) / 1000.0 - later).abs() < 0.01
   }
 }
+
+// The rope's link 216 meets link 144 just before link 111, in the same thousandth of its length.
+test "crossings that are a hair apart are still listed in the order that they're made" {
+  points = samples.scribble(2036192546, 11).points.map(point => Point.of(point * 10.0, 0.0))
+  found = find(polyline.smooth_through(points, 25.0)).last_items(2)
+  expect found.map(crossing => (crossing.earlier, crossing.later))
+    == [(144451, 216290), (111520, 216290)]
+}
