@@ -63,3 +63,12 @@ test "crossings that are a hair apart are still listed in the order that they're
   expect found.map(crossing => (crossing.earlier, crossing.later))
     == [(144451, 216290), (111520, 216290)]
 }
+
+// An X, and then a strand that passes a hair from its middle, on either side and either way.
+test "a strand that nearly hits a crossing meets its two strands in order" (offset: u8) {
+  (y, side) = (each(1.0, -1.0) * (1.0 + F64(offset)) / 1000.0, each(900.0, -900.0))
+  x = path_of([(-100, -100), (100, 100), (100, -100), (-100, 100), (0, 2000)])
+  path = x + [vec3(side, y, 0.0), vec3(-0.7 * side, y, 0.0)]
+  expect find(path).map(crossing => crossing.earlier / places_per_link)
+    == try_every_pair(path).map(((earlier, _)) => earlier.to_int_clamped(0, path.size))
+}
