@@ -30,8 +30,9 @@ fn place_on(link: Int, fraction: F64) -> Int {
   link * places_per_link + (fraction * F64(places_per_link)).to_int_clamped(0, places_per_link - 1)
 }
 
-// Returns the crossing of the links that start at i and at j, if there is one.
-fn crossing_of(path: [Point], i: Int, j: Int) -> Crossing? {
+// Returns the crossing of the links that start at i and at j, if there is one, and exactly how far
+// it is along link j.
+fn crossing_of(path: [Point], i: Int, j: Int) -> (Crossing, F64)? {
   (a, b, c, d) = (snap(path[i]), snap(path[i + 1]), snap(path[j]), snap(path[j + 1]))
   (first, second) = (b - a, d - c)
   heads_right = is_right_of(first, d - a, 1.0)
@@ -40,12 +41,14 @@ fn crossing_of(path: [Point], i: Int, j: Int) -> Crossing? {
 
   along_first = (c - a).cross(second) / first.cross(second)
   along_second = (c - a).cross(first) / first.cross(second)
-  Crossing {
+  crossing = Crossing {
     earlier: place_on(i, along_first),
     later: place_on(j, along_second),
     point: path[i].mix(path[i + 1], along_first).xy(),
     heads_right,
   }
+
+  (crossing, along_second)
 }
 
 // Whether the crossings are on a path of this many points, in the order that its end makes them.
@@ -61,11 +64,13 @@ pub fn find(path: [Point]) -> List<Crossing> {
 
   shadow = path.map(point => Point.of(point.xy(), 0.0))
   reach = 2.1 * polyline.longest_link(shadow)
-  var found = List<Crossing>()
+  var hits = List<(Crossing, F64)>()
   for (i, j) in polyline.close_pairs(shadow, reach, 2) {
-    if j + 1 < path.size and crossing_of(path, i, j) is some(crossing) { found.push(crossing) }
+    if j + 1 < path.size and crossing_of(path, i, j) is some(hit) { hits.push(hit) }
   }
 
+  // Places are rounded, so the exact distance settles a tie. The second sort is stable.
+  var found = hits.sorted_by(((_, along)) => along).map(((crossing, _)) => crossing)
   found.sort_by(crossing => crossing.later)
   found
 }
