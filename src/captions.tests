@@ -126,3 +126,13 @@ test "a turn is only made again if it's round the same post, the same way" {
   expect going_round(laid, Turn { ..turn, is_clockwise: false }, 2)
     == "Take the end counterclockwise round post 1."
 }
+
+test "two turns that are close together are told in the rope's order, and not the posts'" {
+  text = """
+    rope -589,0 -60,0 -30,0 0,0 8,3 11,10 9,18 2,22 -13,24 -22,29 -24,38 -20,46 -11,50 4,50
+    post -11,36 radius 3
+    post 0,11 radius 3
+    """
+  expect captions_of(text)[1..]
+    == ["Take the end clockwise round post 2.", "Take the end counterclockwise round post 1."]
+}
