@@ -1,3 +1,6 @@
+import math { pi }
+import random
+import vectors { vec2 }
 import ./samples
 
 test "an overhand knot is a loop, and a tuck through it" {
@@ -54,4 +57,31 @@ test "the end is said to enter a loop just when it ends up inside" (seed: u32) {
 
     expect closed.is_entered_at(pass.crossing) == is_inside
   }
+}
+
+// The rope zigzags down the page, with a post inside each bend. A far-off post sets the scale, and
+// so how close together the turns are.
+test "turns are told in the order that they're made, however the posts are listed" (seed: u32) {
+  var rng = random.new(seed)
+  count = 2 + rng.below(4)
+  var drawn = sketch.parse("rope -60,-10 -30,-10\npost {100 + rng.below(900)},0 radius 1")
+  for bend in 0..count {
+    side = if bend % 2 == 0 { 1.0 } else { -1.0 }
+    center = vec2(side * 15.0, 20.0 * F64(bend))
+    drawn.posts.push(sketch.Post { center, radius: 2.0 })
+    for k in 0..=4 {
+      angle = F64(k) * pi / 4.0
+      drawn.points.push(center + vec2(side * angle.sin(), -angle.cos()) * 10.0)
+    }
+  }
+
+  drawn.points.push(vec2(0.0, 20.0 * F64(count) - 10.0))
+  expected = drawn.posts[1..].map(post => post.center)
+  rng.shuffle(edit drawn.posts)
+
+  told = divide(Diagram.of(drawn), []).filter_map(step => {
+    if step.action is :go_round(turn) { drawn.posts[turn.post].center } else { none }
+  })
+
+  expect told == expected
 }
