@@ -231,7 +231,8 @@ fn list_events(page: Diagram, levels: [Level]) -> List<Event> {
   var events = List<Event>()
   for i, crossing in page.crossings { events.push(:meets(crossing, levels[i])) }
 
-  // Each turn goes in ahead of whatever else is at its place.
+  // Each turn goes in ahead of whatever else is at its place, so turns that were moved to the same
+  // place keep their order.
   for found in reverse turns.find(page.curve, page.posts) {
     turn = clear_of_crossings(page, found)
     events.insert(events.partition_point(event => event.place() < turn.place), :turns(turn))

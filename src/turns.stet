@@ -10,6 +10,7 @@ const first_turn = 0.7 * tau
 
 pub data Turn { post: Int, place: Int, is_clockwise: Bool }
 
+// Returns the turns in the order that they're made.
 pub fn find(curve: [Point], posts: [Post]) -> List<Turn> {
   var found = List<Turn>()
   for number, post in posts {
@@ -32,5 +33,6 @@ pub fn find(curve: [Point], posts: [Post]) -> List<Turn> {
     }
   }
 
+  found.sort_by(turn => turn.place)
   found
 }
