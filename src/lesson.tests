@@ -35,3 +35,10 @@ test "the last caption is true of the rope that the pull ends with" {
     slack > 10.0 or is_held
   }
 }
+
+// The second post is so near that the rope has to be thin. The first is in its way as it
+// straightens.
+test "a long, thin rope is pulled until it reaches the post that holds it" {
+  text = "rope 0,0 500,-40 1000,0\npost 500,-5 radius 5\npost 500,-53 radius 10"
+  expect last_caption(text).contains("snug")
+}
