@@ -1,5 +1,5 @@
 import math { tau }
-import vectors { vec2 }
+import vectors { vec2, vec3 }
 import ./diagram { Diagram }
 import ./layout
 import ./samples
@@ -140,4 +140,31 @@ test "a braid round a post pulls snug" {
   pulled = pull(loose)
   expect pulled.outcome == :snug
   expect 2.5 < turns_round(beads.to_post(loose.posts[0]), final_points(pulled)) < 3.5
+}
+
+// How far a stretch of rope strays from the line through its ends.
+fn sag(points: [Point]) -> F64 {
+  line = (points[points.size - 1] - points[0]).normalize_or_zero()
+  points.map(point => (point - points[0]).cross(line).length()).max_by(it => it) else panic("empty")
+}
+
+test "however long and gentle a bow is, the pull takes it out" {
+  set_time_limit(120s)
+  (length, height) = (each(20.0, 80.0, 250.0, 600.0), each(0.004, 0.02, 0.1))
+  corners = [vec3(0.0, 0.0, 0.0), vec3(0.5, height, 0.0), vec3(1.0, 0.0, 0.0)]
+  points = polyline.smooth_through(corners.map(corner => corner * length), beads.spacing)
+  pulled = pull(Chain(beads.from_points(points), []))
+  expect pulled.outcome == :straight and sag(final_points(pulled)) < 0.5
+}
+
+test "the rope on each side of a snug knot is taut, however long it is" {
+  set_time_limit(120s)
+  var drawn = sketch.parse(samples.overhand)
+  reach = each(300.0, 2500.0)
+  drawn.points.insert(0, vec2(-reach, 250.0))
+  drawn.points.extend([vec2(500.0 + reach, 105.0), vec2(500.0 + 1.5 * reach, reach)])
+  pulled = pull(samples.laid_out(drawn).rope)
+  points = final_points(pulled)
+  expect sag(points[..pulled.pressed[0]]) < 0.5
+  expect sag(points[pulled.pressed[pulled.pressed.size - 1]..]) < 0.5
 }
