@@ -21,7 +21,11 @@ const post_stiffness = 0.6
 const free_momentum = 0.985
 const pressed_momentum = 0.7
 
-// The rope is snug when its end gains less than this much in this many ticks.
+// Tension hardly moves a long, gentle bow, so that's also drawn straight toward the line between
+// its ends. Any stronger, with `free_momentum`, and it would swing past the line.
+const straightening = 6e-5
+
+// The pull is over when neither the end nor the widest bow gains this much in this many ticks.
 const least_gain = 0.1
 const ticks_per_check = 200
 
@@ -72,6 +76,26 @@ fn pushes_on(points: [Point], posts: [Post], reach: F64 = cushion) -> List<Point
   }
 
   pushes
+}
+
+// Returns the way from each bead to where it would be if its stretch of rope were taut. A stretch
+// runs between beads that are held or pressed. One that still curls is left to tension, so it gets
+// zeros.
+fn bows(points: [Point], pushes: [Point?]) -> List<Point> {
+  var offsets = List.filled(points.size, Point.zero()), from = 0
+  for to in 1..points.size {
+    if pushes[to] is none and to < points.size - 1 { continue }
+    links = F64(to - from)
+    if (points[to] - points[from]).length() > 0.8 * links * beads.spacing {
+      for i in from + 1..to {
+        offsets[i] = points[from].mix(points[to], F64(i - from) / links) - points[i]
+      }
+    }
+
+    from = to
+  }
+
+  offsets
 }
 
 // Returns a point of a smooth curve through the path, where path[i] is at position i. Beyond the
@@ -130,12 +154,13 @@ fn Motion.tick(edit self) -> Bool {
 
   points = beads.to_points(@rope.beads)
   pushes = pushes_on(points, @posts)
+  offsets = bows(points, pushes)
   last = points.size - 1
   for i in 1..last {
     tug = (points[i - 1].mix(points[i + 1], 0.5) - points[i]) * tension
     @velocities[i] = match pushes[i] {
       some(push) => @velocities[i] * pressed_momentum + tug + push
-      none => @velocities[i] * free_momentum + tug
+      none => @velocities[i] * free_momentum + tug + offsets[i] * straightening
     }
   }
 
@@ -150,6 +175,13 @@ fn Motion.tick(edit self) -> Bool {
   }
 
   false
+}
+
+fn Motion.widest_bow(self) -> F64 {
+  points = beads.to_points(@rope.beads)
+  var widest = 0.0
+  for offset in bows(points, pushes_on(points, @posts)) { widest = max(widest, offset.length()) }
+  widest
 }
 
 // Keeps evenly spaced snapshots of a pull whose length isn't known in advance.
@@ -185,13 +217,13 @@ pub fn pull(loose: Chain) -> Pull {
   velocities = List.filled(loose.beads.size, Point.zero())
   var motion = Motion { rope: loose, posts, toward, velocities }
   var album = Album { snapshots: [loose] }
-  var gained = 0.0, is_jammed = false
+  var gained = 0.0, most_gained = 0.0, bow = motion.widest_bow(), is_jammed = false
 
-  // The standing end is held, so the other can't gain forever, and this loop ends.
+  // The standing end is held, so the other can't gain forever. Nor can a bow shrink forever, so
+  // this loop ends.
   loop {
     invariant album.leads(loose, motion.rope)
 
-    gained_before = gained
     var blocked_ticks = 0
     for _ in 0..ticks_per_check {
       if not motion.tick() { blocked_ticks += 1 }
@@ -200,7 +232,9 @@ pub fn pull(loose: Chain) -> Pull {
     }
 
     is_jammed = blocked_ticks > ticks_per_check / 2
-    if gained < gained_before + least_gain { break }
+    bow_before = replace(edit bow, motion.widest_bow())
+    if gained < most_gained + least_gain and bow > bow_before - least_gain { break }
+    most_gained = max(most_gained, gained)
   }
 
   var pressed = List<Int>()
