@@ -42,3 +42,7 @@ test "a long, thin rope is pulled until it reaches the post that holds it" {
   text = "rope 0,0 500,-40 1000,0\npost 500,-5 radius 5\npost 500,-53 radius 10"
   expect last_caption(text).contains("snug")
 }
+
+test "a straight rope that merely lies beside a post isn't called a snug knot" {
+  expect last_caption("rope 0,0 100,0\npost -7,0 radius 5").contains("straight")
+}
