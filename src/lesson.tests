@@ -46,3 +46,14 @@ test "a long, thin rope is pulled until it reaches the post that holds it" {
 test "a straight rope that merely lies beside a post isn't called a snug knot" {
   expect last_caption("rope 0,0 100,0\npost -7,0 radius 5").contains("straight")
 }
+
+// The rope is made as thick as the gap allows, so it often all but touches the posts.
+test "a straight rope comes straight, however near the posts are" (gap: u8) {
+  y = 13.0 + F64(gap) / 16.0
+  posts = each(
+    "post {-y},0 radius 10",
+    "post {each(0, 30, 500, 1000)},{y} radius 10",
+    "post 500,{y} radius 10\npost 500,{-y} radius 10",
+  )
+  expect last_caption("rope 0,0 1000,0\n{posts}").contains("straight")
+}
