@@ -22,6 +22,6 @@
 - The rope goes round a post once it has swept 0.7 of a circle about it, and again with each further circle. Posts are numbered in the sketch's order.
 - The standing end is held still. The moving end is pulled the way it points, but swerves round posts and climbs over rope.
 - As with real rope, a loop can slip off over an end that was sketched inside it.
-- The last caption says whether the knot came snug, the rope came straight, or it jammed.
+- The last caption says whether the knot came snug, the rope came straight, or it jammed. A post that bends the rope by less than half its thickness doesn't hold it.
 - The animation repeats. A viewer that can't animate shows the loose knot.
 - A picture is never saved over its own sketch, or an exact copy of it, even if the sketch came on standard input.

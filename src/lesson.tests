@@ -24,8 +24,14 @@ test "the last caption is true of the rope that the pull ends with" {
   points = beads.to_points(taught.pull.tight().beads)
   posts = laid.rope.posts.map(post => beads.to_post(post))
   slack = F64(points.size - 1) * beads.spacing - (points[points.size - 1] - points[0]).length()
-  is_held =
-    points.any(point => posts.any(post => (point.xy() - post.center).length() < post.radius + 0.6))
+
+  // A post holds only rope that it bends by half a diameter or more.
+  chord = points[points.size - 1] - points[0]
+  is_bent = points.any(point => (point - points[0]).cross(chord).length() >= 0.5 * chord.length())
+  is_held = is_bent
+    and points.any(
+      point => posts.any(post => (point.xy() - post.center).length() < post.radius + 0.6)
+    )
 
   // With no post to hold it, even the simplest knot takes up 10 diameters of rope.
   said = taught.captions[taught.steps.size]

@@ -208,6 +208,19 @@ fn Album.offer(edit self, rope: Chain, gained: F64) {
 
 fn end_of(rope: Chain) -> Point { beads.to_points(rope.beads.last_items(1))[0] }
 
+// A straight rope may lie right beside a post, but it doesn't press on it.
+fn pressed_beads(points: [Point], posts: [Post]) -> List<Int> {
+  line = (points[points.size - 1] - points[0]).normalize_or_zero()
+  if points.all(point => (point - points[0]).cross(line).length() < 0.5) { return [] }
+
+  var pressed = List<Int>()
+  for i, push in pushes_on(points, posts) {
+    if push is not none { pressed.push(i) }
+  }
+
+  pressed
+}
+
 pub fn pull(loose: Chain) -> Pull {
   require loose.beads.size > chain.strand_gap
   claim identical(result.snapshots[0], loose)
@@ -237,11 +250,7 @@ pub fn pull(loose: Chain) -> Pull {
     most_gained = max(most_gained, gained)
   }
 
-  var pressed = List<Int>()
-  for i, push in pushes_on(beads.to_points(motion.rope.beads), posts) {
-    if push is not none { pressed.push(i) }
-  }
-
+  pressed = pressed_beads(beads.to_points(motion.rope.beads), posts)
   outcome: Outcome = if is_jammed {
     :jammed
   } else if pressed.is_empty() {
