@@ -63,3 +63,7 @@ test "a straight rope comes straight, however near the posts are" (gap: u8) {
   )
   expect last_caption("rope 0,0 1000,0\n{posts}").contains("straight")
 }
+
+test "an overhand knot holds, even if its end is sketched curving back" {
+  expect last_caption("{samples.overhand}\nrope 560,250 400,380 0,380").contains("snug")
+}
