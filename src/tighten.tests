@@ -168,3 +168,18 @@ test "the rope on each side of a snug knot is taut, however long it is" {
   expect sag(points[..pulled.pressed[0]]) < 0.5
   expect sag(points[pulled.pressed[pulled.pressed.size - 1]..]) < 0.5
 }
+
+// The tail swings round the knot, either way, by up to five twelfths of a circle.
+test "a knot is still the same knot after the pull, wherever its end points" {
+  set_time_limit(120s)
+  (text, expected) = each((samples.overhand, 3.0), (samples.figure_eight, 5.0))
+  var drawn = sketch.parse(text)
+  side = each(1.0, -1.0)
+  for twelfths in 0..=each(0..=5) {
+    angle = side * tau * F64(twelfths) / 12.0
+    drawn.points.push(vec2(280.0, 130.0) + vec2(angle.cos(), angle.sin()) * 370.0)
+  }
+
+  pulled = pull(samples.laid_out(drawn).rope)
+  expect pulled.outcome == :snug and determinant(final_points(pulled)) == expected
+}
