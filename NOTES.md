@@ -20,7 +20,7 @@
 - The standing part is the rope of step 1. It runs just past the first crossing, unless the rope goes round a post first.
 - A crossing makes a named loop only if the loop shares no rope with an earlier one.
 - The rope goes round a post once it has swept 0.7 of a circle about it, and again with each further circle. Posts are numbered in the sketch's order.
-- The standing end is held still. The moving end is pulled the way it points, but swerves round posts and climbs over rope.
+- The standing end is held still. The moving end is pulled the way it points, but swerves round posts and climbs over rope. If that loses the knot, it's pulled away from the standing end instead, and if that loses it too, the sketch is refused.
 - As with real rope, a loop can slip off over an end that was sketched inside it.
 - The last caption says whether the knot came snug, the rope came straight, or it jammed. A post that bends the rope by less than half its thickness doesn't hold it.
 - The animation repeats. A viewer that can't animate shows the loose knot.

@@ -1,6 +1,7 @@
 // Chooses the direction in which to pull the moving end. Lengths are in rope diameters.
 import vectors { Vec2, vec2, vec3 }
 import ./chain
+import ./crossings
 import ./polyline { Point }
 import ./sketch { Post }
 
@@ -13,12 +14,12 @@ fn distance_ahead(from: Vec2<F64>, direction: Vec2<F64>, center: Vec2<F64>, radi
   if along > 0.0 and direction.cross(center - from).abs() < radius + berth { along } else { none }
 }
 
-// Returns the direction nearest to `drawn` that misses every post.
-fn steer(from: Vec2<F64>, drawn: Vec2<F64>, posts: [Post]) -> Vec2<F64>? {
+// Returns the direction nearest to `wanted` that misses every post.
+fn steer(from: Vec2<F64>, wanted: Vec2<F64>, posts: [Post]) -> Vec2<F64>? {
   for degrees in 0..=180 by 5 {
     for side in [1.0, -1.0] {
       angle = (side * F64(degrees)).to_radians()
-      direction = drawn.rotate(vec2(angle.cos(), angle.sin()))
+      direction = wanted.rotate(vec2(angle.cos(), angle.sin()))
       if posts.all(post => distance_ahead(from, direction, post.center, post.radius) is none) {
         return direction
       }
@@ -28,15 +29,15 @@ fn steer(from: Vec2<F64>, drawn: Vec2<F64>, posts: [Post]) -> Vec2<F64>? {
   none
 }
 
-// The end goes the way that it was drawn pointing, but swerves round posts and climbs over rope.
-// If posts fence it in, it goes straight up.
-pub fn choose(points: [Point], posts: [Post]) -> Point {
+// The end goes the way that's wanted, but swerves round posts and climbs over rope. If posts fence
+// it in, it goes straight up.
+fn aim(points: [Point], posts: [Post], wanted: Vec2<F64>) -> Point {
   require points.size > chain.strand_gap
 
   end = points[points.size - 1]
   up = vec3(0.0, 0.0, 1.0)
-  drawn = (end - points[points.size - 2]).xy().normalize() else return up
-  direction = steer(end.xy(), drawn, posts) else return up
+  flat = wanted.normalize() else return up
+  direction = steer(end.xy(), flat, posts) else return up
 
   var slope = 0.0
   for point in points[..points.size - chain.strand_gap] {
@@ -45,4 +46,17 @@ pub fn choose(points: [Point], posts: [Post]) -> Point {
   }
 
   Point.of(direction, slope).normalize_or_zero()
+}
+
+// The way that the end was drawn pointing.
+pub fn as_drawn(points: [Point], posts: [Post]) -> Point {
+  aim(points, posts, (points[points.size - 1] - points[points.size - 2]).xy())
+}
+
+// The way from the standing end through the middle of the crossings, which keeps a knot between the
+// ends.
+pub fn away_from_standing_end(points: [Point], posts: [Post]) -> Point {
+  var total = vec2(0.0, 0.0)
+  for crossing in crossings.find(points) { total += crossing.point - points[0].xy() }
+  aim(points, posts, total)
 }

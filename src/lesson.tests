@@ -67,3 +67,10 @@ test "a straight rope comes straight, however near the posts are" (gap: u8) {
 test "an overhand knot holds, even if its end is sketched curving back" {
   expect last_caption("{samples.overhand}\nrope 560,250 400,380 0,380").contains("snug")
 }
+
+test "a knot that slips off whichever way it's pulled is refused, and not taught as no knot" {
+  set_time_limit(120s)
+  expect last_caption("{samples.figure_eight}\nrope 650,250 500,420 0,420 -708,208") fails Refusal {
+    message: "the knot slips off an end as it's pulled, so draw its ends leading out on opposite sides",
+  }
+}

@@ -6,8 +6,9 @@
 import ./beads
 import ./chain { Chain }
 import ./heading
+import ./knots
 import ./polyline { Point }
-import ./sketch { Post }
+import ./sketch { Post, Refusal }
 
 // Strands start to push on each other a little before they touch.
 const cushion = 1.12
@@ -221,12 +222,9 @@ fn pressed_beads(points: [Point], posts: [Post]) -> List<Int> {
   pressed
 }
 
-pub fn pull(loose: Chain) -> Pull {
-  require loose.beads.size > chain.strand_gap
+fn pull_toward(loose: Chain, posts: [Post], toward: Point) -> Pull {
   claim identical(result.snapshots[0], loose)
 
-  posts = loose.posts.map(post => beads.to_post(post))
-  toward = heading.choose(beads.to_points(loose.beads), posts)
   velocities = List.filled(loose.beads.size, Point.zero())
   var motion = Motion { rope: loose, posts, toward, velocities }
   var album = Album { snapshots: [loose] }
@@ -260,4 +258,21 @@ pub fn pull(loose: Chain) -> Pull {
   }
 
   Pull { snapshots: album.snapshots + [motion.rope], pressed, outcome }
+}
+
+pub fn pull(loose: Chain) -> Pull {
+  require loose.beads.size > chain.strand_gap
+  claim if succeeds { identical(result.snapshots[0], loose) }
+
+  // An end that's pulled back past the standing end can drag the knot along the rope and off it.
+  points = beads.to_points(loose.beads)
+  posts = loose.posts.map(post => beads.to_post(post))
+  for toward in [heading.as_drawn(points, posts), heading.away_from_standing_end(points, posts)] {
+    pulled = pull_toward(loose, posts, toward)
+    if knots.is_kept(loose, pulled.tight()) { return pulled }
+  }
+
+  fail Refusal {
+    message: "the knot slips off an end as it's pulled, so draw its ends leading out on opposite sides",
+  }
 }

@@ -1,0 +1,32 @@
+import ./samples
+import ./sketch
+
+fn rope_of(text: Str) -> Chain { samples.laid_out(sketch.parse(text)).rope }
+
+fn known_as(text: Str) -> List<Int> { readings(rope_of(text)).keys().sorted() }
+
+// A bowline has two readings, because its end lies inside its big loop.
+test known_as {
+  "rope 0,0 9,0"       => [1]
+  samples.overhand.replace("over under over", "over over over") => [1]
+  samples.overhand     => [3]
+  samples.figure_eight => [5]
+  samples.bowline      => [9, 13]
+}
+
+test "a knot isn't kept if it comes undone, or turns into another" {
+  overhand = rope_of(samples.overhand)
+  expect is_kept(overhand, overhand)
+  expect not is_kept(overhand, rope_of(each("rope 0,0 9,0", samples.figure_eight)))
+  expect not is_kept(rope_of(samples.bowline), overhand)
+}
+
+// Two strands that are twisted together, and joined, have their number of crossings as determinant.
+test "the determinant of a twist with any odd number of crossings" (half: u8) {
+  count = 2 * Int(half % 40) + 1
+  route = List.filled_by(2 * count, i => {
+    Visit { crossing: i % count, place: i, level: Level.all[i % 2] }
+  })
+
+  expect determinant(route) == count
+}
