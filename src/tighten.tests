@@ -183,3 +183,33 @@ test "a knot is still the same knot after the pull, wherever its end points" {
   pulled = pull(samples.laid_out(drawn).rope)
   expect pulled.outcome == :snug and determinant(final_points(pulled)) == expected
 }
+
+// A flat coil round a post, which is laid from the inside out.
+fn coil(turn_count: Int, radius: F64) -> sketch.Sketch {
+  points = List.filled_by(12 * turn_count + 1, i => {
+    turn = F64(i) / 12.0
+    vec2((turn * tau).cos(), (turn * tau).sin()) * (radius + 40.0 + 40.0 * turn)
+  })
+
+  sketch.Sketch {
+    title: "A coil",
+    points,
+    posts: [Post { center: vec2(0.0, 0.0), radius }],
+    levels: [],
+  }
+}
+
+// The most that the rope sags between two spots where it's held or pressed.
+fn worst_sag(pulled: Pull) -> F64 {
+  points = final_points(pulled)
+  stops = [0] + pulled.pressed + [points.size - 1]
+  var worst = 0.0
+  for i in 1..stops.size { worst = max(worst, sag(points[stops[i - 1]..=stops[i]])) }
+  worst
+}
+
+test "four turns round a post are all snug when the pull says so" {
+  set_time_limit(120s)
+  pulled = pull(samples.laid_out(coil(4, 60.0)).rope)
+  expect pulled.outcome == :snug and worst_sag(pulled) < 1.0
+}
