@@ -213,3 +213,11 @@ test "four turns round a post are all snug when the pull says so" {
   pulled = pull(samples.laid_out(coil(4, 60.0)).rope)
   expect pulled.outcome == :snug and worst_sag(pulled) < 1.0
 }
+
+test "a coil pulls taut, however many turns it has and whichever end is inside" {
+  set_time_limit(120s)
+  var drawn = coil(each(2, 3, 5), each(10.0, 60.0))
+  if each(false, true) { drawn.points.reverse() }
+  pulled = pull(samples.laid_out(drawn).rope)
+  expect pulled.outcome == :snug and worst_sag(pulled) < 1.0
+}
