@@ -26,9 +26,16 @@ const pressed_momentum = 0.7
 // its ends. Any stronger, with `free_momentum`, and it would swing past the line.
 const straightening = 6e-5
 
-// The pull is over when neither the end nor the widest bow gains this much in this many ticks.
+// Turns that lie on one another add up their tension, and can crush the cushion. So the pull eases
+// off whenever it's blocked, and builds up again slowly.
+const easing = 0.8
+const recovery = 1.0005
+const least_effort = 0.05
+
+// The pull is over when the end gains less than this much in this many ticks. That's long enough to
+// outlast a pause, and for what's left of a bow to straighten.
 const least_gain = 0.1
-const ticks_per_check = 200
+const ticks_per_check = 600
 
 // A pull keeps up to twice this many snapshots.
 const least_snapshots = 40
@@ -135,7 +142,14 @@ fn propose(points: [Point], velocities: [Point], toward: Point) -> List<Point> {
   proposed
 }
 
-type Motion { rope: Chain, posts: List<Post>, toward: Point, velocities: List<Point> }
+type Motion {
+  rope: Chain,
+  posts: List<Post>,
+  toward: Point,
+  velocities: List<Point>,
+  // How much of the full tension is in use.
+  effort: F64 = 1.0,
+}
 
 // Moves the rope by its velocities, slowed as much as the chain demands.
 fn Motion.try_moving(edit self, points: [Point]) -> Bool {
@@ -158,7 +172,7 @@ fn Motion.tick(edit self) -> Bool {
   offsets = bows(points, pushes)
   last = points.size - 1
   for i in 1..last {
-    tug = (points[i - 1].mix(points[i + 1], 0.5) - points[i]) * tension
+    tug = (points[i - 1].mix(points[i + 1], 0.5) - points[i]) * (tension * @effort)
     @velocities[i] = match pushes[i] {
       some(push) => @velocities[i] * pressed_momentum + tug + push
       none => @velocities[i] * free_momentum + tug + offsets[i] * straightening
@@ -166,9 +180,14 @@ fn Motion.tick(edit self) -> Bool {
   }
 
   @velocities[last] = pushes[last] else Point.zero()
-  if @try_moving(points) { return true }
+  if @try_moving(points) {
+    @effort = min(@effort * recovery, 1.0)
+    return true
+  }
 
-  // Ease off the tension, so that the most crushed strands can spring apart for the next tick.
+  @effort = max(@effort * easing, least_effort)
+
+  // Let go for a moment, so that the most crushed strands can spring apart for the next tick.
   for reach in [1.05, 1.01] {
     relief = pushes_on(points, @posts, reach)
     for i in 1..=last { @velocities[i] = relief[i] else Point.zero() }
@@ -176,13 +195,6 @@ fn Motion.tick(edit self) -> Bool {
   }
 
   false
-}
-
-fn Motion.widest_bow(self) -> F64 {
-  points = beads.to_points(@rope.beads)
-  var widest = 0.0
-  for offset in bows(points, pushes_on(points, @posts)) { widest = max(widest, offset.length()) }
-  widest
 }
 
 // Keeps evenly spaced snapshots of a pull whose length isn't known in advance.
@@ -228,13 +240,13 @@ fn pull_toward(loose: Chain, posts: [Post], toward: Point) -> Pull {
   velocities = List.filled(loose.beads.size, Point.zero())
   var motion = Motion { rope: loose, posts, toward, velocities }
   var album = Album { snapshots: [loose] }
-  var gained = 0.0, most_gained = 0.0, bow = motion.widest_bow(), is_jammed = false
+  var gained = 0.0, is_jammed = false
 
-  // The standing end is held, so the other can't gain forever. Nor can a bow shrink forever, so
-  // this loop ends.
+  // The standing end is held, so the other can't gain forever, and this loop ends.
   loop {
     invariant album.leads(loose, motion.rope)
 
+    gained_before = gained
     var blocked_ticks = 0
     for _ in 0..ticks_per_check {
       if not motion.tick() { blocked_ticks += 1 }
@@ -243,9 +255,7 @@ fn pull_toward(loose: Chain, posts: [Post], toward: Point) -> Pull {
     }
 
     is_jammed = blocked_ticks > ticks_per_check / 2
-    bow_before = replace(edit bow, motion.widest_bow())
-    if gained < most_gained + least_gain and bow > bow_before - least_gain { break }
-    most_gained = max(most_gained, gained)
+    if gained < gained_before + least_gain { break }
   }
 
   pressed = pressed_beads(beads.to_points(motion.rope.beads), posts)
