@@ -82,4 +82,10 @@ fn readings(rope: Chain) -> Set<Int> {
 }
 
 // Whether a rope still has the knot that it had.
-pub fn is_kept(before: Chain, after: Chain) -> Bool { readings(before).has_all(readings(after)) }
+pub fn is_kept(before: Chain, after: Chain) -> Bool {
+  (was, now) = (readings(before), readings(after))
+
+  // An end that's buried in plain turns can be taken for a knot. If there was a knot, though, a
+  // buried end means that it's half off the rope.
+  if was == Set.of([1]) { now.has(1) } else { was.has_all(now) }
+}

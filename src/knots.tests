@@ -19,6 +19,17 @@ test "a knot isn't kept if it comes undone, or turns into another" {
   expect is_kept(overhand, overhand)
   expect not is_kept(overhand, rope_of(each("rope 0,0 9,0", samples.figure_eight)))
   expect not is_kept(rope_of(samples.bowline), overhand)
+  expect not is_kept(rope_of("rope 0,0 9,0"), overhand)
+}
+
+test "an end may come out of a loop on either side, but only a knotless rope may bury one" {
+  cut_short = samples.overhand.replace(" 380,105 500,105", "").replace("under over", "under")
+  expect known_as(cut_short) == [1, 3]
+
+  (half_tied, tied, straight) =
+    (rope_of(cut_short), rope_of(samples.overhand), rope_of("rope 0,0 9,0"))
+  expect is_kept(half_tied, tied) and is_kept(half_tied, straight)
+  expect is_kept(straight, half_tied) and not is_kept(tied, half_tied)
 }
 
 // Two strands that are twisted together, and joined, have their number of crossings as determinant.
