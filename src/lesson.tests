@@ -74,3 +74,11 @@ test "a knot that slips off whichever way it's pulled is refused, and not taught
     message: "the knot slips off an end as it's pulled, so draw its ends leading out on opposite sides",
   }
 }
+
+const until_taut = "Hold the standing part, and pull the end until the rope is taut."
+
+test "a plain turn round a post, or a mere bend, isn't called a knot" {
+  text =
+    each(samples.plain_turn, "post 100,0 radius 20\nrope 0,-40 80,-40 140,-10 140,20 80,40 0,40")
+  expect last_caption(text) == until_taut
+}

@@ -11,6 +11,13 @@ pub const figure_eight: Str = embed "../knots/figure-eight.knot"
 pub const bowline: Str = embed "../knots/bowline.knot"
 pub const clove_hitch: Str = embed "../knots/clove-hitch.knot"
 
+pub const plain_turn = """
+  title A turn round a post
+  post 50,0 radius 15
+  rope -50,40 40,35 85,0 50,-35 15,0 60,35 150,40
+  crossings under
+  """
+
 // Two loops, of which the first goes round the second post.
 pub const two_posts = """
   post 0,200 radius 5
