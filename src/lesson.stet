@@ -47,6 +47,11 @@ pub fn Lesson.of(drawn: Sketch) -> Lesson {
       and result.captions[result.steps.size] == pull_caption(result.pull.outcome)
   }
 
+  // Rope that never goes both over and under has no knot in it, so no learner is told of one.
+  claim if succeeds and result.captions[result.steps.size].contains("knot") {
+    drawn.levels.has(:over) and drawn.levels.has(:under)
+  }
+
   page = Diagram.of(drawn)
   loose = layout.lay_out(page, weave.visits(page.crossings, drawn.levels))
   plan = steps.divide(page, drawn.levels)

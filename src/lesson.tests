@@ -82,3 +82,18 @@ test "a plain turn round a post, or a mere bend, isn't called a knot" {
     each(samples.plain_turn, "post 100,0 radius 20\nrope 0,-40 80,-40 140,-10 140,20 80,40 0,40")
   expect last_caption(text) == until_taut
 }
+
+// Rope that's always laid on top of what's there, or always beneath it, can't be knotted.
+test "rope that's wound round a post is called a knot only if it goes both over and under" {
+  set_time_limit(120s)
+  var drawn = sketch.parse(each(samples.plain_turn, samples.clove_hitch, samples.two_posts))
+  drawn.levels = drawn.levels.map(_ => each(sketch.Level.all))
+  taught = Lesson.of(drawn)
+  said = taught.captions[taught.steps.size]
+  expect taught.pull.outcome == :snug
+  if drawn.levels.has(:over) and drawn.levels.has(:under) {
+    expect said == "Hold the standing part, and pull the end until the knot is snug."
+  } else {
+    expect said == until_taut
+  }
+}
