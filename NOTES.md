@@ -7,7 +7,6 @@
 - Rule 5 has one known exception. A post is painted in one piece, so if rope climbs steeply beside one, most often a thin one, no order may be right. Then the parts of one turn are painted in any order, and if that isn't enough, the rope behind covers the edge of the post for a few frames of the tilt. Is that worth drawing posts in slices?
 - With no friction, a real knot can also slide off the standing end, if its tail is laid far back past that end. Such a sketch is refused. Should the standing end be drawn out too, so that it can be taught?
 - If an end is sketched inside a loop, the knot can depend on which side of the loop the end comes out. Either is accepted, so the lesson may say that nothing holds. Should it warn of that?
-- A rope with no knot in it that merely bends round a post gets the caption "until the knot is snug". Should it have a caption of its own?
 
 ## What must always hold
 1. The rope visits every crossing exactly twice, once over and once under, the way I said.
@@ -24,6 +23,6 @@
 - A crossing makes a named loop only if the loop shares no rope with an earlier one.
 - The rope goes round a post once it has swept 0.7 of a circle about it, and again with each further circle. Posts are numbered in the sketch's order.
 - The standing end is held still. The moving end is pulled the way it points, but swerves round posts and climbs over rope. If that loses the knot, it's pulled away from the standing end instead, and if that loses it too, the sketch is refused.
-- The last caption says whether the knot came snug, the rope came straight, or it jammed. A post that bends the rope by less than half its thickness doesn't hold it.
+- The last caption says whether the knot came snug, or the rope came taut, came straight or jammed. A post that bends the rope by less than half its thickness doesn't hold it.
 - The animation repeats. A viewer that can't animate shows the loose knot.
 - A picture is never saved over its own sketch, or an exact copy of it, even if the sketch came on standard input.

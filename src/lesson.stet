@@ -2,7 +2,7 @@
 import ./captions
 import ./diagram { Diagram }
 import ./layout { Layout }
-import ./sketch { Sketch }
+import ./sketch { Level, Sketch }
 import ./steps { Step }
 import ./tighten { Outcome, Pull }
 import ./weave
@@ -18,17 +18,26 @@ pub type Lesson {
   // The rope that's pulled is the one that was threaded.
   claim identical(@pull.snapshots[0], @loose.rope)
 
-table pull_caption(outcome: Outcome) -> Str {
-  :snug     => "Hold the standing part, and pull the end until the knot is snug."
-  :straight => "Hold the standing part, and pull the end. Nothing holds, so the rope comes straight."
-  :jammed   => "Hold the standing part, and pull the end until the rope jams."
+// Rope that's only ever laid on top of what's there, or only ever beneath it, has no knot in it.
+fn is_woven(levels: [Level]) -> Bool { levels.has(:over) and levels.has(:under) }
+
+table pull_caption(outcome: Outcome, woven: Bool) -> Str {
+  :snug     | true  => "Hold the standing part, and pull the end until the knot is snug."
+  :snug     | false => "Hold the standing part, and pull the end until the rope is taut."
+  :straight | _     => "Hold the standing part, and pull the end. Nothing holds, so the rope comes straight."
+  :jammed   | _     => "Hold the standing part, and pull the end until the rope jams."
 }
 
 // A learner is told how the pull really turns out, and never that it turns out another way.
-claim every outcome: Outcome {
-  pull_caption(outcome).contains("snug") == (outcome is :snug)
-    and pull_caption(outcome).contains("straight") == (outcome is :straight)
-    and pull_caption(outcome).contains("jams") == (outcome is :jammed)
+claim every outcome: Outcome, woven: Bool {
+  pull_caption(outcome, woven).contains("snug") == (outcome is :snug and woven)
+    and pull_caption(outcome, woven).contains("taut") == (outcome is :snug and not woven)
+    and pull_caption(outcome, woven).contains("straight") == (outcome is :straight)
+    and pull_caption(outcome, woven).contains("jams") == (outcome is :jammed)
+}
+
+proof fn names_no_other_knot(outcome: Outcome, woven: Bool) {
+  claim if pull_caption(outcome, woven).contains("knot") { woven }
 }
 
 pub fn Lesson.of(drawn: Sketch) -> Lesson {
@@ -44,7 +53,8 @@ pub fn Lesson.of(drawn: Sketch) -> Lesson {
   claim if succeeds {
     result.captions.size == result.steps.size + 1
       and (every i, step in result.steps { captions.says_levels(result.captions[i], step.action) })
-      and result.captions[result.steps.size] == pull_caption(result.pull.outcome)
+      and result.captions[result.steps.size]
+        == pull_caption(result.pull.outcome, is_woven(drawn.levels))
   }
 
   // Rope that never goes both over and under has no knot in it, so no learner is told of one.
@@ -57,7 +67,10 @@ pub fn Lesson.of(drawn: Sketch) -> Lesson {
   plan = steps.divide(page, drawn.levels)
   pull = tighten.pull(loose.rope)
 
+  woven = is_woven(drawn.levels)
+  proof names_no_other_knot(pull.outcome, woven)
+
   var lines = captions.write(plan, page.posts.size)
-  lines.push(pull_caption(pull.outcome))
+  lines.push(pull_caption(pull.outcome, woven))
   Lesson { title: drawn.title, steps: plan, captions: lines, loose, pull }
 }

@@ -2,6 +2,8 @@ import ./beads
 import ./samples
 import ./sketch { Refusal }
 
+const until_taut = "Hold the standing part, and pull the end until the rope is taut."
+
 fn last_caption(text: Str) -> Text {
   Lesson.of(sketch.parse(text)).captions.last() else panic("no captions")
 }
@@ -46,7 +48,7 @@ test "the last caption is true of the rope that the pull ends with" {
 // straightens.
 test "a long, thin rope is pulled until it reaches the post that holds it" {
   text = "rope 0,0 500,-40 1000,0\npost 500,-5 radius 5\npost 500,-53 radius 10"
-  expect last_caption(text).contains("snug")
+  expect last_caption(text) == until_taut
 }
 
 test "a straight rope that merely lies beside a post isn't called a snug knot" {
@@ -74,8 +76,6 @@ test "a knot that slips off whichever way it's pulled is refused, and not taught
     message: "the knot slips off an end as it's pulled, so draw its ends leading out on opposite sides",
   }
 }
-
-const until_taut = "Hold the standing part, and pull the end until the rope is taut."
 
 test "a plain turn round a post, or a mere bend, isn't called a knot" {
   text =
