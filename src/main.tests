@@ -105,3 +105,28 @@ test "the map numbers the crossings of a sketch that has no overs or unders yet"
     expect svg.count("<circle class='tag'") == 3 and svg.contains(">3</text>")
   })
 }
+
+test "every command refuses a wrong keep line, or a second one" with scenarios {
+  with_tool(() => {
+    command = "{each("lesson", "steps", "map", "crossings")} -"
+    expect run_command(command, input: "rope 0,0 9,0\nkeep 1,1 2,2") == CommandResult {
+      exit_code: 1,
+      stderr: "knot: line 2: expected one point, as in 'keep 40,25'\n",
+    }
+
+    expect run_command(command, input: "{samples.bowline}keep 735,200\nkeep 280,20\n")
+      == CommandResult {
+        exit_code: 1,
+        stderr: "knot: line 11: a sketch can have only one keep line\n",
+      }
+  })
+}
+
+test "a keep line changes nothing in the map or the crossings, wherever it points" with scenarios {
+  with_tool(() => {
+    command = each("map -", "crossings -")
+    input = "{samples.bowline}keep {each("735,200", "470,160", "-9000,9000")}\n"
+    expect run_command(command, input: input)
+      == CommandResult { stdout: run_command(command, input: samples.bowline).stdout }
+  })
+}

@@ -26,6 +26,8 @@ pub data Sketch {
   posts: List<Post>,
   // What the moving end does each time it meets rope that's already laid.
   levels: List<Level>,
+  // A point near the stretch of rope that's to stay an open loop.
+  keep: Vec2<F64>? = none,
 }
 
 // Why a sketch can't be tied, in words for the person who drew it.
@@ -63,6 +65,13 @@ fn parse_level(word: Str) -> Level {
   Level.from_name(word) else fail Refusal { message: "expected over or under, but found '{word}'" }
 }
 
+fn parse_keep(text: Str) -> Vec2<F64> {
+  [point] = text.words().list()
+    else fail Refusal { message: "expected one point, as in 'keep 40,25'" }
+
+  parse_point(point)
+}
+
 fn Sketch.add_line(edit self, line: Str) {
   keyword = line.words().first() else return
   if keyword.starts_with("#") { return }
@@ -73,8 +82,10 @@ fn Sketch.add_line(edit self, line: Str) {
     "post" => @posts.push(parse_post(rest))
     "rope" => for word in rest.words() { @points.push(parse_point(word)) }
     "crossings" => for word in rest.words() { @levels.push(parse_level(word)) }
+    "keep" if @keep is none => @keep = parse_keep(rest)
+    "keep" => fail Refusal { message: "a sketch can have only one keep line" }
     else => fail Refusal {
-      message: "expected title, post, rope or crossings, but found '{keyword}'",
+      message: "expected title, post, rope, crossings or keep, but found '{keyword}'",
     }
   }
 }

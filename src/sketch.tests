@@ -12,6 +12,7 @@ test "reads every kind of line, and joins those that repeat" {
     rope 0,0 1,2
       rope 1,2 3,4
     crossings over
+    keep 7,-8
     crossings under over
     """
   expect parse(text) == Sketch {
@@ -19,6 +20,7 @@ test "reads every kind of line, and joins those that repeat" {
     points: [vec2(0.0, 0.0), vec2(1.0, 2.0), vec2(3.0, 4.0)],
     posts: [Post { center: vec2(5.0, -6.5), radius: 2.0 }],
     levels: [:over, :under, :over],
+    keep: vec2(7.0, -8.0),
   }
 }
 
@@ -35,7 +37,17 @@ test "says what's wrong, and on which line" {
   expect refusal_of("post 1,1 4") == "line 1: expected a post such as 'post 40,25 radius 10'"
   expect refusal_of("post 1,1 radius 0") == "line 1: a post's radius must be more than 0"
   expect refusal_of("crossings up") == "line 1: expected over or under, but found 'up'"
-  expect refusal_of("cord") == "line 1: expected title, post, rope or crossings, but found 'cord'"
+  expect refusal_of("cord")
+    == "line 1: expected title, post, rope, crossings or keep, but found 'cord'"
+}
+
+test "a keep line is one point, and there's only one such line" {
+  expect refusal_of(each("keep", "keep 1,2 3,4", "keep 1, 2"))
+    == "line 1: expected one point, as in 'keep 40,25'"
+  expect refusal_of("keep 12") == "line 1: expected a point such as 40,25, but found '12'"
+  expect refusal_of("keep 1,2,3") == "line 1: expected a number, but found '2,3'"
+  expect refusal_of("keep 1,2\nrope 0,0 9,0\nkeep 1,2")
+    == "line 3: a sketch can have only one keep line"
 }
 
 test "refuses numbers that aren't finite" {
