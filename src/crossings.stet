@@ -26,7 +26,7 @@ fn is_right_of(link: Vec2<F64>, offset: Vec2<F64>, nudge: F64) -> Bool {
   if link.y != 0.0 { link.y * nudge < 0.0 } else { link.x * nudge > 0.0 }
 }
 
-fn place_on(link: Int, fraction: F64) -> Int {
+pub fn place_on(link: Int, fraction: F64) -> Int {
   link * places_per_link + (fraction * F64(places_per_link)).to_int_clamped(0, places_per_link - 1)
 }
 

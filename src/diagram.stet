@@ -76,6 +76,25 @@ pub fn Diagram.of(drawn: Sketch) -> Diagram {
 // The place where the rope ends.
 pub fn Diagram.end(self) -> Int { (@curve.size - 1) * places_per_link }
 
+// Returns the place on the rope that's nearest to a point, which is in the sketch's own units.
+pub fn Diagram.nearest_place(self, point: Vec2<F64>) -> Int {
+  // From a million pages away, only the direction matters, and much farther would overflow.
+  offset = point - @source.low
+  target = offset / max(@source.longer_side(), offset.max_abs_component() / 1e6) * page_size
+
+  var nearest = 0, least = F64.infinity()
+  for link in 0..@curve.size - 1 {
+    (from, along) = (@curve[link].xy(), (@curve[link + 1] - @curve[link]).xy())
+    fraction = ((target - from).dot(along) / along.length_squared()).clamp(0.0, 1.0)
+    distance = (from + along * fraction - target).length()
+    if distance < least {
+      (nearest, least) = (crossings.place_on(link, fraction), distance)
+    }
+  }
+
+  nearest
+}
+
 // Writes a point of the page as the sketch would, to about a thousandth of the sketch's size.
 pub fn Diagram.locate(self, point: Vec2<F64>) -> Text {
   side = @source.longer_side()

@@ -17,3 +17,13 @@ test "the sketch's size and position don't change its crossings" {
 test "a rope that's a speck beside a post is refused" {
   expect listing("rope 0,0 1,1\npost 9000,0 radius 5") fails Refusal { .. }
 }
+
+test "finds the nearest place on the rope, at any scale and from any distance" {
+  scale = each(1e-200, 1.0, 1e5)
+  var drawn = sketch.parse("rope 0,0 1000,0")
+  for edit point in drawn.points { point = point * scale }
+  page = Diagram.of(drawn)
+  expect (page.nearest_place(vec2(301.0, 70.0) * scale) - 150_500).abs() <= 1
+  expect page.nearest_place(vec2(-1e9, 0.0)) == 0
+  expect page.nearest_place(vec2(1e9, 0.0)) == page.end() - 1
+}

@@ -1,8 +1,9 @@
 // Works out everything about a knot that its lesson shows.
 import ./captions
 import ./diagram { Diagram }
+import ./keeping { Stretch }
 import ./layout { Layout }
-import ./sketch { Level, Sketch }
+import ./sketch { Level, Refusal, Sketch }
 import ./steps { Step }
 import ./tighten { Outcome, Pull }
 import ./weave
@@ -40,6 +41,20 @@ proof fn names_no_other_knot(outcome: Outcome, woven: Bool) {
   claim if pull_caption(outcome, woven).contains("knot") { woven }
 }
 
+// A loop can be kept only in a knot that would hold without it.
+fn pull_with_loop(loose: Layout, _stretch: Stretch, woven: Bool) -> Pull {
+  claim if succeeds { identical(result.snapshots[0], loose.rope) }
+
+  plain = tighten.pull(loose.rope)
+  if not (woven and plain.outcome is :snug) {
+    fail Refusal {
+      message: "nothing holds the loop, since this rope doesn't pull into a snug knot",
+    }
+  }
+
+  plain
+}
+
 pub fn Lesson.of(drawn: Sketch) -> Lesson {
   // The steps and the loose rope both have the sketch's own crossings, overs and unders, and no
   // post is left out.
@@ -63,11 +78,16 @@ pub fn Lesson.of(drawn: Sketch) -> Lesson {
   }
 
   page = Diagram.of(drawn)
-  loose = layout.lay_out(page, weave.visits(page.crossings, drawn.levels))
+  route = weave.visits(page.crossings, drawn.levels)
+  loose = layout.lay_out(page, route)
   plan = steps.divide(page, drawn.levels)
-  pull = tighten.pull(loose.rope)
-
   woven = is_woven(drawn.levels)
+  pull = match drawn.keep {
+    none => tighten.pull(loose.rope)
+    some(point) =>
+      pull_with_loop(loose, keeping.stretch_at(route, page.nearest_place(point)), woven)
+  }
+
   proof names_no_other_knot(pull.outcome, woven)
 
   var lines = captions.write(plan, page.posts.size)

@@ -130,3 +130,21 @@ test "a keep line changes nothing in the map or the crossings, wherever it point
       == CommandResult { stdout: run_command(command, input: samples.bowline).stdout }
   })
 }
+
+test "a loop is kept only between two crossings, and in a knot that would hold" with scenarios {
+  set_time_limit(120s)
+  between = "knot: the spot to keep doesn't lie between two crossings\n"
+  nothing_holds = "knot: nothing holds the loop, since this rope doesn't pull into a snug knot\n"
+  no_knot = samples.overhand.replace("over under over", "over over under")
+  (input, stderr) = each(
+    ("{samples.bowline}keep 470,160", between),
+    ("{no_knot}keep 0,250", between),
+    ("{samples.jamming}\nkeep 62,47", between),
+    ("{no_knot}keep 250,15", nothing_holds),
+    ("{samples.plain_turn}\nkeep 50,-35", nothing_holds),
+  )
+  with_tool(() => {
+    expect run_command(each("steps -", "lesson -"), input: input)
+      == CommandResult { exit_code: 1, stderr }
+  })
+}
