@@ -1,4 +1,5 @@
 import ./beads
+import ./polyline { Point }
 import ./samples
 import ./sketch { Refusal }
 
@@ -96,4 +97,32 @@ test "rope that's wound round a post is called a knot only if it goes both over 
   } else {
     expect said == until_taut
   }
+}
+
+// Returns the longest run of beads that starts and ends on another strand, and touches none on the
+// way.
+fn longest_free_run(points: [Point]) -> List<Point> {
+  touching = List.filled_by(points.size, i => i).filter(i => {
+    (points[..max(i - 3, 0)] + points[min(i + 4, points.size)..]).any(
+      other => (other - points[i]).length() < 1.15
+    )
+  })
+
+  k = List.filled_by(touching.size - 1, k => touching[k + 1] - touching[k]).find_max_by(gap => gap)
+    else panic("no knot")
+  points[touching[k]..=touching[k + 1]]
+}
+
+fn length_of(points: [Point]) -> F64 { F64(points.size - 1) * beads.spacing }
+
+test "a bowline ends with its loop open, with or without its post" {
+  set_time_limit(120s)
+  text = each(samples.bowline, samples.bowline.replace("post 620,200 radius 70", ""))
+  taught = Lesson.of(sketch.parse("{text}keep 735,200"))
+
+  // The stretch is about 1,060 units long, in a sketch that's 735 wide.
+  kept = 1060.0 / 735.0 * diagram.page_size / taught.loose.thickness
+  open = longest_free_run(beads.to_points(taught.pull.tight().beads))
+  expect 0.75 * kept < length_of(open) < 1.25 * kept
+  expect taught.captions.last() == "Keep the loop open, and pull until the knot is snug."
 }
