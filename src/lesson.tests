@@ -1,7 +1,9 @@
+import vectors { Vec2 }
 import ./beads
+import ./knots
 import ./polyline { Point }
 import ./samples
-import ./sketch { Refusal }
+import ./sketch { Post, Refusal }
 
 const until_taut = "Hold the standing part, and pull the end until the rope is taut."
 
@@ -99,15 +101,18 @@ test "rope that's wound round a post is called a knot only if it goes both over 
   }
 }
 
-// Returns the longest run of beads that starts and ends on another strand, and touches none on the
-// way.
-fn longest_free_run(points: [Point]) -> List<Point> {
-  touching = List.filled_by(points.size, i => i).filter(i => {
+fn beads_on_strands(points: [Point]) -> List<Int> {
+  List.filled_by(points.size, i => i).filter(i => {
     (points[..max(i - 3, 0)] + points[min(i + 4, points.size)..]).any(
       other => (other - points[i]).length() < 1.15
     )
   })
+}
 
+// Returns the longest run of beads that starts and ends on another strand, and touches none on the
+// way.
+fn longest_free_run(points: [Point]) -> List<Point> {
+  touching = beads_on_strands(points)
   k = List.filled_by(touching.size - 1, k => touching[k + 1] - touching[k]).find_max_by(gap => gap)
     else panic("no knot")
   points[touching[k]..=touching[k + 1]]
@@ -125,4 +130,108 @@ test "a bowline ends with its loop open, with or without its post" {
   open = longest_free_run(beads.to_points(taught.pull.tight().beads))
   expect 0.75 * kept < length_of(open) < 1.25 * kept
   expect taught.captions.last() == "Keep the loop open, and pull until the knot is snug."
+}
+
+// How many times a ring of rope goes round a point, seen from above.
+fn winding(ring: [Point], center: Vec2<F64>) -> F64 {
+  var angle = 0.0
+  for i, point in ring {
+    (from, to) = (point.xy() - center, ring[(i + 1) % ring.size].xy() - center)
+    angle += from.cross(to).atan2(from.dot(to))
+  }
+
+  (angle.to_degrees() / 360.0).round()
+}
+
+// The radius of the widest gap between two beads of a ring, inside it and seen from above.
+fn widest_gap(ring: [Point]) -> F64 {
+  var widest = 0.0
+  for i in 0..ring.size / 2 by 2 {
+    center = ring[i].mix(ring[ring.size - 1 - i], 0.5).xy()
+    gap = ring.map(point => (point.xy() - center).length()).min_by(it => it) else 0.0
+    if winding(ring, center) != 0.0 { widest = max(widest, gap) }
+  }
+
+  widest
+}
+
+// Keeps the stretch that follows a visit to a crossing, and checks all that the lesson promises.
+fn expect_loop_kept(text: Str, visit: Int) {
+  drawn = sketch.parse(text)
+  page = Diagram.of(drawn)
+  route = weave.visits(page.crossings, drawn.levels)
+  stretch = page.curve[route[visit].place / 1000..=route[visit + 1].place / 1000]
+  taught = Lesson.of(sketch.parse("{text}\nkeep {page.locate(stretch[stretch.size / 2].xy())}"))
+  expect taught.captions[..taught.steps.size]
+    == captions.write(steps.divide(page, drawn.levels), page.posts.size)
+  expect knots.is_kept(taught.loose.rope, taught.pull.tight())
+
+  points = beads.to_points(taught.pull.tight().beads)
+  touching = beads_on_strands(points)
+  posts = taught.loose.rope.posts.map(post => beads.to_post(post))
+
+  // Between the spots where it's pressed, the rope is either taut or the one loop.
+  var slack = List<List<Point>>()
+  stops = [0] + touching + [points.size - 1]
+  for k in 1..stops.size {
+    run = points[stops[k - 1]..=stops[k]]
+    if not is_taut(run, posts) { slack.push(run) }
+  }
+
+  expect slack.size == 1
+  (open, kept) = (slack[0], F64(stretch.size - 1) * diagram.link_length / taught.loose.thickness)
+  expect 0.75 * kept < length_of(open) < 1.25 * kept
+  expect widest_gap(open) > 1.0 and (open[0] - open[open.size - 1]).length() < 0.25 * kept
+  for i, post in posts {
+    expect winding(stretch, page.posts[i].center) == 0.0 or winding(open, post.center) != 0.0
+  }
+
+  expect taught.captions.last() == "Keep the loop open, and pull until the knot is snug."
+}
+
+// Whether a run of rope is straight, apart from where it bends round posts.
+fn is_taut(run: [Point], posts: [Post]) -> Bool {
+  run
+    .split_where(
+      point => posts.any(post => (point.xy() - post.center).length() < post.radius + 0.6)
+    )
+    .all(part => {
+      part.size < 2 or length_of(part) < (part[part.size - 1] - part[0]).length() + 1.0
+    })
+}
+
+// A bowline whose loop reaches out to `far`.
+fn bowline_out_to(far: Int) -> Text {
+  samples.bowline.replace(
+    "650,320 735,250 730,140 640,80",
+    "{far - 85},320 {far},250 {far - 5},140 {far - 95},80",
+  )
+}
+
+test "a bowline keeps its loop, whatever its size and whichever way its tail lies" {
+  set_time_limit(120s)
+  text = each(
+    samples.bowline,
+    bowline_out_to(1400),
+    bowline_out_to(640).replace("post 620,200 radius 70", ""),
+    samples.bowline.replace("380,150 470,160", "380,150 410,152"),
+    samples.bowline.replace(
+      "over under over under over over under",
+      "under over under over under under over",
+    ),
+    samples.bowline.replace(
+      "post 620,200 radius 70",
+      "post 600,150 radius 20\npost 650,250 radius 30\npost 100,0 radius 20",
+    ),
+  )
+  expect_loop_kept(text, 5)
+}
+
+test "any stretch of any knot ends as an open loop, or else is refused" {
+  set_time_limit(120s)
+  text = each(samples.overhand, samples.figure_eight, samples.bowline, samples.clove_hitch)
+  visit = each(0..2 * sketch.parse(text).levels.size - 1)
+  expect_loop_kept(text, visit) catch Refusal(refusal) {
+    expect refusal.message.contains("can't be kept")
+  }
 }
