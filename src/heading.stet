@@ -53,10 +53,22 @@ pub fn as_drawn(points: [Point], posts: [Post]) -> Point {
   aim(points, posts, (points[points.size - 1] - points[points.size - 2]).xy())
 }
 
+fn toward_crossings(points: [Point]) -> Vec2<F64> {
+  var total = vec2(0.0, 0.0)
+  for crossing in crossings.find(points) { total += crossing.point - points[0].xy() }
+  total
+}
+
 // The way from the standing end through the middle of the crossings, which keeps a knot between the
 // ends.
 pub fn away_from_standing_end(points: [Point], posts: [Post]) -> Point {
-  var total = vec2(0.0, 0.0)
-  for crossing in crossings.find(points) { total += crossing.point - points[0].xy() }
-  aim(points, posts, total)
+  aim(points, posts, toward_crossings(points))
+}
+
+// At right angles to the line from the held end to the crossings, which parts the two ends.
+pub fn sideways(points: [Point], posts: [Post]) -> Point {
+  line = toward_crossings(points)
+  side = vec2(-line.y, line.x)
+  apart = (points[points.size - 1] - points[0]).xy()
+  aim(points, posts, if side.dot(apart) < 0.0 { -side } else { side })
 }

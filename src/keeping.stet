@@ -1,6 +1,30 @@
-// Finds the stretch of rope that a sketch asks to keep as an open loop.
-import ./sketch { Refusal }
+// Finds the stretch of rope that a sketch asks to keep as an open loop, and judges whether a pull
+// has left it as one. Lengths are in rope diameters.
+import math { pi, tau }
+import vectors { Vec2 }
+import ./beads
+import ./chain { Chain }
+import ./crossings
+import ./knots
+import ./layout { Layout }
+import ./polyline { Point }
+import ./sketch { Post, Refusal }
 import ./weave { Visit }
+
+// Strands touch if their middles are nearer than this.
+const contact = 1.15
+
+// A loop's length is promised to within a quarter. This leaves room to differ on where it begins.
+const length_tolerance = 0.2
+
+// A loop is open if it's at least this wide on average, between the middles of its sides.
+const least_width = 2.0
+
+// The crossings that hold a loop are within this distance of its neck.
+const knot_reach = 4.0
+
+// An end with fewer beads than this is all but lost in the knot.
+const shortest_end = 4
 
 // The rope between two places.
 pub data Stretch { start: Int, end: Int }
@@ -23,4 +47,110 @@ pub fn stretch_at(route: [Visit], spot: Int) -> Stretch {
   ) else fail Refusal { message: "the spot to keep doesn't lie between two crossings" }
 
   Stretch { start, end }
+}
+
+// The beads from one to another, including both.
+pub data Run { first: Int, last: Int } where 0 <= first <= last
+
+pub fn Stretch.beads_of(self, loose: Layout) -> Run {
+  Run {
+    first: loose.places.partition_point(place => place <= @start) - 1,
+    last: loose.places.partition_point(place => place <= @end) - 1,
+  }
+}
+
+pub fn Run.counted_from_end(self, bead_count: Int) -> Run {
+  Run { first: bead_count - 1 - @last, last: bead_count - 1 - @first }
+}
+
+fn Run.middle(self) -> Int { (@first + @last) / 2 }
+
+fn Run.length(self) -> F64 { F64(@last - @first) * beads.spacing }
+
+// Whether a run could make an open loop at all, even as a circle.
+pub fn Run.is_long_enough(self) -> Bool {
+  @length() * (1.0 + length_tolerance) >= tau * least_width
+}
+
+// Whether some rope is straight, apart from where it bends round posts.
+fn is_taut(points: [Point], posts: [Post]) -> Bool {
+  free = points.split_where(
+    point => posts.any(post => (point.xy() - post.center).length() < post.radius + contact / 2.0)
+  )
+  free.all(part => part.all(point => {
+    line = (part[part.size - 1] - part[0]).normalize_or_zero()
+    (point - part[0]).cross(line).length() < 1.0
+  }))
+}
+
+// Returns the beads that touch another strand, in order.
+fn touching_beads(points: [Point]) -> List<Int> {
+  pairs = polyline.close_pairs(points, contact, chain.strand_gap)
+  Set.of(pairs.flat_map(((i, j)) => [i, j])).keys().sorted()
+}
+
+// Returns the run between two spots where the rope touches itself that isn't taut, if it's the only
+// slack in the rope, and both ends stick out of the knot.
+fn only_slack_run(points: [Point], posts: [Post]) -> Run? {
+  touching = touching_beads(points)
+  (first, last) = (try touching.first(), try touching.last())
+  for end in [points[..=first], points[last..]] {
+    if end.size < shortest_end or not is_taut(end, posts) { return none }
+  }
+
+  runs = List.filled_by(touching.size - 1, k => Run { first: touching[k], last: touching[k + 1] })
+  [slack] = runs.filter(run => not is_taut(points[run.first..=run.last], posts)) else return none
+  slack
+}
+
+// Adds up something over the links of a ring, seen from above. Its last point is joined to its
+// first.
+fn sum_round(ring: [Point], center: Vec2<F64>, amount: fn(Vec2<F64>, Vec2<F64>) -> F64) -> F64 {
+  var total = 0.0
+  for i, point in ring {
+    total += amount(point.xy() - center, ring[(i + 1) % ring.size].xy() - center)
+  }
+
+  total
+}
+
+fn area(ring: [Point]) -> F64 {
+  sum_round(ring, ring[0].xy(), (a, b) => a.cross(b)).abs() / 2.0
+}
+
+fn goes_round(ring: [Point], post: Post) -> Bool {
+  sum_round(ring, post.center, (a, b) => a.cross(b).atan2(a.dot(b))).abs() > pi
+}
+
+// Whether a run's two ends come together in a knot, which takes at least three crossings.
+fn is_tied_at_neck(points: [Point], run: Run) -> Bool {
+  (a, b) = (points[run.first], points[run.last])
+  neck = a.mix(b, 0.5).xy()
+  (b - a).length() < run.length() / 4.0
+    and crossings.find(points).count(crossing => (crossing.point - neck).length() < knot_reach) >= 3
+}
+
+// A knot that's tied in a doubled rope counts as no knot, since its loop could be drawn back
+// through it. So the rope on each side of the loop has to keep its own knot too.
+fn has_same_knot(loose: Chain, kept: Run, tight: Chain, open: Run) -> Bool {
+  knots.is_kept(loose.beads, tight.beads)
+    and knots.is_kept(loose.beads[..=kept.middle()], tight.beads[..=open.middle()])
+    and knots.is_kept(loose.beads[kept.middle()..], tight.beads[open.middle()..])
+}
+
+// Returns the loop that a pull has left in place of the kept beads, if it's all that a lesson
+// promises, and the rest of the rope is taut.
+pub fn loop_left(loose: Chain, kept: Run, tight: Chain) -> Run? {
+  points = beads.to_points(tight.beads)
+  posts = tight.posts.map(post => beads.to_post(post))
+  open = try only_slack_run(points, posts)
+
+  (stretch, ring) =
+    (beads.to_points(loose.beads[kept.first..=kept.last]), points[open.first..=open.last])
+  is_right = (open.length() - kept.length()).abs() <= length_tolerance * kept.length()
+    and 2.0 * area(ring) >= least_width * open.length()
+    and posts.all(post => goes_round(ring, post) or not goes_round(stretch, post))
+    and is_tied_at_neck(points, open)
+    and has_same_knot(loose, kept, tight, open)
+  if is_right { open } else { none }
 }

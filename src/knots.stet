@@ -3,7 +3,7 @@
 // Different knots usually have different determinants, and a rope with no knot in it has 1.
 import vectors { vec3 }
 import ./beads
-import ./chain { Chain }
+import ./chain { Bead }
 import ./layout
 import ./polyline { Point }
 import ./sketch { Level }
@@ -69,8 +69,8 @@ fn determinant(route: [Visit]) -> Int {
 
 // Returns the knots that a rope can be taken for. There's just one, unless an end lies inside a
 // loop, where it can matter whether the end is led out over the loop or under it.
-fn readings(rope: Chain) -> Set<Int> {
-  points = beads.to_points(rope.beads)
+fn readings(row: [Bead]) -> Set<Int> {
+  points = beads.to_points(row)
   var found = Set<Int>()
   for standing in Level.all {
     for moving in Level.all {
@@ -82,7 +82,7 @@ fn readings(rope: Chain) -> Set<Int> {
 }
 
 // Whether a rope still has the knot that it had.
-pub fn is_kept(before: Chain, after: Chain) -> Bool {
+pub fn is_kept(before: [Bead], after: [Bead]) -> Bool {
   (was, now) = (readings(before), readings(after))
 
   // An end that's buried in plain turns can be taken for a knot. If there was a knot, though, a

@@ -1,7 +1,7 @@
 import ./samples
 import ./sketch
 
-fn rope_of(text: Str) -> Chain { samples.laid_out(sketch.parse(text)).rope }
+fn rope_of(text: Str) -> List<Bead> { samples.laid_out(sketch.parse(text)).rope.beads }
 
 fn known_as(text: Str) -> List<Int> { readings(rope_of(text)).keys().sorted() }
 

@@ -25,25 +25,34 @@ fn is_woven(levels: [Level]) -> Bool { levels.has(:over) and levels.has(:under) 
 table pull_caption(outcome: Outcome, woven: Bool) -> Str {
   :snug     | true  => "Hold the standing part, and pull the end until the knot is snug."
   :snug     | false => "Hold the standing part, and pull the end until the rope is taut."
+  :looped   | _     => "Keep the loop open, and pull until the knot is snug."
   :straight | _     => "Hold the standing part, and pull the end. Nothing holds, so the rope comes straight."
   :jammed   | _     => "Hold the standing part, and pull the end until the rope jams."
 }
 
 // A learner is told how the pull really turns out, and never that it turns out another way.
 claim every outcome: Outcome, woven: Bool {
-  pull_caption(outcome, woven).contains("snug") == (outcome is :snug and woven)
+  pull_caption(outcome, woven).contains("snug")
+      == (outcome is :looped or (outcome is :snug and woven))
+    and pull_caption(outcome, woven).contains("loop open") == (outcome is :looped)
     and pull_caption(outcome, woven).contains("taut") == (outcome is :snug and not woven)
     and pull_caption(outcome, woven).contains("straight") == (outcome is :straight)
     and pull_caption(outcome, woven).contains("jams") == (outcome is :jammed)
 }
 
 proof fn names_no_other_knot(outcome: Outcome, woven: Bool) {
-  claim if pull_caption(outcome, woven).contains("knot") { woven }
+  claim if pull_caption(outcome, woven).contains("knot") { woven or outcome is :looped }
 }
 
 // A loop can be kept only in a knot that would hold without it.
-fn pull_with_loop(loose: Layout, _stretch: Stretch, woven: Bool) -> Pull {
-  claim if succeeds { identical(result.snapshots[0], loose.rope) }
+fn pull_with_loop(loose: Layout, stretch: Stretch, woven: Bool) -> Pull {
+  claim if succeeds {
+    woven
+      and identical(result.snapshots[0], loose.rope)
+      and result.outcome is :looped
+      and result.open_loop is some(open)
+      and keeping.loop_left(loose.rope, stretch.beads_of(loose), result.tight()) == open
+  }
 
   plain = tighten.pull(loose.rope)
   if not (woven and plain.outcome is :snug) {
@@ -52,7 +61,7 @@ fn pull_with_loop(loose: Layout, _stretch: Stretch, woven: Bool) -> Pull {
     }
   }
 
-  plain
+  tighten.pull_keeping(loose.rope, stretch.beads_of(loose))
 }
 
 pub fn Lesson.of(drawn: Sketch) -> Lesson {
@@ -75,6 +84,18 @@ pub fn Lesson.of(drawn: Sketch) -> Lesson {
   // Rope that never goes both over and under has no knot in it, so no learner is told of one.
   claim if succeeds and result.captions[result.steps.size].contains("knot") {
     drawn.levels.has(:over) and drawn.levels.has(:under)
+  }
+
+  // A lesson says to keep the loop open just when the sketch asks for that, and then its last rope
+  // has passed the check on the loop.
+  claim if succeeds { (result.pull.outcome is :looped) == (drawn.keep is not none) }
+
+  claim if succeeds and drawn.keep is some(point) and Diagram.of(drawn) returns page {
+    stretch =
+      keeping.stretch_at(weave.visits(page.crossings, drawn.levels), page.nearest_place(point))
+    result.pull.open_loop is some(open)
+      and keeping.loop_left(result.loose.rope, stretch.beads_of(result.loose), result.pull.tight())
+        == open
   }
 
   page = Diagram.of(drawn)

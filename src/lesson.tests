@@ -164,7 +164,7 @@ fn expect_loop_kept(text: Str, visit: Int) {
   taught = Lesson.of(sketch.parse("{text}\nkeep {page.locate(stretch[stretch.size / 2].xy())}"))
   expect taught.captions[..taught.steps.size]
     == captions.write(steps.divide(page, drawn.levels), page.posts.size)
-  expect knots.is_kept(taught.loose.rope, taught.pull.tight())
+  expect knots.is_kept(taught.loose.rope.beads, taught.pull.tight().beads)
 
   points = beads.to_points(taught.pull.tight().beads)
   touching = beads_on_strands(points)
@@ -179,6 +179,12 @@ fn expect_loop_kept(text: Str, visit: Int) {
   }
 
   expect slack.size == 1
+
+  // Strands that lie along each other look taut even in a loose knot, so count the rope in it too.
+  against_posts = points.count(
+    point => posts.any(post => (point.xy() - post.center).length() < post.radius + 0.6)
+  )
+  expect F64(touching.size - against_posts) * beads.spacing < 4.0 * F64(drawn.levels.size)
   (open, kept) = (slack[0], F64(stretch.size - 1) * diagram.link_length / taught.loose.thickness)
   expect 0.75 * kept < length_of(open) < 1.25 * kept
   expect widest_gap(open) > 1.0 and (open[0] - open[open.size - 1]).length() < 0.25 * kept
@@ -224,7 +230,7 @@ test "a bowline keeps its loop, whatever its size and whichever way its tail lie
       "post 600,150 radius 20\npost 650,250 radius 30\npost 100,0 radius 20",
     ),
   )
-  expect_loop_kept(text, 5)
+  expect_loop_kept(text, 7)
 }
 
 test "any stretch of any knot ends as an open loop, or else is refused" {
@@ -233,5 +239,22 @@ test "any stretch of any knot ends as an open loop, or else is refused" {
   visit = each(0..2 * sketch.parse(text).levels.size - 1)
   expect_loop_kept(text, visit) catch Refusal(refusal) {
     expect refusal.message.contains("can't be kept")
+  }
+}
+
+test "other loop knots keep their loops too, even with their ends side by side" {
+  set_time_limit(120s)
+  (text, visit) = each((samples.noose, 1), (samples.overhand_loop, 11))
+  expect_loop_kept(text, visit)
+}
+
+test "a curl that's nowhere near the knot can't be kept, and nor can a very short stretch" {
+  set_time_limit(120s)
+  text = each(
+    "{samples.overhand}rope 650,120 760,60 740,-50 640,-50 620,60 720,140 900,150\ncrossings over\nkeep 700,-60",
+    "{samples.bowline}keep 380,120",
+  )
+  expect last_caption(text) fails Refusal {
+    message: "that stretch can't be kept as an open loop that stands out from a snug knot",
   }
 }

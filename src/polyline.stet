@@ -33,6 +33,12 @@ pub fn respace(path: [Point], spacing: F64) -> List<Point> {
   points
 }
 
+pub fn length(points: [Point]) -> F64 {
+  var total = 0.0
+  for i in 1..points.size { total += (points[i] - points[i - 1]).length() }
+  total
+}
+
 pub fn longest_link(points: [Point]) -> F64 {
   var longest = 0.0
   for i in 1..points.size { longest = max(longest, (points[i] - points[i - 1]).length()) }

@@ -11,6 +11,29 @@ pub const figure_eight: Str = embed "../knots/figure-eight.knot"
 pub const bowline: Str = embed "../knots/bowline.knot"
 pub const clove_hitch: Str = embed "../knots/clove-hitch.knot"
 
+// An overhand knot that's tied round its own standing part. Only the post keeps it from coming
+// undone.
+pub const noose = """
+  post 850,200 radius 50
+  rope 0,200 200,200 400,200 650,200 760,280 900,320 990,220 940,90 780,60 500,70 350,70 240,90
+  rope 190,200 240,290 350,290 420,200 430,70 400,-20 330,-20 310,60 280,140 180,130 60,90
+  crossings over under under over under
+  """
+
+// An overhand knot in a doubled rope, whose two ends lie side by side.
+pub const overhand_loop = """
+  post 604,105 radius 40
+  rope 0,263 43,264 87,265 131,263 173,258 216,251 255,237 293,216 328,188 352,156 360,119 358,81
+  rope 346,48 320,24 285,8 250,2 216,10 184,28 159,53 147,87 144,125 147,162 154,200 166,240
+  rope 184,273 207,295 233,312 261,318 286,307 306,287 318,261 312,228 296,195 288,169 291,153
+  rope 298,136 307,126 324,120 350,118 380,118 418,117 539,218 604,235 669,218 717,170 734,105
+  rope 717,40 669,-8 604,-25 539,-8 418,91 380,92 350,92 320,94 293,104 276,123 266,145 262,171
+  rope 271,204 287,236 292,259 285,272 271,286 259,292 244,288 223,275 206,257 190,230 179,194
+  rope 173,158 170,125 172,92 181,67 199,49 225,34 250,28 277,32 305,45 324,62 333,86 334,117
+  rope 328,144 309,170 278,194 245,213 209,226 170,233 129,237 87,239 44,238 0,237
+  crossings over under over over under over under under over over under under
+  """
+
 pub const plain_turn = """
   title A turn round a post
   post 50,0 radius 15

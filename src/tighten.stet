@@ -3,9 +3,13 @@
 // At each tick, tension draws every bead toward the line between its neighbors, while strands and
 // posts push back. The slack that this gains slides along the rope and out at the moving end. All
 // of that is only a proposal, which the chain refuses if it isn't safe. Lengths are in diameters.
+//
+// To keep a loop open, the two ends may swap jobs. So points are counted from the end that's held.
 import ./beads
 import ./chain { Chain }
 import ./heading
+import ./hoop { Hoop }
+import ./keeping { Run }
 import ./knots
 import ./polyline { Point }
 import ./sketch { Post, Refusal }
@@ -40,8 +44,11 @@ const ticks_per_check = 600
 // A pull keeps up to twice this many snapshots.
 const least_snapshots = 40
 
+type End = standing | moving
+
 pub type Outcome =
   | snug      // the slack is out, and the rope presses on itself or on a post
+  | looped    // the knot is snug, and the loop that was to be kept stands out from it
   | straight  // nothing held
   | jammed    // pulling any farther would take the rope into something
 
@@ -58,6 +65,8 @@ pub type Pull {
   // The beads that end up pressed against another strand or a post.
   pub readonly pressed: List<Int>,
   pub readonly outcome: Outcome,
+  // The beads that end up in the loop, if one was kept.
+  pub readonly open_loop: Run? = none,
 }
   claim @snapshots.size >= 2 and are_one_rope(@snapshots)
 
@@ -142,8 +151,20 @@ fn propose(points: [Point], velocities: [Point], toward: Point) -> List<Point> {
   proposed
 }
 
+// Turns the chain's order into the one that starts at the held end, or back again.
+fn reordered(held: End, take points: List<Point>) -> List<Point> {
+  if held is :moving { points.reverse() }
+  points
+}
+
+fn points_from(held: End, rope: Chain) -> List<Point> {
+  reordered(held, beads.to_points(rope.beads))
+}
+
 type Motion {
   rope: Chain,
+  held: End,
+  hoop: Hoop?,
   posts: List<Post>,
   toward: Point,
   velocities: List<Point>,
@@ -156,7 +177,8 @@ fn Motion.try_moving(edit self, points: [Point]) -> Bool {
   claim @rope.comes_from(old @rope)
 
   for _ in 0..10 {
-    if @rope.move_to(beads.from_points(propose(points, @velocities, @toward))) { return true }
+    proposed = reordered(@held, propose(points, @velocities, @toward))
+    if @rope.move_to(beads.from_points(proposed)) { return true }
     for edit velocity in @velocities { velocity *= 0.6 }
   }
 
@@ -167,8 +189,9 @@ fn Motion.try_moving(edit self, points: [Point]) -> Bool {
 fn Motion.tick(edit self) -> Bool {
   claim @rope.comes_from(old @rope)
 
-  points = beads.to_points(@rope.beads)
-  pushes = pushes_on(points, @posts)
+  points = points_from(@held, @rope)
+  var pushes = pushes_on(points, @posts)
+  if edit @hoop is some(hoop) { hoop.hold(points, tension * @effort, edit pushes) }
   offsets = bows(points, pushes)
   last = points.size - 1
   for i in 1..last {
@@ -219,7 +242,10 @@ fn Album.offer(edit self, rope: Chain, gained: F64) {
   }
 }
 
-fn end_of(rope: Chain) -> Point { beads.to_points(rope.beads.last_items(1))[0] }
+fn drawn_end(rope: Chain, held: End) -> Point {
+  at = if held is :standing { rope.beads.size - 1 } else { 0 }
+  beads.to_points(rope.beads[at..=at])[0]
+}
 
 // A straight rope may lie right beside a post, but it doesn't press on it.
 fn pressed_beads(points: [Point], posts: [Post]) -> List<Int> {
@@ -234,15 +260,21 @@ fn pressed_beads(points: [Point], posts: [Post]) -> List<Int> {
   pressed
 }
 
-fn pull_toward(loose: Chain, posts: [Post], toward: Point) -> Pull {
-  claim identical(result.snapshots[0], loose)
+fn pull_toward(
+  loose: Chain,
+  posts: [Post],
+  toward: Point,
+  held: End = :standing,
+  hoop: Hoop? = none,
+) -> Pull {
+  claim identical(result.snapshots[0], loose) and result.outcome is not :looped
 
   velocities = List.filled(loose.beads.size, Point.zero())
-  var motion = Motion { rope: loose, posts, toward, velocities }
+  var motion = Motion { rope: loose, held, hoop, posts, toward, velocities }
   var album = Album { snapshots: [loose] }
   var gained = 0.0, is_jammed = false
 
-  // The standing end is held, so the other can't gain forever, and this loop ends.
+  // One end is held, so the other can't gain forever, and this loop ends.
   loop {
     invariant album.leads(loose, motion.rope)
 
@@ -250,7 +282,7 @@ fn pull_toward(loose: Chain, posts: [Post], toward: Point) -> Pull {
     var blocked_ticks = 0
     for _ in 0..ticks_per_check {
       if not motion.tick() { blocked_ticks += 1 }
-      gained = (end_of(motion.rope) - end_of(loose)).dot(toward)
+      gained = (drawn_end(motion.rope, held) - drawn_end(loose, held)).dot(toward)
       album.offer(motion.rope, gained)
     }
 
@@ -272,17 +304,61 @@ fn pull_toward(loose: Chain, posts: [Post], toward: Point) -> Pull {
 
 pub fn pull(loose: Chain) -> Pull {
   require loose.beads.size > chain.strand_gap
-  claim if succeeds { identical(result.snapshots[0], loose) }
+  claim if succeeds {
+    identical(result.snapshots[0], loose) and result.outcome is not :looped
+  }
 
   // An end that's pulled back past the standing end can drag the knot along the rope and off it.
   points = beads.to_points(loose.beads)
   posts = loose.posts.map(post => beads.to_post(post))
   for toward in [heading.as_drawn(points, posts), heading.away_from_standing_end(points, posts)] {
     pulled = pull_toward(loose, posts, toward)
-    if knots.is_kept(loose, pulled.tight()) { return pulled }
+    if knots.is_kept(loose.beads, pulled.tight().beads) { return pulled }
   }
 
   fail Refusal {
     message: "the knot slips off an end as it's pulled, so draw its ends leading out on opposite sides",
   }
+}
+
+fn pull_on_hoop(loose: Chain, kept: Run, held: End, is_sideways: Bool) -> Pull {
+  claim identical(result.snapshots[0], loose)
+
+  points = points_from(held, loose)
+  posts = loose.posts.map(post => beads.to_post(post))
+  toward = if is_sideways {
+    heading.sideways(points, posts)
+  } else {
+    heading.as_drawn(points, posts)
+  }
+
+  run = if held is :standing { kept } else { kept.counted_from_end(points.size) }
+  pull_toward(loose, posts, toward, held, Hoop.along(points, run))
+}
+
+const not_kept = "that stretch can't be kept as an open loop that stands out from a snug knot"
+
+// Pulls the knot snug while a run of its beads is held open as a loop.
+pub fn pull_keeping(loose: Chain, kept: Run) -> Pull {
+  require loose.beads.size > chain.strand_gap
+  claim if succeeds {
+    identical(result.snapshots[0], loose)
+      and result.outcome is :looped
+      and result.open_loop is some(open)
+      and keeping.loop_left(loose, kept, result.tight()) == open
+  }
+
+  if not kept.is_long_enough() { fail Refusal { message: not_kept } }
+
+  // Holding the moving end keeps the tail short, but the knot may slip off it. And if the two ends
+  // lie side by side, nothing draws the knot up to the loop until they're pulled apart.
+  ways = [(End.moving, false), (End.standing, false), (End.standing, true), (End.moving, true)]
+  for (held, is_sideways) in ways {
+    pulled = pull_on_hoop(loose, kept, held, is_sideways)
+    if pulled.outcome is :snug and keeping.loop_left(loose, kept, pulled.tight()) is some(open) {
+      return Pull { ..pulled, outcome: :looped, open_loop: open }
+    }
+  }
+
+  fail Refusal { message: not_kept }
 }
