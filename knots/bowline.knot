@@ -7,3 +7,5 @@ rope 380,345 520,335 650,320 735,250 730,140 640,80 500,75
 # Up through the loop, behind the standing part, and back down through the loop
 rope 370,90 220,95 110,100 55,160 65,235 125,245 160,170 220,150 380,150 470,160
 crossings over under over under over over under
+# The big loop doesn't close
+keep 735,200

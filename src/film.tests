@@ -96,7 +96,10 @@ fn expect_every_scene_right(taught: Lesson, svg: Str, gap: Int = 4) {
 
 test "in every scene, the nearer of two strands, or of a strand and a post, is on top" {
   set_time_limit(120s)
-  text = each(samples.overhand, samples.figure_eight, samples.bowline, samples.clove_hitch)
+  text = each(
+    samples.overhand, samples.figure_eight, samples.bowline, samples.kept_bowline,
+    samples.clove_hitch,
+  )
   taught = Lesson.of(sketch.parse(text))
   expect_every_scene_right(taught, render(taught))
 }
@@ -230,4 +233,12 @@ test "a scribble is either refused or taught from start to finish" {
   expect shown_spans(svg).all(((start, end)) => 0.0 <= start < end <= 1.0)
   expect_every_scene_right(taught, svg)
   expect_steps_played(taught, svg)
+}
+
+test "a keep line changes nothing that's shown before the pull" {
+  set_time_limit(120s)
+  (plain, kept) =
+    (Lesson.of(sketch.parse(samples.bowline)), Lesson.of(sketch.parse(samples.kept_bowline)))
+  expect kept.steps == plain.steps and kept.loose.rope.beads == plain.loose.rope.beads
+  expect_steps_played(kept, render(kept))
 }

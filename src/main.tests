@@ -148,3 +148,34 @@ test "a loop is kept only between two crossings, and in a knot that would hold" 
       == CommandResult { exit_code: 1, stderr }
   })
 }
+
+test "prints the steps of a bowline whose loop is kept, wherever the line is" with scenarios {
+  set_time_limit(120s)
+  with_post = """
+    1. Lay out the standing part of the rope.
+    2. Curl the end counterclockwise and pass it over the standing part, to make an overhand loop.
+    3. Take the end counterclockwise round the post.
+    4. Tuck the end up through the loop: under one side, then over the other.
+    5. Tuck the end under the standing part.
+    6. Pass the end over the standing part.
+    7. Tuck the end down through the loop: over one side, then under the other.
+    8. Keep the loop open, and pull until the knot is snug.
+
+    """
+  without_post = """
+    1. Lay out the standing part of the rope.
+    2. Curl the end counterclockwise and pass it over the standing part, to make an overhand loop.
+    3. Tuck the end up through the loop: under one side, then over the other.
+    4. Tuck the end under the standing part.
+    5. Pass the end over the standing part.
+    6. Tuck the end down through the loop: over one side, then under the other.
+    7. Keep the loop open, and pull until the knot is snug.
+
+    """
+  with_tool(() => {
+    expect run_command("steps -", input: samples.kept_bowline)
+      == CommandResult { stdout: with_post }
+    input = "keep 600,400\n" + samples.bowline.replace("post 620,200 radius 70\n", "")
+    expect run_command("steps -", input: input) == CommandResult { stdout: without_post }
+  })
+}

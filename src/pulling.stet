@@ -25,14 +25,16 @@ const post_overhang = 2.0
 // One page of the flip book.
 pub data Frame { rope: Chain, camera: Camera, duration: Int }
 
-// What the camera closes in on: the rope that's pressed together, and the posts that it's on.
+// What the camera closes in on: the rope that's pressed together, any loop that's kept, and the
+// posts that they're on.
 data Subject { points: List<Point>, posts: List<Post>, low: F64, high: F64 }
 
 fn Subject.of(taught: Lesson) -> Subject {
   tight = taught.pull.tight()
   all = beads.to_points(tight.beads)
   pressed = taught.pull.pressed.map(bead => all[bead])
-  points = if pressed.is_empty() { all } else { pressed }
+  var points = if pressed.is_empty() { all } else { pressed }
+  if taught.pull.open_loop is some(open) { points.extend(all[open.first..=open.last]) }
 
   posts = tight.posts.map(post => beads.to_post(post)).filter(post => {
     points.any(point => (point.xy() - post.center).length() < post.radius + 1.0)

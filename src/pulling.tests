@@ -24,3 +24,14 @@ test "a rope that comes straight is shown whole, from above" {
   expect last.camera.tilt == 0.0
   expect beads.to_points(last.rope.beads).all(point => is_inside(point, last.camera))
 }
+
+test "a kept loop is shown whole with its knot, from above and all through the tilt" {
+  set_time_limit(120s)
+  taught = Lesson.of(sketch.parse(each(samples.kept_bowline, "{samples.noose}\nkeep 990,220")))
+  tight = beads.to_points(taught.pull.tight().beads)
+  pressed = taught.pull.pressed
+  knot_and_loop = tight[pressed[0]..=pressed[pressed.size - 1]]
+  for frame in frames(taught).last_items(tilt_frames + 1) {
+    expect knot_and_loop.all(point => is_inside(point, frame.camera))
+  }
+}

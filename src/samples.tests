@@ -8,8 +8,11 @@ import ./weave
 
 pub const overhand: Str = embed "../knots/overhand.knot"
 pub const figure_eight: Str = embed "../knots/figure-eight.knot"
-pub const bowline: Str = embed "../knots/bowline.knot"
+pub const kept_bowline: Str = embed "../knots/bowline.knot"
 pub const clove_hitch: Str = embed "../knots/clove-hitch.knot"
+
+// The same bowline, without its keep line.
+pub const bowline: Str = kept_bowline.cut_text("# The big loop").0
 
 // An overhand knot that's tied round its own standing part. Only the post keeps it from coming
 // undone.
