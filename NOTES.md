@@ -1,17 +1,20 @@
 # Notes
 
 ## Open questions
-- With a `keep` line, a sketch whose knot slips off an end without the line is still refused for that, though holding its loop might save it. A bowline that's sketched from its tail is one. Should it be tried?
+None.
 
 ## What must always hold
 1. The rope visits every crossing exactly twice, once over and once under, the way I said.
 2. A caption never names rope that hasn't been laid yet.
 3. The steps take me along the whole rope, and tell me about every crossing, in order.
-4. Pulling never takes the rope through itself or through a post, even while a loop is kept.
+4. Pulling never takes a rope through itself, the other rope or a post, even while a loop is kept.
 5. The picture shows on top the strand that is on top. README.md gives the one exception, beside a post.
 6. A sketch that can't be tied is refused with the reason, and never turned into some other knot.
 7. A lesson that says to keep the loop open ends with it open, and with the knot that I sketched.
 8. Keeping loops changes nothing in how a sketch with no `keep` line is threaded and pulled.
+9. A lesson calls two ropes snug or taut only if they're joined, and it ends with them joined the way I sketched.
+10. A second rope that goes only over the first, only under it, or never meets it, isn't joined to it.
+11. Joining ropes changes no caption and no frame of a sketch with one rope.
 
 ## Other rules
 - Numbers in a sketch lie between minus a billion and a billion. A point within a 500th of the sketch's size of the one before it is skipped.
@@ -24,5 +27,10 @@
 - A kept loop has about the shape that was sketched, with its two ends drawn together. The crossings before and after it may be the same one.
 - A loop counts as kept if it's at least two rope thicknesses wide on average, touches rope only at its ends, and has at least three crossings at its neck. Both ends of the rope have to stick out of the knot. Its length has to be within a fifth of the stretch's, which leaves room inside the promised quarter.
 - The last caption says whether the knot came snug, or the rope came taut, came straight or jammed. A post that bends the rope by less than half its thickness doesn't hold it.
+- The first rope is laid whole, and then the second is threaded. A second rope needs two different points, and can't go with a `keep` line.
+- A first rope is a bight if it never crosses itself, goes round no post, and has its ends closer together than a third of its length. It's crossed in the words for a loop, but isn't counted as one. Its inside is what a straight line between its ends would enclose.
+- In the second rope's steps, "the end", "the standing part" and "again" are about that rope alone. Loops are counted over both ropes, any other part of the first is "the first rope", and crossing it never makes a loop.
+- Two ropes are drawn away from each other by all four ends. The last caption says that nothing joins them, or else that they jam, or else that they're taut if there are fewer than six crossings in all, or else that the knot is snug. If rope slips over an end, the sketch is refused.
+- The second rope has its own color. Once it appears, only its moving end is red.
 - The animation repeats. A viewer that can't animate shows the loose knot.
 - A picture is never saved over its own sketch, or an exact copy of it, even if the sketch came on standard input.
