@@ -1,8 +1,9 @@
-// Finds where a path crosses itself, seen from above.
+// Finds where one or two ropes cross, seen from above.
 import vectors { Vec2 }
 import ./polyline { Point }
 
-// A place is a distance along a path, in thousandths of a link.
+// A place is a distance along a path, in thousandths of a link. A second rope's places come after
+// the first's.
 pub const places_per_link = 1000
 
 pub data Crossing {
@@ -59,14 +60,15 @@ pub spec fn are_in_order(found: [Crossing], point_count: Int) -> Bool {
     }
 }
 
-pub fn find(path: [Point]) -> List<Crossing> {
+pub fn find(path: [Point], second: Int? = none) -> List<Crossing> {
   claim are_in_order(result, path.size)
 
   shadow = path.map(point => Point.of(point.xy(), 0.0))
-  reach = 2.1 * polyline.longest_link(shadow)
+  reach = 2.1 * polyline.longest_link(shadow, second)
   var hits = List<(Crossing, F64)>()
-  for (i, j) in polyline.close_pairs(shadow, reach, 2) {
-    if j + 1 < path.size and crossing_of(path, i, j) is some(hit) { hits.push(hit) }
+  for (i, j) in polyline.close_pairs(shadow, reach, 2, second) {
+    are_links = second != i + 1 and second != j + 1 and j + 1 < path.size
+    if are_links and crossing_of(path, i, j) is some(hit) { hits.push(hit) }
   }
 
   // Places are rounded, so the exact distance settles a tie. The second sort is stable.

@@ -72,3 +72,28 @@ test "a strand that nearly hits a crossing meets its two strands in order" (offs
   expect find(path).map(crossing => crossing.earlier / places_per_link)
     == try_every_pair(path).map(((earlier, _)) => earlier.to_int_clamped(0, path.size))
 }
+
+test "with two ropes, finds the same crossings, and none in the gap between them" (
+  seed: u32,
+  size: u8,
+) {
+  drawn = samples.two_scribbles(seed, 2 + size % 5)
+  [first, other] = [drawn.points, drawn.second else []].map(points => {
+    polyline.smooth_through(points.map(point => Point.of(point * 10.0, 0.0)), 25.0)
+  }) else panic("expected two")
+
+  gap = first.size - 1
+  expected = try_every_pair(first + other)
+    .filter(((earlier, later)) => earlier.floor() != F64(gap) and later.floor() != F64(gap))
+  found = find(first + other, first.size)
+  expect found.size == expected.size
+  for i, (earlier, later) in expected {
+    expect (F64(found[i].earlier) / 1000.0 - earlier).abs() < 0.01
+    expect (F64(found[i].later) / 1000.0 - later).abs() < 0.01
+  }
+}
+
+test "the first rope's last link can cross the second's first" {
+  expect find(path_of([(0, 0), (4, 0), (3, -1), (3, 1)]), 2).map(crossing => crossing.point)
+    == [vec2(3.0, 0.0)]
+}

@@ -1,4 +1,4 @@
-// A sketch as it lies on the page: a smooth curve, its posts and its crossings.
+// A sketch as it lies on the page: a smooth curve for each rope, the posts and the crossings.
 import vectors { Vec2, vec2 }
 import ./crossings { Crossing, places_per_link }
 import ./polyline { Point }
@@ -39,41 +39,59 @@ pub fn Bounds.padded(self, margin: F64) -> Bounds {
 
 pub type Diagram {
   pub readonly curve: List<Point>,
+  // Where a second rope starts in `curve`.
+  pub readonly second: Int?,
   pub readonly posts: List<Post>,
   pub readonly crossings: List<Crossing>,
   // What the page covers, in the sketch's own units.
   source: Bounds,
 }
   claim @curve.size > 0 and crossings.are_in_order(@crossings, @curve.size)
+  claim if @second is some(start) { 0 < start < @curve.size }
 
 fn to_page(source: Bounds, point: Vec2<F64>) -> Vec2<F64> {
   (point - source.low) / source.longer_side() * page_size
 }
 
-pub fn Diagram.of(drawn: Sketch) -> Diagram {
-  source = Bounds.of(drawn.points, drawn.posts)
-  posts = drawn.posts.map(post => Post {
-    center: to_page(source, post.center),
-    radius: post.radius / source.longer_side() * page_size,
-  })
+// Returns the curve of one rope, or none if it's a mere speck on the page.
+fn trace_rope(source: Bounds, drawn: [Vec2<F64>]) -> List<Point>? {
+  claim if result is some(curve) { curve.size > 0 }
 
   // Points that nearly coincide, as a pen leaves where it rests, give the curve no direction.
   var points = List<Point>()
-  for point in drawn.points {
+  for point in drawn {
     next = Point.of(to_page(source, point), 0.0)
     if points.last() is some(last) and (next - last).length() < link_length { continue }
     points.push(next)
   }
 
-  if points.size < 2 {
-    fail Refusal { message: "the rope is too short to see beside the posts" }
-  }
-
-  curve = polyline.smooth_through(points, link_length)
-  Diagram { curve, posts, crossings: crossings.find(curve), source }
+  if points.size < 2 { none } else { polyline.smooth_through(points, link_length) }
 }
 
-// The place where the rope ends.
+pub fn Diagram.of(drawn: Sketch) -> Diagram {
+  claim if succeeds { (result.second is none) == (drawn.second is none) }
+
+  source = Bounds.of(drawn.points + (drawn.second else []), drawn.posts)
+  posts = drawn.posts.map(post => Post {
+    center: to_page(source, post.center),
+    radius: post.radius / source.longer_side() * page_size,
+  })
+
+  others = if drawn.second is none { "the posts" } else { "the rest of the sketch" }
+  var curve = trace_rope(source, drawn.points)
+    else fail Refusal { message: "the rope is too short to see beside {others}" }
+  var second: Int? = none
+  if drawn.second is some(points) {
+    second = curve.size
+    more = trace_rope(source, points)
+      else fail Refusal { message: "the second rope is too short to see beside {others}" }
+    curve.append(more)
+  }
+
+  Diagram { curve, second, posts, crossings: crossings.find(curve, second), source }
+}
+
+// The place where the last rope ends.
 pub fn Diagram.end(self) -> Int { (@curve.size - 1) * places_per_link }
 
 // Returns the place on the rope that's nearest to a point, which is in the sketch's own units.

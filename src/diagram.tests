@@ -27,3 +27,13 @@ test "finds the nearest place on the rope, at any scale and from any distance" {
   expect page.nearest_place(vec2(-1e9, 0.0)) == 0
   expect page.nearest_place(vec2(1e9, 0.0)) == page.end() - 1
 }
+
+test "a rope that's a speck beside the other rope is refused" {
+  expect listing("rope 0,0 9000,0\nsecond 0,5 1,5") fails Refusal {
+    message: "the second rope is too short to see beside the rest of the sketch",
+  }
+
+  expect listing("second 0,0 9000,0\nrope 0,5 1,5") fails Refusal {
+    message: "the rope is too short to see beside the rest of the sketch",
+  }
+}

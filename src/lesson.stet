@@ -98,6 +98,10 @@ pub fn Lesson.of(drawn: Sketch) -> Lesson {
         == open
   }
 
+  if drawn.second is not none {
+    fail Refusal { message: "only one rope can be taught so far" }
+  }
+
   page = Diagram.of(drawn)
   route = weave.visits(page.crossings, drawn.levels)
   loose = layout.lay_out(page, route)

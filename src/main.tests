@@ -179,3 +179,21 @@ test "prints the steps of a bowline whose loop is kept, wherever the line is" wi
     expect run_command("steps -", input: input) == CommandResult { stdout: without_post }
   })
 }
+
+test "lists the first rope's own crossings, and then those that the second makes" with scenarios {
+  with_tool(() => {
+    expect run_command("crossings -", input: samples.across_a_loop)
+      == CommandResult { stdout: "1. at 176,245\n2. at 340,65\n3. at 162,178\n4. at 47,251\n" }
+  })
+}
+
+test "every command refuses a second rope without two different points" with scenarios {
+  with_tool(() => {
+    command = "{each("lesson", "steps", "map", "crossings")} -"
+    input = "rope 0,100 400,100\n{each("second", "second 200,0", "second 200,0 200,0")}\n"
+    expect run_command(command, input: input) == CommandResult {
+      exit_code: 1,
+      stderr: "knot: the second rope needs at least two different points\n",
+    }
+  })
+}

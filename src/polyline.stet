@@ -1,7 +1,15 @@
 // Paths that are lists of points, joined by straight links.
+//
+// Two ropes share one list, the first before the second. Here and in other modules, `second` is the
+// position of the second rope's first point, which no link joins to the point before it.
 import vectors { Vec3 }
 
 pub type Point = Vec3<F64>
+
+// Returns where each rope starts and stops in a list of this size.
+pub fn ropes(size: Int, second: Int?) -> List<(Int, Int)> {
+  if second is some(start) { [(0, start), (start, size)] } else { [(0, size)] }
+}
 
 // Steps along the path from its first point, as with a pair of dividers that are set to `spacing`.
 // It passes on each point that it lands on, and the link that it's on. What's left at the end is
@@ -39,24 +47,35 @@ pub fn length(points: [Point]) -> F64 {
   total
 }
 
-pub fn longest_link(points: [Point]) -> F64 {
+pub fn longest_link(points: [Point], second: Int? = none) -> F64 {
   var longest = 0.0
-  for i in 1..points.size { longest = max(longest, (points[i] - points[i - 1]).length()) }
+  for (from, to) in ropes(points.size, second) {
+    for i in from + 1..to { longest = max(longest, (points[i] - points[i - 1]).length()) }
+  }
+
   longest
 }
 
-// Returns each pair of positions (i, j), with i + gap <= j, whose points are nearer than `reach`.
-pub fn close_pairs(points: [Point], reach: F64, gap: Size) -> List<(Int, Int)> {
-  stride = longest_link(points)
+// Returns each pair of positions (i, j), with i < j, whose points are nearer than `reach`. On one
+// rope, they also have to be at least `gap` links apart.
+pub fn close_pairs(
+  points: [Point],
+  reach: F64,
+  gap: Size,
+  second: Int? = none,
+) -> List<(Int, Int)> {
+  stride = longest_link(points, second)
   var pairs = List<(Int, Int)>()
-  for i, point in points {
-    var j = i + gap
-    while j < points.size {
-      distance = (points[j] - point).length()
-      if distance < reach { pairs.push((i, j)) }
+  for (from, to) in ropes(points.size, second) {
+    for i, point in points[..to] {
+      var j = if i < from { from } else { i + gap }
+      while j < to {
+        distance = (points[j] - point).length()
+        if distance < reach { pairs.push((i, j)) }
 
-      // From far away, the path needs many links to come back within reach.
-      j += ((distance - reach) / stride).to_int_clamped(1, points.size)
+        // From far away, the path needs many links to come back within reach.
+        j += ((distance - reach) / stride).to_int_clamped(1, points.size)
+      }
     }
   }
 

@@ -27,3 +27,23 @@ test "skipping ahead misses no close pair" (moves: List<(i8, i8, i8)>, reach: u8
 
   expect close_pairs(points, F64(reach), 2) == expected
 }
+
+test "nor does it with two ropes, however near the one's end is to the other's start" (
+  moves: List<(i8, i8, i8)>,
+  reach: u8,
+  cut: u8,
+) {
+  var points: List<Point> = [flat(0.0, 0.0), flat(1.0, 0.0)]
+  for i, (x, y, z) in moves { points.push(points[i + 1] + vec3(F64(x), F64(y), F64(z))) }
+  second = 1 + Int(cut) % (points.size - 1)
+
+  var expected = List<(Int, Int)>()
+  for i in 0..points.size {
+    for j in i + 1..points.size {
+      are_strands = j >= i + 4 or i < second <= j
+      if are_strands and (points[j] - points[i]).length() < F64(reach) { expected.push((i, j)) }
+    }
+  }
+
+  expect close_pairs(points, F64(reach), 4, second).sorted() == expected
+}

@@ -10,6 +10,20 @@ pub const overhand: Str = embed "../knots/overhand.knot"
 pub const figure_eight: Str = embed "../knots/figure-eight.knot"
 pub const kept_bowline: Str = embed "../knots/bowline.knot"
 pub const clove_hitch: Str = embed "../knots/clove-hitch.knot"
+pub const reef: Str = embed "../knots/reef.knot"
+pub const sheet_bend: Str = embed "../knots/sheet-bend.knot"
+
+// The first rope of those two bends.
+pub const bight =
+  "rope 0,240 140,240 260,270 360,310 440,280 465,200 440,120 360,90 260,130 140,160 40,160\n"
+
+// A straight second rope that lies across a first one with a loop in it.
+pub const across_a_loop = """
+  second 450,-5
+  second -30,300
+  rope 0,250 130,250 250,225 340,150 335,55 250,15 170,60 160,160 195,320
+  crossings under over over over
+  """
 
 // The same bowline, without its keep line.
 pub const bowline: Str = kept_bowline.cut_text("# The big loop").0
@@ -74,6 +88,15 @@ pub fn scribble(seed: Int, point_count: Size) -> Sketch {
     drawn.levels.push(if rng.chance(0.5) { Level.over } else { Level.under })
   }
 
+  drawn
+}
+
+// The same with two ropes, each through this many points.
+pub fn two_scribbles(seed: Int, point_count: Size) -> Sketch {
+  var drawn = scribble(seed, 2 * point_count), rng = random.new(seed + 1)
+  drawn.second = drawn.points.split_off(point_count)
+  drawn.levels =
+    Diagram.of(drawn).crossings.map(_ => if rng.chance(0.5) { Level.over } else { Level.under })
   drawn
 }
 

@@ -1,4 +1,4 @@
-// Reads a sketch: the points that the rope passes through, the posts, and the overs and unders.
+// Reads a sketch: the points that each rope passes through, the posts, and the overs and unders.
 import vectors { Vec2, vec2 }
 
 // Far beyond any page, but small enough that squared distances stay finite.
@@ -23,6 +23,8 @@ pub data Sketch {
   title: Text,
   // From the standing end to the moving end.
   points: List<Vec2<F64>>,
+  // The same for a second rope, which is threaded once the first is laid.
+  second: List<Vec2<F64>>? = none,
   posts: List<Post>,
   // What the moving end does each time it meets rope that's already laid.
   levels: List<Level>,
@@ -81,11 +83,16 @@ fn Sketch.add_line(edit self, line: Str) {
     "title" => @title = rest
     "post" => @posts.push(parse_post(rest))
     "rope" => for word in rest.words() { @points.push(parse_point(word)) }
+    "second" => {
+      var points = @second.take() else []
+      for word in rest.words() { points.push(parse_point(word)) }
+      @second = points
+    }
     "crossings" => for word in rest.words() { @levels.push(parse_level(word)) }
     "keep" if @keep is none => @keep = parse_keep(rest)
     "keep" => fail Refusal { message: "a sketch can have only one keep line" }
     else => fail Refusal {
-      message: "expected title, post, rope, crossings or keep, but found '{keyword}'",
+      message: "expected title, post, rope, second, crossings or keep, but found '{keyword}'",
     }
   }
 }
@@ -94,6 +101,13 @@ pub fn parse(text: Str) -> Sketch {
   var sketch = Sketch { title: "A knot", points: [], posts: [], levels: [] }
   for index, line in text.trim_prefix("\u{feff}").lines() {
     sketch.add_line(line) catch e { fail Refusal { message: "line {index + 1}: {e.message}" } }
+  }
+
+  if edit sketch.second is some(points) {
+    points.dedup()
+    if points.size < 2 {
+      fail Refusal { message: "the second rope needs at least two different points" }
+    }
   }
 
   sketch.points.dedup()

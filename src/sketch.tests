@@ -38,7 +38,7 @@ test "says what's wrong, and on which line" {
   expect refusal_of("post 1,1 radius 0") == "line 1: a post's radius must be more than 0"
   expect refusal_of("crossings up") == "line 1: expected over or under, but found 'up'"
   expect refusal_of("cord")
-    == "line 1: expected title, post, rope, crossings or keep, but found 'cord'"
+    == "line 1: expected title, post, rope, second, crossings or keep, but found 'cord'"
 }
 
 test "a keep line is one point, and there's only one such line" {
@@ -52,4 +52,10 @@ test "a keep line is one point, and there's only one such line" {
 
 test "refuses numbers that aren't finite" {
   expect parse("rope 0,0 1,{each("nan", "NaN", "inf", "-inf", "1e999")}") fails Refusal { .. }
+}
+
+test "a second rope's lines are joined too, wherever they are" {
+  drawn = parse("second 0,1 2,3\nrope 0,0 9,0\nsecond 2,3 4,5")
+  expect drawn.points == [vec2(0.0, 0.0), vec2(9.0, 0.0)]
+  expect drawn.second == [vec2(0.0, 1.0), vec2(2.0, 3.0), vec2(4.0, 5.0)]
 }
