@@ -34,5 +34,5 @@ pub fn render(taught: Lesson) -> Text {
   }
 
   scenes = [threading.draw(taught, times, reel), pulling.draw(taught, book, times.end, reel)]
-  picture.page(taught.title, Html.join(scenes), Html.join(captions))
+  picture.page(taught.title, Html.join(scenes), Html.join(captions), has_second: false)
 }

@@ -19,21 +19,33 @@ fn label(point: Vec2<F64>, number: Int) -> Html {
     """
 }
 
+const legend: Html = """
+  <text class='caption' x='32' y='664'>Follow the rope from green to red. The second time you reach each number,</text>
+  <text class='caption' x='32' y='692'>say whether the end goes over or under.</text>
+  """
+
+const legend_for_two: Html = """
+  <text class='caption' x='32' y='664'>Follow the brown rope from green, and then the purple from green to red.</text>
+  <text class='caption' x='32' y='692'>The second time you reach each number, say over or under.</text>
+  """
+
 pub fn render(title: Str, page: Diagram) -> Text {
   posts =
     page.posts.map(post => Post { center: post.center / diameter, radius: post.radius / diameter })
   dots = page.curve.map(point => dot_at(point.xy()))
 
   var content = posts.map(post => picture.post(post, 0.0, 0.0, 0.0))
-  content.push("<path class='pencil' d='{picture.curve(dots, 0, dots.size)}'/>")
-  content.push(picture.whipping(dots[0], :standing))
-  content.push(picture.whipping(dots[dots.size - 1], :moving))
+  for (from, to) in polyline.ropes(dots.size, page.second) {
+    class = if from == 0 { "pencil" } else { "second-pencil" }
+    content.push("<path class='{class}' d='{picture.curve(dots[from..to], 0, to - from)}'/>")
+    content.push(picture.whipping(dots[from], :standing))
+    content.push(picture.whipping(dots[to - 1], if to == dots.size { :moving } else { :resting }))
+  }
+
   for i, crossing in page.crossings { content.push(label(crossing.point, i + 1)) }
 
   bounds = Bounds.of(page.curve.map(point => point.xy() / diameter), posts).padded(1.5)
-  legend: Html = """
-    <text class='caption' x='32' y='664'>Follow the rope from green to red. The second time you reach each number,</text>
-    <text class='caption' x='32' y='692'>say whether the end goes over or under.</text>
-    """
-  picture.page(title, Camera { bounds }.frame(content), legend)
+  has_second = page.second is not none
+  words = if has_second { legend_for_two } else { legend }
+  picture.page(title, Camera { bounds }.frame(content), words, has_second)
 }

@@ -19,19 +19,12 @@ fn labels(svg: Str) -> List<(Text, Dot)> {
   found
 }
 
-// This does what the map's legend tells a leader to do, and looks only at the picture.
-test "from green to red, the rope reaches the numbers for the second time in order" {
-  (text, count) = each(
-    (samples.overhand, 3),
-    (samples.figure_eight, 4),
-    (samples.bowline, 7),
-    (samples.clove_hitch, 4),
-  )
-  svg = render("A knot", Diagram.of(sketch.parse(text)))
-  rope = viewer.curves(viewer.tags(svg, "pencil")[0]).map(((dot, _)) => dot)
-  expect viewer.marks(svg).has(:whipping("standing", rope[0]))
-  expect viewer.marks(svg).has(:whipping("moving", rope[rope.size - 1]))
+fn dots_of(svg: Str, class: Str) -> List<Dot> {
+  viewer.curves(viewer.tags(svg, class)[0]).map(((dot, _)) => dot)
+}
 
+// This does what the map's legend tells a leader to do, and looks only at the picture.
+fn numbers_reached_again(svg: Str, rope: [Dot]) -> List<Text> {
   numbers = labels(svg)
   var reached = List<Text>(), reached_again = List<Text>()
   for i in 1..rope.size {
@@ -41,7 +34,36 @@ test "from green to red, the rope reaches the numbers for the second time in ord
     }
   }
 
-  expect reached_again == List.filled_by(count, i => "{i + 1}")
+  reached_again
+}
+
+test "from green to red, the rope reaches the numbers for the second time in order" {
+  (text, count) = each(
+    (samples.overhand, 3),
+    (samples.figure_eight, 4),
+    (samples.bowline, 7),
+    (samples.clove_hitch, 4),
+  )
+  svg = render("A knot", Diagram.of(sketch.parse(text)))
+  rope = dots_of(svg, "pencil")
+  expect viewer.marks(svg).has(:whipping("standing", rope[0]))
+  expect viewer.marks(svg).has(:whipping("moving", rope[rope.size - 1]))
+  expect numbers_reached_again(svg, rope) == List.filled_by(count, i => "{i + 1}")
+}
+
+test "so do two ropes, one after the other, and only the second's moving end is red" {
+  (text, count) = each((samples.reef, 6), (samples.sheet_bend, 7), (samples.across_a_loop, 4))
+  svg = render("A bend", Diagram.of(sketch.parse(text)))
+  (first, second) = (dots_of(svg, "pencil"), dots_of(svg, "second-pencil"))
+  expect svg.contains(".second-pencil \{")
+  expect viewer.marks(svg) == [
+    :whipping("standing", first[0]),
+    :whipping("resting", first[first.size - 1]),
+    :whipping("standing", second[0]),
+    :whipping("moving", second[second.size - 1]),
+  ]
+
+  expect numbers_reached_again(svg, first + second) == List.filled_by(count, i => "{i + 1}")
 }
 
 test "each number is on the crossing that takes that word of the sketch" (seed: u32, size: u8) {

@@ -10,15 +10,17 @@ import ./view
 const stage = Bounds { low: vec2(0.0, 64.0), high: vec2(960.0, 620.0) }
 
 const styles: Html = embed "styles.svg"
+const second_rope_styles: Html = embed "second_rope.svg"
 
 // Returns a whole SVG file. The bands above and below the stage cover any rope that runs off it.
-pub fn page(title: Str, scene: Html, captions: Html) -> Text {
+pub fn page(title: Str, scene: Html, captions: Html, has_second: Bool) -> Text {
   // A long title is set smaller, to fit.
   size = min(30, 1300 / max(title.char_count(), 1))
+  more_styles: Html = if has_second { second_rope_styles } else { "" }
   svg: Html = """
     <svg xmlns='http://www.w3.org/2000/svg' viewBox='0 0 960 720'>
     <title>{title}</title>
-    {styles}<rect width='960' height='720' fill='#fbf5e6'/>
+    {styles}{more_styles}<rect width='960' height='720' fill='#fbf5e6'/>
     <g class='scene'>{scene}</g>
     <rect width='960' height='64' fill='#efe4c8'/>
     <text class='title' x='32' y='43' font-size='{size}'>{title}</text>
@@ -106,7 +108,10 @@ pub fn glow_round(drawn: Post) -> Html {
 // Each end of the rope is whipped with twine, for this many beads.
 pub const whipped_beads = 3
 
-pub type End = standing | moving
+pub type End =
+  | standing
+  | moving
+  | resting  // the first rope's moving end, once there's a second rope
 
 pub fn whipping(dot: Dot, end: End) -> Html {
   "<circle class='{end.name}' cx='{dot.x}' cy='{dot.y}' r='50'/>"

@@ -55,7 +55,7 @@ pub fn marks(svg: Str) -> List<Mark> {
         expect attribute(tag, "d") == outline
         for (control, end) in curves(tag) { found.push(:bead(control, end)) }
       }
-      "standing" | "moving" => found.push(:whipping(class, dot_at(tag, "cx", "cy")))
+      "standing" | "moving" | "resting" => found.push(:whipping(class, dot_at(tag, "cx", "cy")))
       "grain" => found.push(:post(dot_at(tag, "cx", "cy")))
       else => {}
     }
