@@ -1,6 +1,6 @@
 // Puts each step into words.
 import ./sketch { Level }
-import ./steps { Action, Pass, Step, Strand }
+import ./steps { Action, Opening, Pass, Step, Strand }
 import ./turns { Turn }
 
 table verb(level: Level) -> Str {
@@ -17,15 +17,25 @@ fn loop_count(laid: [Step]) -> Int { laid.count(step => step.closed_loop() is no
 fn name(laid: [Step], strand: Strand) -> Text {
   match strand {
     :loop(at) => if loop_count(laid) == 1 { "the loop" } else { "the loop from step {at + 1}" }
-    :laid_in(0) => "the standing part"
+    :laid_in(at) if laid[at].action is :lay_out(_) => "the standing part"
     :laid_in(at) => "the rope from step {at + 1}"
     :itself => "itself"
+    :first_rope(_) => "the first rope"
+    :bight => "the bight"
   }
+}
+
+table laying_out(opening: Opening) -> Str {
+  :only_rope   => "Lay out the standing part of the rope."
+  :first_rope  => "Lay out the first rope."
+  :bight       => "Fold the first rope into a bight."
+  :second_rope => "Now lay out the standing part of the second rope."
 }
 
 fn going_round(laid: [Step], turn: Turn, post_count: Int) -> Text {
   post = if post_count == 1 { "the post" } else { "post {turn.post + 1}" }
-  is_repeat = laid.any(step => {
+  this_rope = laid[laid.find_where(step => step.takes_up_second_rope()) else 0..]
+  is_repeat = this_rope.any(step => {
     step.action is :go_round(before)
       and before.post == turn.post
       and before.is_clockwise == turn.is_clockwise
@@ -50,8 +60,8 @@ fn making_loop(laid: [Step], pass: Pass, is_clockwise: Bool) -> Text {
 fn crossing(laid: [Step], pass: Pass) -> Text {
   start = "{verb(pass.level)} the end {pass.level}"
   strand = name(laid, pass.strand)
-  if pass.strand is :loop(at) and laid[at].closed_loop() is some(closed) {
-    way = if closed.is_entered_at(pass.crossing) { "into" } else { "out of" }
+  if pass.strand is :loop(_) | :bight {
+    way = if pass.is_inward { "into" } else { "out of" }
     return "{start} the edge of {strand}, and {way} it."
   }
 
@@ -79,7 +89,7 @@ spec fn says_level(text: [u8], level: Level) -> Bool {
 // Whether a caption says over where the end goes over, and under where it goes under.
 pub spec fn says_levels(text: [u8], action: Action) -> Bool {
   match action {
-    :lay_out | :go_round(_) => true
+    :lay_out(_) | :go_round(_) => true
     :make_loop(pass, _) | :cross(pass) => says_level(text, pass.level)
     :cross_loop(first, second) => match (first.level, second.level) {
       (:under, :over) => text.ends_with(": under one side, then over the other.")
@@ -95,7 +105,7 @@ fn caption(laid: [Step], action: Action, post_count: Int) -> Text {
   claim says_levels(result, action)
 
   match action {
-    :lay_out => "Lay out the standing part of the rope."
+    :lay_out(opening) => laying_out(opening)
     :go_round(turn) => going_round(laid, turn, post_count)
     :make_loop(pass, closed) => making_loop(laid, pass, closed.is_clockwise)
     :cross(pass) => crossing(laid, pass)

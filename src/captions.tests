@@ -1,3 +1,4 @@
+import vectors { vec2 }
 import ./diagram { Diagram }
 import ./samples
 
@@ -135,4 +136,93 @@ test "two turns that are close together are told in the rope's order, and not th
     """
   expect captions_of(text)[1..]
     == ["Take the end clockwise round post 2.", "Take the end counterclockwise round post 1."]
+}
+
+test "a reef knot" {
+  expect captions_of(samples.reef) == [
+    "Fold the first rope into a bight.",
+    "Now lay out the standing part of the second rope.",
+    "Tuck the end up through the bight: under one side, then over the other.",
+    "Tuck the end under both sides of the bight.",
+    "Tuck the end down through the bight: over one side, then under the other.",
+  ]
+}
+
+test "a sheet bend, whose bight isn't counted as a loop" {
+  expect captions_of(
+    "{samples.sheet_bend}second 400,-60 345,60 335,130 290,200\ncrossings over over"
+  )[4..]
+    == [
+      "Pass the end over the edge of the bight, and into it.",
+      "Tuck the end under the rope from step 3, to close an underhand loop.",
+      "Pass the end over the edge of the bight, and out of it.",
+      "Pass the end over the edge of the bight, and into it.",
+      "Pass the end over the edge of the loop, and into it.",
+    ]
+}
+
+test "loops are counted over both ropes, and the rest of the first is just the first rope" {
+  curl = "second -200,380 -300,330 -240,260 -160,290 -150,480\ncrossings over\n"
+  expect captions_of("{samples.across_a_loop}\n{curl}second 250,420 250,180\ncrossings under") == [
+    "Lay out the first rope.",
+    "Curl the end counterclockwise and tuck it under the standing part, to make an underhand loop.",
+    "Now lay out the standing part of the second rope.",
+    "Pass the end over both sides of the loop.",
+    "Pass the end over the first rope.",
+    "Curl the end clockwise and pass it over itself, to make an overhand loop.",
+    "Tuck the end under the edge of the loop from step 2, and into it.",
+  ]
+}
+
+fn first_caption(first_rope: Str) -> Text { captions_of("{first_rope}\nsecond 0,-300 100,-300")[0] }
+
+test first_caption {
+  "rope 0,0 100,25 0,50"                       => "Fold the first rope into a bight."
+  "rope 0,0 100,32 0,64"                       => "Fold the first rope into a bight."
+  "rope 0,0 100,38 0,76"                       => "Lay out the first rope."
+  "rope 0,0 100,0"                             => "Lay out the first rope."
+  "rope 0,0 100,25 0,50\npost 150,25 radius 5" => "Fold the first rope into a bight."
+  "rope 0,0 100,25 0,50\npost 70,25 radius 5"  => "Lay out the first rope."
+  "rope 0,0 100,40 100,0 0,40\ncrossings over" => "Lay out the first rope."
+}
+
+test "an end that leaves a bight by its mouth, and comes in again, isn't said to go through it" {
+  second = "second 200,400 200,200 0,200 -40,100 200,40 220,180\ncrossings under over"
+  expect captions_of("{samples.bight}{second}")[2..] == [
+    "Tuck the end under the edge of the bight, and into it.",
+    "Pass the end over the edge of the bight, and into it.",
+  ]
+}
+
+test "each rope counts only its own turns, and has its own standing part" {
+  text = """
+    post 0,0 radius 10
+    rope -200,30 0,30 30,0 0,-30 -200,-30
+    second -200,70 0,70 70,0 0,-70 -250,-70 -280,60 -150,130 -140,50 -130,0
+    crossings over under
+    """
+  expect captions_of(text) == [
+    "Lay out the first rope.",
+    "Take the end counterclockwise round the post.",
+    "Now lay out the standing part of the second rope.",
+    "Take the end counterclockwise round the post.",
+    "Pass the end over the standing part, to close an overhand loop.",
+    "Tuck the end under the first rope.",
+  ]
+}
+
+test "the first rope's steps are those that it has by itself" (seed: u32, size: u8) {
+  var both = samples.two_scribbles(seed, 2 + size % 7)
+
+  // These two posts set the scale, with or without the second rope.
+  for at in [-50.0, 150.0] {
+    both.posts.push(sketch.Post { center: vec2(at, at), radius: 1.0 })
+  }
+
+  both.levels = Diagram.of(both).crossings.map(crossing => Level.all[crossing.later % 2])
+  page = Diagram.of(sketch.Sketch { ..both, second: none })
+  alone = write(steps.divide(page, both.levels[..page.crossings.size]), both.posts.size)
+  lines = write(steps.divide(Diagram.of(both), both.levels), both.posts.size)
+  expect lines[1..alone.size] == alone[1..]
+  expect lines[alone.size] == "Now lay out the standing part of the second rope."
 }

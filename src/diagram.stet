@@ -94,6 +94,15 @@ pub fn Diagram.of(drawn: Sketch) -> Diagram {
 // The place where the last rope ends.
 pub fn Diagram.end(self) -> Int { (@curve.size - 1) * places_per_link }
 
+// The place where a second rope starts. The first rope's places run up to it.
+pub fn Diagram.second_start(self) -> Int? { @second.map(start => start * places_per_link) }
+
+// Returns the places where the rope that has this place starts and ends.
+pub fn Diagram.rope_at(self, place: Int) -> (Int, Int) {
+  start = @second_start() else return (0, @end())
+  if place < start { (0, start) } else { (start, @end()) }
+}
+
 // Returns the place on the rope that's nearest to a point, which is in the sketch's own units.
 pub fn Diagram.nearest_place(self, point: Vec2<F64>) -> Int {
   // From a million pages away, only the direction matters, and much farther would overflow.

@@ -1,4 +1,5 @@
 // Divides the tying into steps, and works out which rope each one passes over or under.
+import ./bight
 import ./crossings { Crossing, places_per_link }
 import ./diagram { Diagram }
 import ./sketch { Level }
@@ -12,19 +13,24 @@ pub data Loop { start: Int, end: Int, is_clockwise: Bool }
 
 // The rope that the end meets, named by the position of an earlier step.
 pub type Strand =
-  | loop(Int)     // the loop that the step closed
-  | laid_in(Int)  // the rope that the step laid, which for the first step is the standing part
-  | itself        // rope that was laid earlier in this same step
+  | loop(Int)  // the loop that the step closed
+  | laid_in(Int)  // the rope that the step laid, which for a rope's first step is its standing part
+  | itself  // rope that was laid earlier in this same step
+  | first_rope(Int)  // all that was laid before the step, which took up the second rope
+  | bight  // the first rope, which the first step folded
 
-// The end going over or under rope.
-pub data Pass { crossing: Crossing, level: Level, strand: Strand }
+// The end going over or under rope. It goes inward if that takes it into a loop or a bight.
+pub data Pass { crossing: Crossing, level: Level, strand: Strand, is_inward: Bool }
+
+// What a rope's first step starts on.
+pub type Opening = only_rope | first_rope | bight | second_rope
 
 pub type Action =
-  | lay_out
+  | lay_out(Opening)
   | go_round(Turn)
   | make_loop(Pass, Loop)
   | cross(Pass)
-  | cross_loop(Pass, Pass)  // in at one side of a loop, and out at another
+  | cross_loop(Pass, Pass)  // in at one side of a loop or a bight, and out at another
 
 // A step lays the rope between two places.
 pub data Step { start: Int, end: Int, action: Action }
@@ -35,11 +41,13 @@ pub fn Step.closed_loop(self) -> Loop? {
 
 pub fn Step.passes(self) -> List<Pass> {
   match @action {
-    :lay_out | :go_round(_) => []
+    :lay_out(_) | :go_round(_) => []
     :make_loop(pass, _) | :cross(pass) => [pass]
     :cross_loop(first, second) => [first, second]
   }
 }
+
+pub fn Step.takes_up_second_rope(self) -> Bool { @action is :lay_out(:second_rope) }
 
 // The inside of a clockwise loop is on its right.
 pub fn Loop.is_entered_at(self, crossing: Crossing) -> Bool {
@@ -64,22 +72,29 @@ pub spec fn is_laid(laid: [Step], start: Int, pass: Pass) -> Bool {
     :loop(at) => 0 <= at < laid.size
       and laid[at].action is :make_loop(_, closed)
       and closed.start < place < closed.end <= start
-    :laid_in(at) => 0 <= at < laid.size and laid[at].start <= place < laid[at].end <= start
+    :laid_in(at) => 0 <= at < laid.size
+      and laid[at].start <= place < laid[at].end <= start
+      and every later in at + 1..laid.size { not laid[later].takes_up_second_rope() }
     :itself => start <= place < pass.crossing.later
+    :first_rope(at) =>
+      0 <= at < laid.size and laid[at].takes_up_second_rope() and place < laid[at].start <= start
+    :bight => laid.size > 0 and laid[0].action is :lay_out(:bight) and place < laid[0].end <= start
   }
 }
 
 // A step that makes a loop names that too, and one that crosses a loop has one name for both sides.
+// Only a rope's own strands close a loop.
 pub spec fn names_only_laid_rope(laid: [Step], start: Int, action: Action) -> Bool {
   match action {
-    :lay_out | :go_round(_) => true
+    :lay_out(_) | :go_round(_) => true
     :cross(pass) => is_laid(laid, start, pass)
     :make_loop(pass, closed) => is_laid(laid, start, pass)
+      and pass.strand is :laid_in(_) | :itself
       and closed.start == pass.crossing.earlier
       and closed.end == pass.crossing.later
     :cross_loop(first, second) => is_laid(laid, start, first)
       and is_laid(laid, start, second)
-      and first.strand is :loop(_)
+      and first.strand is :loop(_) | :bight
       and second.strand == first.strand
   }
 }
@@ -87,7 +102,7 @@ pub spec fn names_only_laid_rope(laid: [Step], start: Int, action: Action) -> Bo
 // Whether the end does all of this between two places.
 spec fn happens_between(action: Action, start: Int, end: Int) -> Bool {
   match action {
-    :lay_out => true
+    :lay_out(_) => true
     :go_round(turn) => start <= turn.place <= end
     :make_loop(pass, _) | :cross(pass) => start <= pass.crossing.later <= end
     :cross_loop(first, second) => start <= first.crossing.later <= second.crossing.later <= end
@@ -111,7 +126,7 @@ spec fn sketched(found: [Crossing], levels: [Level]) -> [Meeting] {
 
 spec fn told_by(action: Action) -> [Meeting] {
   match action {
-    :lay_out | :go_round(_) => []
+    :lay_out(_) | :go_round(_) => []
     :make_loop(pass, _) | :cross(pass) => [Meeting { crossing: pass.crossing, level: pass.level }]
     :cross_loop(first, second) => [
       Meeting { crossing: first.crossing, level: first.level },
@@ -126,32 +141,46 @@ pub spec fn tell_every_crossing(plan: [Step], found: [Crossing], levels: [Level]
     and identical(plan.flat_map(step => told_by(step.action)), sketched(found, levels))
 }
 
-fn pass_over(laid: [Step], crossing: Crossing, level: Level) -> Pass {
-  proved require laid.size > 0, can_be_followed(laid, laid[laid.size - 1].end)
-  claim is_laid(laid, laid[laid.size - 1].end, result)
-
-  place = crossing.earlier
+fn strand_at(laid: [Step], place: Int) -> Strand {
   in_loop = laid.find_where(step => {
     step.action is :make_loop(_, closed) and closed.start < place < closed.end
   })
 
-  in_step = laid.find_where(step => step.start <= place < step.end)
-  strand: Strand = match (in_loop, in_step) {
-    (some(at), _) => :loop(at)
-    (none, some(at)) => :laid_in(at)
-    (none, none) => :itself
+  if in_loop is some(at) { return :loop(at) }
+  if laid.find_where(step => step.takes_up_second_rope() and place < step.start) is some(at) {
+    return if laid[0].action is :lay_out(:bight) and place < laid[0].end {
+      :bight
+    } else {
+      :first_rope(at)
+    }
   }
 
-  Pass { crossing, level, strand }
+  at = laid.find_where(step => step.start <= place < step.end) else return :itself
+  :laid_in(at)
+}
+
+fn pass_over(page: Diagram, laid: [Step], crossing: Crossing, level: Level) -> Pass {
+  proved require laid.size > 0, can_be_followed(laid, laid[laid.size - 1].end)
+  claim is_laid(laid, laid[laid.size - 1].end, result)
+
+  strand = strand_at(laid, crossing.earlier)
+  is_inward = match strand {
+    :loop(at) => laid[at].closed_loop() is some(closed) and closed.is_entered_at(crossing)
+    :bight => bight.is_entered_at(page, crossing)
+    :laid_in(_) | :itself | :first_rope(_) => false
+  }
+
+  Pass { crossing, level, strand, is_inward }
 }
 
 // Something that the end does, which a caption has to mention.
-type Event = meets(Crossing, Level) | turns(Turn)
+type Event = meets(Crossing, Level) | turns(Turn) | second_rope_starts(Int)
 
 fn Event.place(self) -> Int {
   match self {
     :meets(crossing, _) => crossing.later
     :turns(turn) => turn.place
+    :second_rope_starts(place) => place
   }
 }
 
@@ -177,18 +206,23 @@ fn choose_action(page: Diagram, laid: [Step], event: Event, following: Event?) -
 
   match event {
     :turns(turn) => :go_round(turn)
+    :second_rope_starts(_) => :lay_out(:second_rope)
     :meets(crossing, level) => {
-      pass = pass_over(laid, crossing, level)
+      pass = pass_over(page, laid, crossing, level)
 
-      // Every crossing closes a ring of rope, but it's only called a loop if it's all new rope.
-      if laid.all(step => (step.closed_loop()?.end else 0) <= crossing.earlier) {
+      // A rope that crosses itself closes a ring, but that's only called a loop if it's all new
+      // rope.
+      is_own = pass.strand is :laid_in(_) | :itself
+      if is_own and laid.all(step => (step.closed_loop()?.end else 0) <= crossing.earlier) {
         return :make_loop(pass, loop_closed_at(page, crossing))
       }
 
-      if pass.strand is :loop(at) and following is some(:meets(exit, exit_level)) {
-        second = pass_over(laid, exit, exit_level)
-        is_entering = laid[at].closed_loop() is some(closed) and closed.is_entered_at(crossing)
-        if is_entering and second.strand == pass.strand { return :cross_loop(pass, second) }
+      // The end can leave a bight by its mouth, so its next crossing may take it in again.
+      if pass.is_inward and following is some(:meets(exit, exit_level)) {
+        second = pass_over(page, laid, exit, exit_level)
+        if second.strand == pass.strand and not second.is_inward {
+          return :cross_loop(pass, second)
+        }
       }
 
       :cross(pass)
@@ -199,14 +233,26 @@ fn choose_action(page: Diagram, laid: [Step], event: Event, following: Event?) -
 // Where to pause after `place`, when the next thing happens at `next`.
 fn pause_between(place: Int, next: Int) -> Int { place + min((next - place) / 2, follow_through) }
 
-// The standing part runs just past the spot where the first crossing will be made, unless the rope
-// goes round a post before that.
-fn end_of_standing_part(page: Diagram, events: [Event]) -> Int {
-  first = events.first() else return page.end()
-  if page.crossings.first() is some(crossing) and crossing.earlier < first.place() {
-    pause_between(crossing.earlier, first.place())
+// A standing part runs just past the spot where its rope will first cross itself, unless the end
+// goes round a post or meets the other rope before that, at `next`.
+fn end_of_standing_part(page: Diagram, start: Int, next: Int) -> Int {
+  (_, end) = page.rope_at(start)
+  own = page.crossings.first_where(crossing => start <= crossing.earlier and crossing.later < end)
+  if own is some(crossing) and crossing.earlier < next {
+    pause_between(crossing.earlier, next)
   } else {
-    first.place() / 2
+    start + (next - start) / 2
+  }
+}
+
+// Returns where a step stops, given the place of the last thing that it does.
+fn end_of_step(page: Diagram, action: Action, place: Int, following: Event?) -> Int {
+  next = following else return page.end()
+  if next is :second_rope_starts(start) { return start }
+  if action is :lay_out(_) {
+    end_of_standing_part(page, place, next.place())
+  } else {
+    pause_between(place, next.place())
   }
 }
 
@@ -216,8 +262,9 @@ fn clear_of_crossings(page: Diagram, turn: Turn) -> Turn {
   claim 0 <= result.place <= page.end()
 
   made = page.crossings.partition_point(crossing => crossing.later <= turn.place)
-  previous = page.crossings.get(made - 1)?.later else 0
-  next = page.crossings.get(made)?.later else page.end()
+  (start, end) = page.rope_at(turn.place)
+  previous = max(page.crossings.get(made - 1)?.later else start, start)
+  next = min(page.crossings.get(made)?.later else end, end)
   room = min(2 * follow_through, (next - previous) / 2)
   Turn { ..turn, place: turn.place.clamp(previous + room, next - room) }
 }
@@ -233,12 +280,22 @@ fn list_events(page: Diagram, levels: [Level]) -> List<Event> {
 
   // Each turn goes in ahead of whatever else is at its place, so turns that were moved to the same
   // place keep their order.
-  for found in reverse turns.find(page.curve, page.posts) {
+  for found in reverse turns.find(page.curve, page.posts, page.second) {
     turn = clear_of_crossings(page, found)
     events.insert(events.partition_point(event => event.place() < turn.place), :turns(turn))
   }
 
+  if page.second_start() is some(start) {
+    at = events.partition_point(event => event.place() < start)
+    events.insert(at, :second_rope_starts(start))
+  }
+
   events
+}
+
+fn first_opening(page: Diagram) -> Opening {
+  if page.second is none { return :only_rope }
+  if bight.is_first_rope(page) { :bight } else { :first_rope }
 }
 
 pub fn divide(page: Diagram, levels: [Level]) -> List<Step> {
@@ -247,8 +304,9 @@ pub fn divide(page: Diagram, levels: [Level]) -> List<Step> {
   claim tell_every_crossing(result, page.crossings, levels)
 
   events = list_events(page, levels)
+  opening = Action.lay_out(first_opening(page))
   var steps: List<Step> = [
-    Step { start: 0, end: end_of_standing_part(page, events), action: :lay_out },
+    Step { start: 0, end: end_of_step(page, opening, 0, events.get(0)), action: opening },
   ]
   var done = 0
   while done < events.size {
@@ -263,12 +321,7 @@ pub fn divide(page: Diagram, levels: [Level]) -> List<Step> {
 
     action = choose_action(page, steps, events[done], events.get(done + 1))
     done += if action is :cross_loop(_, _) { 2 } else { 1 }
-    end = if done < events.size {
-      pause_between(events[done - 1].place(), events[done].place())
-    } else {
-      page.end()
-    }
-
+    end = end_of_step(page, action, events[done - 1].place(), events.get(done))
     steps.push(Step { start: steps[steps.size - 1].end, end, action })
   }
 

@@ -1,13 +1,14 @@
 import math { pi }
 import random
-import vectors { vec2 }
+import vectors { Vec2, vec2 }
+import ./polyline { Point }
 import ./samples
 
 test "an overhand knot is a loop, and a tuck through it" {
   drawn = sketch.parse(samples.overhand)
   [first, second, third] =
     divide(Diagram.of(drawn), drawn.levels) else panic("expected three steps")
-  expect first.action is :lay_out
+  expect first.action is :lay_out(:only_rope)
   expect second.action is :make_loop(pass, closed)
     and pass.strand == :laid_in(0)
     and not closed.is_clockwise
@@ -84,4 +85,47 @@ test "turns are told in the order that they're made, however the posts are liste
   })
 
   expect told == expected
+}
+
+// Whether a point is in a ring, by the number of its edges that a ray from the point crosses.
+fn is_inside(ring: [Point], probe: Vec2<F64>) -> Bool {
+  edges =
+    List.filled_by(ring.size, i => (ring[i].xy() - probe, ring[(i + 1) % ring.size].xy() - probe))
+  edges.count(((a, b)) => (a.y > 0.0) != (b.y > 0.0) and a.cross(b) / (b.y - a.y) > 0.0) % 2 == 1
+}
+
+// The line between the ends of the wavy bight cuts across one of its sides.
+test "the end is said to enter a bight just when it ends up inside" (seed: u32) {
+  wavy = "rope 30,0 5,20 30,40 90,30 95,70 60,80 35,60"
+  var drawn = sketch.parse(each("rope 0,40 60,20 90,50 60,80 0,60", wavy))
+  if each(false, true) { drawn.points.reverse() }
+  drawn.second = samples.scribble(seed, 6).points
+  page = Diagram.of(drawn)
+  steps = divide(page, page.crossings.map(_ => :over))
+  expect steps[0].action is :lay_out(:bight)
+
+  ring = page.curve[..page.second else 0]
+  for pass in steps.flat_map(step => step.passes()) {
+    expect (pass.strand == :bight) == (pass.crossing.earlier < steps[1].start)
+    if pass.strand != :bight { continue }
+    link = pass.crossing.later / places_per_link
+    probe = pass.crossing.point + (page.curve[link + 1] - page.curve[link]).xy() * 1e-6
+    expect pass.is_inward == is_inside(ring, probe)
+  }
+}
+
+test "a second rope's standing part meets nothing, and no loop is made of both" (
+  seed: u32,
+  size: u8,
+) {
+  drawn = samples.two_scribbles(seed, 2 + size % 7)
+  page = Diagram.of(drawn)
+  steps = divide(page, drawn.levels)
+  [standing] = steps.filter(step => step.takes_up_second_rope()) else panic("expected one")
+  expect standing.start == page.second_start()
+  expect page.crossings.all(crossing => not (standing.start < crossing.later < standing.end))
+  expect steps.flat_map(step => step.passes()).map(pass => pass.crossing) == page.crossings
+  for closed in steps.filter_map(step => step.closed_loop()) {
+    expect not (closed.start < standing.start <= closed.end)
+  }
 }

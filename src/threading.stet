@@ -36,6 +36,8 @@ fn beads_named(taught: Lesson, strand: Strand) -> Span? {
       .map(closed => beads_between(taught.loose, closed.start, closed.end))
     :laid_in(at) => beads_between(taught.loose, taught.steps[at].start, taught.steps[at].end)
     :itself => none
+    :first_rope(at) => beads_between(taught.loose, 0, taught.steps[at].start)
+    :bight => beads_between(taught.loose, 0, taught.steps[0].end)
   }
 }
 
