@@ -1,4 +1,5 @@
-// A chain of beads that can't pass through itself or a post.
+// A chain of beads that can't pass through itself or a post. It may be two ropes, and then no link
+// joins the bead at `second` to the one before it.
 //
 // Other modules propose where the beads should go, and this one decides. It works in whole numbers,
 // so that rounding has no part in the decision.
@@ -16,7 +17,7 @@ pub const max_link = 42_000
 pub const max_move = 7_000
 
 // Beads overlap their neighbors to make a smooth rope. Those that are this many links apart, or
-// more, count as different strands.
+// more, count as different strands, and so do beads of different ropes.
 pub const strand_gap = 4
 
 pub data Bead { x: Int, y: Int, z: Int }
@@ -44,14 +45,25 @@ spec fn is_outside(bead: Bead, post: Pillar) -> Bool {
   squared(bead.x - post.x) + squared(bead.y - post.y) >= squared(post.radius + diameter / 2)
 }
 
-spec fn is_linked(beads: [Bead]) -> Bool {
-  every i in 1..beads.size { is_link(beads[i - 1], beads[i]) }
+spec fn is_linked(beads: [Bead], second: Int?) -> Bool {
+  every i in 1..beads.size { second == i or is_link(beads[i - 1], beads[i]) }
 }
 
-spec fn is_clear(beads: [Bead], posts: [Pillar]) -> Bool {
-  is_linked(beads)
+// Whether bead i is on the first rope, and bead j on the second.
+spec fn are_on_two_ropes(i: Int, j: Int, second: Int?) -> Bool {
+  second is some(start) and i < start <= j
+}
+
+spec fn are_strands(i: Int, j: Int, second: Int?) -> Bool {
+  i + strand_gap <= j or are_on_two_ropes(i, j, second)
+}
+
+spec fn is_clear(beads: [Bead], second: Int?, posts: [Pillar]) -> Bool {
+  is_linked(beads, second)
     and (every i in 0..beads.size {
-      every j in i + strand_gap..beads.size { are_apart(beads[i], beads[j]) }
+      every j in 0..beads.size {
+        if are_strands(i, j, second) { are_apart(beads[i], beads[j]) }
+      }
     })
     and every bead in beads {
       every post in posts { is_outside(bead, post) }
@@ -91,29 +103,32 @@ fn touches(bead: Bead, post: Pillar) -> Bool {
 }
 
 // A few links can't take the chain far.
-proof fn stays_near(beads: [Bead], from: Int, to: Int) {
-  require is_linked(beads), 0 <= from <= to < beads.size
+proof fn stays_near(beads: [Bead], second: Int?, from: Int, to: Int) {
+  require is_linked(beads, second), 0 <= from <= to < beads.size
+  require not are_on_two_ropes(from, to, second)
   claim is_within(beads[from], beads[to], (to - from) * max_link)
 
-  if from < to { stays_near(beads, from, to - 1) }
+  if from < to { stays_near(beads, second, from, to - 1) }
 }
 
 proof fn far_is_apart(a: Bead, b: Bead) { claim is_within(a, b, diameter - 1) or are_apart(a, b) }
 
-fn overlaps_later_strand(beads: [Bead], i: Int) -> Bool {
-  proved require is_linked(beads), 0 <= i < beads.size
-  claim result == not every j in i + strand_gap..beads.size { are_apart(beads[i], beads[j]) }
+// Whether bead i overlaps any of the beads in from..to, which are all on one rope.
+fn overlaps_any(beads: [Bead], second: Int?, i: Int, from: Int, to: Int) -> Bool {
+  proved require is_linked(beads, second), 0 <= i < beads.size, 0 <= from, to <= beads.size
+  proved require not are_on_two_ropes(from, to - 1, second)
+  claim result == not every j in from..to { are_apart(beads[i], beads[j]) }
 
-  var j = i + strand_gap
-  while j < beads.size {
-    invariant every k in i + strand_gap..min(j, beads.size) { are_apart(beads[i], beads[k]) }
+  var j = from
+  while j < to {
+    invariant j >= from and every k in from..min(j, to) { are_apart(beads[i], beads[k]) }
 
     if overlap(beads[i], beads[j]) { return true }
 
     // The beads after a distant one are distant too, so they needn't be looked at.
     next = j + 1 + max(axis_distance(beads[i], beads[j]) - diameter, 0) / max_link
-    prove every k in j + 1..min(next, beads.size) { are_apart(beads[i], beads[k]) } by {
-      stays_near(beads, j, k)
+    prove every k in j + 1..min(next, to) { are_apart(beads[i], beads[k]) } by {
+      stays_near(beads, second, j, k)
       far_is_apart(beads[i], beads[k])
     }
 
@@ -123,17 +138,33 @@ fn overlaps_later_strand(beads: [Bead], i: Int) -> Bool {
   false
 }
 
+fn overlaps_later_strand(beads: [Bead], second: Int?, i: Int) -> Bool {
+  proved require is_linked(beads, second), 0 <= i < beads.size
+  claim result == not every j in 0..beads.size {
+    if are_strands(i, j, second) { are_apart(beads[i], beads[j]) }
+  }
+
+  if second is some(start) and i < start < beads.size {
+    overlaps_any(beads, second, i, i + strand_gap, start)
+      or overlaps_any(beads, second, i, start, beads.size)
+  } else {
+    overlaps_any(beads, second, i, i + strand_gap, beads.size)
+  }
+}
+
 // Returns a bead that's too near or too far from its neighbor, or that overlaps another strand or a
 // post.
-fn find_fault(beads: [Bead], posts: [Pillar]) -> Int? {
-  claim (result is none) == is_clear(beads, posts)
+fn find_fault(beads: [Bead], second: Int?, posts: [Pillar]) -> Int? {
+  claim (result is none) == is_clear(beads, second, posts)
 
   for i in 1..beads.size {
-    if not can_be_linked(beads[i - 1], beads[i]) { return i }
+    if second != i and not can_be_linked(beads[i - 1], beads[i]) { return i }
   }
 
   for i, bead in beads {
-    if overlaps_later_strand(beads, i) or posts.any(post => touches(bead, post)) { return i }
+    if overlaps_later_strand(beads, second, i) or posts.any(post => touches(bead, post)) {
+      return i
+    }
   }
 
   none
@@ -141,35 +172,38 @@ fn find_fault(beads: [Bead], posts: [Pillar]) -> Int? {
 
 pub type Chain {
   pub readonly beads: List<Bead>,
+  pub readonly second: Int?,
   pub readonly posts: List<Pillar>,
   // Everywhere that the beads have been since the chain was made.
   history: ProofOnly<List<List<Bead>>>,
 }
-  claim is_clear(@beads, @posts)
+  claim is_clear(@beads, @second, @posts)
   claim @history.size > 0 and @history[@history.size - 1] == @beads
-  claim every row in @history { is_clear(row, @posts) }
+  claim every row in @history { is_clear(row, @second, @posts) }
   claim every i in 1..@history.size { is_small_move(@history[i - 1], @history[i]) }
 
 // Whether this is the other chain, after any number of moves. A new chain has no history, so making
 // one isn't a way to skip a move.
 pub spec fn Chain.comes_from(self, earlier: Chain) -> Bool {
-  @posts == earlier.posts and earlier.history.is_prefix_of(@history)
+  @second == earlier.second and @posts == earlier.posts and earlier.history.is_prefix_of(@history)
 }
 
 // The position of a bead that keeps some beads from being a chain.
 pub data Fault { bead: Int }
 
-pub fn Chain.new(beads: [Bead], posts: [Pillar]) -> Chain {
-  claim succeeds == is_clear(beads, posts)
-  claim if succeeds { result.beads == beads and result.posts == posts }
+pub fn Chain.new(beads: [Bead], posts: [Pillar], second: Int? = none) -> Chain {
+  claim succeeds == is_clear(beads, second, posts)
+  claim if succeeds {
+    result.beads == beads and result.second == second and result.posts == posts
+  }
 
-  if find_fault(beads, posts) is some(bead) { fail Fault { bead } }
-  Chain { beads, posts, history: proof_only([beads]) }
+  if find_fault(beads, second, posts) is some(bead) { fail Fault { bead } }
+  Chain { beads, second, posts, history: proof_only([beads]) }
 }
 
 // Moves the beads if it's safe to, and returns whether it was. Nothing else can move them.
 pub fn Chain.move_to(edit self, proposed: [Bead]) -> Bool {
-  claim result == (is_small_move(old @beads, proposed) and is_clear(proposed, @posts))
+  claim result == (is_small_move(old @beads, proposed) and is_clear(proposed, @second, @posts))
   claim @beads == if result { proposed } else { old @beads }
   claim @comes_from(old self)
 
@@ -178,7 +212,7 @@ pub fn Chain.move_to(edit self, proposed: [Bead]) -> Bool {
     if axis_distance(@beads[i], bead) > max_move { return false }
   }
 
-  if find_fault(proposed, @posts) is not none { return false }
+  if find_fault(proposed, @second, @posts) is not none { return false }
   @beads = proposed
   @history = proof_only(@history + [proposed])
   true
@@ -218,14 +252,22 @@ proof fn apart_is_far(a: Bead, b: Bead) {
 }
 
 // The idea behind both proofs below: a half link never strays far from where its bead started.
-proof fn sweeps_little(point: Bead, before: [Bead], after: [Bead], bead: Int, neighbor: Int) {
-  require is_linked(before), is_linked(after), is_small_move(before, after)
+proof fn sweeps_little(
+  point: Bead,
+  before: [Bead],
+  after: [Bead],
+  second: Int?,
+  bead: Int,
+  neighbor: Int,
+) {
+  require is_linked(before, second), is_linked(after, second), is_small_move(before, after)
+  require second != max(bead, neighbor)
   require is_swept(point, before, after, bead, neighbor)
   claim is_within(point, before[bead], max_link / 2 + max_move)
 }
 
 // At no moment of a chain's history do two strands come within a hundredth of a diameter of each
-// other.
+// other, whether they're on one rope or two.
 pub proof fn strands_never_meet(
   rope: Chain,
   move: Int,
@@ -236,7 +278,8 @@ pub proof fn strands_never_meet(
   j: Int,
   beside_j: Int,
 ) {
-  require 1 <= move < rope.history.size, i + strand_gap <= j
+  require 1 <= move < rope.history.size, are_strands(i, j, rope.second)
+  require rope.second != max(i, beside_i), rope.second != max(j, beside_j)
   require is_swept(p, rope.history[move - 1], rope.history[move], i, beside_i)
   require is_swept(q, rope.history[move - 1], rope.history[move], j, beside_j)
   claim not is_within(p, q, diameter / 100)
@@ -244,8 +287,8 @@ pub proof fn strands_never_meet(
   (before, after) = (rope.history[move - 1], rope.history[move])
 
   // Point p is near where its bead started, and the two beads were a diameter apart.
-  sweeps_little(p, before, after, i, beside_i)
-  sweeps_little(q, before, after, j, beside_j)  // The same goes for q.
+  sweeps_little(p, before, after, rope.second, i, beside_i)
+  sweeps_little(q, before, after, rope.second, j, beside_j)  // The same goes for q.
   apart_is_far(before[i], before[j])
 }
 
@@ -270,13 +313,13 @@ pub proof fn rope_never_enters_post(
   neighbor: Int,
   post: Pillar,
 ) {
-  require 1 <= move < rope.history.size, rope.posts.has(post)
+  require 1 <= move < rope.history.size, rope.posts.has(post), rope.second != max(bead, neighbor)
   require is_swept(point, rope.history[move - 1], rope.history[move], bead, neighbor)
   claim squared(point.x - post.x) + squared(point.y - post.y)
     > squared(post.radius + diameter / 100)
 
   (before, after) = (rope.history[move - 1], rope.history[move])
-  sweeps_little(point, before, after, bead, neighbor)
+  sweeps_little(point, before, after, rope.second, bead, neighbor)
   center = before[bead]
   (x, y) = (point.x - post.x, point.y - post.y)
   radius = post.radius + diameter / 100

@@ -57,3 +57,19 @@ test "a move can't drop a bead" {
   var rope = Chain(hairpin(diameter), [])
   expect not rope.move_to(hairpin(diameter)[..21])
 }
+
+fn line_from(x: Int, y: Int) -> List<Bead> {
+  List.filled_by(10, i => Bead { x: x + i * link, y, z: 0 })
+}
+
+test "two ropes need no link between them, and may touch but not overlap" {
+  first = line_from(0, 0)
+  var ropes = Chain(first + line_from(0, diameter + 1), [], second: 10)
+  expect ropes.move_to(first + line_from(0, diameter))
+  expect not ropes.move_to(first + line_from(0, diameter - 1))
+  expect not ropes.move_to(first + line_from(0, -diameter))
+}
+
+test "the end of one rope can't overlap the start of the other, though they're next in the list" {
+  expect Chain(line_from(0, 0) + line_from(10 * link, 0), [], second: 10) fails Fault { bead: 8 }
+}

@@ -40,8 +40,8 @@ fn height_at(route: [Visit], place: Int) -> F64 {
 }
 
 // Reads the overs and unders back from a rope's shape, as someone who looks down on it would.
-pub fn read_route(points: [Point]) -> List<Visit> {
-  found = crossings.find(points)
+pub fn read_route(points: [Point], second: Int? = none) -> List<Visit> {
+  found = crossings.find(points, second)
   levels = found.map(crossing => {
     is_over = point_at(points, crossing.later).z > point_at(points, crossing.earlier).z
     if is_over { Level.over } else { Level.under }
@@ -58,7 +58,7 @@ fn point_at(points: [Point], place: Int) -> Point {
 // Whether the chain meets the same crossings as the route, in the same order and at the same
 // levels.
 pub fn follows(rope: Chain, route: [Visit]) -> Bool {
-  seen = read_route(beads.to_points(rope.beads))
+  seen = read_route(beads.to_points(rope.beads), rope.second)
   seen.map(visit => (visit.crossing, visit.level))
     == route.map(visit => (visit.crossing, visit.level))
 }
@@ -69,28 +69,54 @@ fn no_room_at(page: Diagram, point: Vec2<F64>, thickness: F64) -> Refusal {
   Refusal { message: "the rope {problem} near {page.locate(point)}" }
 }
 
+// Returns the beads of the rope that's page.curve[from..to], each with its place.
+fn string_beads(
+  page: Diagram,
+  route: [Visit],
+  thickness: F64,
+  from: Int,
+  to: Int,
+) -> List<(Point, Int)> {
+  own = route.filter(visit => from <= visit.place / places_per_link < to)
+  lifted = List.filled_by(to - from, i => {
+    Point.of(page.curve[from + i].xy() / thickness, height_at(own, (from + i) * places_per_link))
+  })
+
+  var strung = List<(Point, Int)>()
+  polyline.step_along(lifted, beads.spacing, (point, link) => {
+    strung.push((point, (from + link) * places_per_link))
+  })
+
+  strung
+}
+
 fn with_thickness(page: Diagram, route: [Visit], thickness: F64) -> Layout {
   claim if succeeds {
-    follows(result.rope, route) and result.rope.posts.size == page.posts.size
+    follows(result.rope, route)
+      and result.rope.posts.size == page.posts.size
+      and (result.rope.second is none) == (page.second is none)
   }
 
-  lifted = List.filled_by(page.curve.size, i => {
-    Point.of(page.curve[i].xy() / thickness, height_at(route, i * places_per_link))
-  })
+  var strung = string_beads(page, route, thickness, 0, page.second else page.curve.size)
+  if strung.size <= chain.strand_gap { fail Refusal { message: "the rope is too short to tie" } }
 
-  var points = List<Point>(), places = List<Int>()
-  polyline.step_along(lifted, beads.spacing, (point, link) => {
-    points.push(point)
-    places.push(link * places_per_link)
-  })
+  var second: Int? = none
+  if page.second is some(start) {
+    second = strung.size
+    more = string_beads(page, route, thickness, start, page.curve.size)
+    if more.size <= chain.strand_gap {
+      fail Refusal { message: "the second rope is too short to tie" }
+    }
 
-  if points.size <= chain.strand_gap { fail Refusal { message: "the rope is too short to tie" } }
+    strung.append(more)
+  }
 
+  (points, places) = (strung.map(((point, _)) => point), strung.map(((_, place)) => place))
   posts = page.posts.map(post => {
     beads.from_post(Post { center: post.center / thickness, radius: post.radius / thickness })
   })
 
-  rope = Chain(beads.from_points(points), posts) catch fault {
+  rope = Chain(beads.from_points(points), posts, second) catch fault {
     fail no_room_at(page, points[fault.bead].xy() * thickness, thickness)
   }
 
@@ -103,7 +129,9 @@ fn with_thickness(page: Diagram, route: [Visit], thickness: F64) -> Layout {
 
 pub fn lay_out(page: Diagram, route: [Visit]) -> Layout {
   claim if succeeds {
-    follows(result.rope, route) and result.rope.posts.size == page.posts.size
+    follows(result.rope, route)
+      and result.rope.posts.size == page.posts.size
+      and (result.rope.second is none) == (page.second is none)
   }
 
   var thickness = thickest

@@ -7,8 +7,12 @@ fn refusal_of(text: Str) -> Text {
 }
 
 test "at each crossing, the strand that was sketched on top is higher by a diameter" {
-  drawn =
-    sketch.parse(each(samples.overhand, samples.figure_eight, samples.bowline, samples.clove_hitch))
+  drawn = sketch.parse(
+    each(
+      samples.overhand, samples.figure_eight, samples.bowline, samples.clove_hitch, samples.reef,
+      samples.sheet_bend,
+    )
+  )
   laid = samples.laid_out(drawn)
   points = beads.to_points(laid.rope.beads)
   expect laid.thickness > 20.0
@@ -86,4 +90,20 @@ test "the loose rope and the posts are where the sketch has them" (seed: u32, si
     expect (source.low + post.center * diameter - drawn.posts[i].center).length() < 0.001
     expect (post.radius * diameter - drawn.posts[i].radius).abs() < 0.001
   }
+}
+
+test "each of two ropes is laid from its own first point to its own last" {
+  laid = samples.laid_out(sketch.parse("rope 0,0 1000,0\nsecond 1000,15 0,15"))
+  points = beads.to_points(laid.rope.beads).map(point => point.xy() * laid.thickness)
+  second = laid.rope.second else panic("no second rope")
+  expect 13.0 < laid.thickness <= 15.0
+  ends = [points[0], points[second - 1], points[second], points[points.size - 1]]
+  for i, sketched in [vec2(0.0, 0.0), vec2(1000.0, 0.0), vec2(1000.0, 15.0), vec2(0.0, 15.0)] {
+    expect (ends[i] - sketched).length() < 0.5 * laid.thickness
+  }
+}
+
+test "two ropes are refused if one lies on the other, or is too short" {
+  expect refusal_of("rope 0,0 100,0\nsecond 100,0 200,0").contains("too crowded")
+  expect refusal_of("rope 0,0 1000,0\nsecond 0,50 3,50") == "the second rope is too short to tie"
 }

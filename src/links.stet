@@ -28,9 +28,17 @@ spec fn partway(before: [Bead], after: [Bead], k: Int, n: Int) -> [Spot] {
     .map(i => mix(spot_of(before[i]), spot_of(after[i]), k, n))
 }
 
-// Take any two points of the rope that have a whole link between them. At no moment of a chain's
-// history are they within a hundredth of a diameter of each other. So links that don't share a bead
-// never meet, and those that do never fold flat.
+spec fn has_long_ropes(size: Int, second: Int?) -> Bool {
+  if second is some(start) {
+    start > strand_gap and size - start > strand_gap
+  } else {
+    size > strand_gap
+  }
+}
+
+// Take any two points that are on different ropes, or have a whole link between them. At no moment
+// of a chain's history are they within a hundredth of a diameter of each other. So links that don't
+// share a bead never meet, and those that do never fold flat.
 //
 // The moment is time/n of the way through a move, and the points are s/n of the way along link i,
 // and t/n of the way along link j. That covers every fraction, since n can be anything.
@@ -44,9 +52,10 @@ pub proof fn links_never_meet(
   t: Int,
   n: Int,
 ) {
-  require rope.beads.size > strand_gap, 1 <= move < rope.history.size
+  require has_long_ropes(rope.beads.size, rope.second), 1 <= move < rope.history.size
   require n > 0, 0 <= time <= n, 0 <= s <= n, 0 <= t <= n
   require 0 <= i < j < rope.beads.size - 1, j > i + 1 or s == 0 or t == n
+  require rope.second != i + 1, rope.second != j + 1
 
   spec row = partway(rope.history[move - 1], rope.history[move], time, n)
   claim row.size == rope.beads.size
@@ -57,8 +66,8 @@ pub proof fn links_never_meet(
     )
 
   keeps_its_beads(rope, move)
-  stays_spread(rope.history[move - 1], rope.history[move], rope.posts, time, n)
-  spread_links_are_apart(row, n, i, s, j, t)
+  stays_spread(rope.history[move - 1], rope.history[move], rope.second, rope.posts, time, n)
+  spread_links_are_apart(row, rope.second, n, i, s, j, t)
 }
 
 // The rest of this file is the proof.
@@ -76,32 +85,49 @@ proof fn keeps_its_beads(rope: Chain, move: Int) {
 const shortest_link = 31_000
 const nearest_strand = 99_000
 
-spec fn is_spread(row: [Spot], scale: Int) -> Bool {
+spec fn is_spread(row: [Spot], second: Int?, scale: Int) -> Bool {
   (every i in 1..row.size {
-    is_near(row[i - 1], row[i], max_link * scale)
-      and not is_near(row[i - 1], row[i], shortest_link * scale)
+    if second != i {
+      is_near(row[i - 1], row[i], max_link * scale)
+        and not is_near(row[i - 1], row[i], shortest_link * scale)
+    }
   })
     and every i in 0..row.size {
-      every j in i + strand_gap..row.size { not is_near(row[i], row[j], nearest_strand * scale) }
+      every j in 0..row.size {
+        if are_strands(i, j, second) { not is_near(row[i], row[j], nearest_strand * scale) }
+      }
     }
 }
 
-proof fn stays_spread(before: [Bead], after: [Bead], posts: [Pillar], k: Int, n: Int) {
-  require is_clear(before, posts), is_clear(after, posts), is_small_move(before, after)
-  require 0 <= k <= n, n > 0
-  claim is_spread(partway(before, after, k, n), n)
+proof fn stays_spread(
+  before: [Bead],
+  after: [Bead],
+  second: Int?,
+  posts: [Pillar],
+  k: Int,
+  n: Int,
+) {
+  require is_clear(before, second, posts), is_clear(after, second, posts)
+  require is_small_move(before, after), 0 <= k <= n, n > 0
+  claim is_spread(partway(before, after, k, n), second, n)
 
   row = partway(before, after, k, n)
-  prove every i in 1..row.size { is_near(row[i - 1], row[i], max_link * n) } by {
+  prove every i in 1..row.size {
+    if second != i { is_near(row[i - 1], row[i], max_link * n) }
+  } by {
     stays_close(before[i - 1], before[i], after[i - 1], after[i], k, n)
   }
 
-  prove every i in 1..row.size { not is_near(row[i - 1], row[i], shortest_link * n) } by {
+  prove every i in 1..row.size {
+    if second != i { not is_near(row[i - 1], row[i], shortest_link * n) }
+  } by {
     stays_far(before[i - 1], before[i], after[i - 1], after[i], k, n, min_link, shortest_link)
   }
 
   prove every i in 0..row.size {
-    every j in i + strand_gap..row.size { not is_near(row[i], row[j], nearest_strand * n) }
+    every j in 0..row.size {
+      if are_strands(i, j, second) { not is_near(row[i], row[j], nearest_strand * n) }
+    }
   } by {
     stays_far(before[i], before[j], after[i], after[j], k, n, diameter, nearest_strand)
   }
@@ -190,21 +216,21 @@ proof fn stays_far(a: Bead, b: Bead, c: Bead, d: Bead, k: Int, n: Int, at_rest: 
 }
 
 // In a row that's spread, no few links can bring their two ends close together.
-proof fn has_no_curl(row: [Spot], scale: Int, i: Int, j: Int, reach: Int) {
-  require is_spread(row, scale), scale > 0, row.size > strand_gap, 0 <= i < j < row.size
-  require is_near(row[i], row[j], reach)
+proof fn has_no_curl(row: [Spot], second: Int?, scale: Int, i: Int, j: Int, reach: Int) {
+  require is_spread(row, second, scale), scale > 0, has_long_ropes(row.size, second)
+  require 0 <= i < j < row.size, is_near(row[i], row[j], reach)
   claim reach + max(strand_gap - (j - i), 0) * max_link * scale > nearest_strand * scale
   decreases strand_gap - (j - i)
 
-  if j - i >= strand_gap {
+  if are_strands(i, j, second) {
     reaches_farther(row[i], row[j], reach, nearest_strand * scale)
-  } else if i > 0 {
+  } else if i > 0 and second != i {
     triangle(row[i - 1], row[i], row[j], max_link * scale, reach)
-    has_no_curl(row, scale, i - 1, j, max_link * scale + reach)
+    has_no_curl(row, second, scale, i - 1, j, max_link * scale + reach)
   } else {
-    // There's no link before the first, so take in the next one instead.
+    // There's no link before a rope's first bead, so take in the next one instead.
     triangle(row[i], row[j], row[j + 1], reach, max_link * scale)
-    has_no_curl(row, scale, i, j + 1, reach + max_link * scale)
+    has_no_curl(row, second, scale, i, j + 1, reach + max_link * scale)
   }
 }
 
@@ -232,8 +258,9 @@ proof fn on_link(a: Spot, b: Spot, k: Int, n: Int, length: Int) {
 }
 
 // This is `links_never_meet` for one moment. It scales the row up to match the two points.
-proof fn spread_links_are_apart(row: [Spot], n: Int, i: Int, s: Int, j: Int, t: Int) {
-  require is_spread(row, n), row.size > strand_gap, n > 0, 0 <= s <= n, 0 <= t <= n
+proof fn spread_links_are_apart(row: [Spot], second: Int?, n: Int, i: Int, s: Int, j: Int, t: Int) {
+  require is_spread(row, second, n), has_long_ropes(row.size, second)
+  require n > 0, 0 <= s <= n, 0 <= t <= n, second != i + 1, second != j + 1
   require 0 <= i < j < row.size - 1, j > i + 1 or s == 0 or t == n
   claim not is_near(
     mix(row[i], row[i + 1], s, n),
@@ -242,30 +269,34 @@ proof fn spread_links_are_apart(row: [Spot], n: Int, i: Int, s: Int, j: Int, t: 
   )
 
   big = row.map(spot => scaled(spot, n))
-  scaling_keeps_spread(row, n)
+  scaling_keeps_spread(row, second, n)
   (p, q, length) = (mix(row[i], row[i + 1], s, n), mix(row[j], row[j + 1], t, n), max_link * n)
   splits_link(row[i], row[i + 1], s, n, length)
   splits_link(row[j], row[j + 1], t, n, length)
   if is_near(p, q, diameter / 100 * n * n) {
-    cannot_meet(big, n * n, p, i, length * s, q, j, length * t)
+    cannot_meet(big, second, n * n, p, i, length * s, q, j, length * t)
   }
 }
 
-proof fn scaling_keeps_spread(row: [Spot], n: Int) {
-  require is_spread(row, n), n > 0
-  claim is_spread(row.map(spot => scaled(spot, n)), n * n)
+proof fn scaling_keeps_spread(row: [Spot], second: Int?, n: Int) {
+  require is_spread(row, second, n), n > 0
+  claim is_spread(row.map(spot => scaled(spot, n)), second, n * n)
 
   big = row.map(spot => scaled(spot, n))
   prove every i in 1..row.size {
-    is_near(big[i - 1], big[i], max_link * (n * n))
-      and not is_near(big[i - 1], big[i], shortest_link * (n * n))
+    if second != i {
+      is_near(big[i - 1], big[i], max_link * (n * n))
+        and not is_near(big[i - 1], big[i], shortest_link * (n * n))
+    }
   } by {
     scaling_keeps_nearness(row[i - 1], row[i], max_link * n, n)
     scaling_keeps_nearness(row[i - 1], row[i], shortest_link * n, n)
   }
 
   prove every i in 0..row.size {
-    every j in i + strand_gap..row.size { not is_near(big[i], big[j], nearest_strand * (n * n)) }
+    every j in 0..row.size {
+      if are_strands(i, j, second) { not is_near(big[i], big[j], nearest_strand * (n * n)) }
+    }
   } by {
     scaling_keeps_nearness(row[i], row[j], nearest_strand * n, n)
   }
@@ -281,8 +312,19 @@ proof fn splits_link(a: Spot, b: Spot, k: Int, n: Int, length: Int) {
 }
 
 // Point p is at most x along link i, and q at most y along link j.
-proof fn cannot_meet(row: [Spot], scale: Int, p: Spot, i: Int, x: Int, q: Spot, j: Int, y: Int) {
-  require is_spread(row, scale), row.size > strand_gap, scale > 0
+proof fn cannot_meet(
+  row: [Spot],
+  second: Int?,
+  scale: Int,
+  p: Spot,
+  i: Int,
+  x: Int,
+  q: Spot,
+  j: Int,
+  y: Int,
+) {
+  require is_spread(row, second, scale), has_long_ropes(row.size, second), scale > 0
+  require second != i + 1, second != j + 1
   require 0 <= i < j < row.size - 1, j > i + 1 or x == 0 or y == max_link * scale
   require is_near(row[i], p, x), is_near(p, row[i + 1], max_link * scale - x)
   require is_near(row[j], q, y), is_near(q, row[j + 1], max_link * scale - y)
@@ -293,7 +335,7 @@ proof fn cannot_meet(row: [Spot], scale: Int, p: Spot, i: Int, x: Int, q: Spot, 
 
   // By way of p and q, there's a short cut between the links' outer beads.
   triangle(row[i], p, q, x, gap)
-  has_no_curl(row, scale, i, j + 1, x + gap + length - y)
+  has_no_curl(row, second, scale, i, j + 1, x + gap + length - y)
 
   // It's shorter still if the links are close, since p and q have to span the whole link between.
   both_ways(p, row[i + 1], length - x)
