@@ -12,7 +12,7 @@ import ./weave { Visit }
 // A determinant can be huge, so it's worked out modulo this prime.
 const prime = 2_147_483_647
 
-table lift(level: Level) -> F64 {
+pub table lift(level: Level) -> F64 {
   :over  => 1e9
   :under => -1e9
 }
@@ -46,12 +46,11 @@ fn matrix_of(route: [Visit]) -> List<List<Int>> {
   rows
 }
 
-fn determinant(route: [Visit]) -> Int {
-  var rows = matrix_of(route)
-
-  // Leave out the first row and column, and clear below the diagonal by Euclid's algorithm.
+// Returns the determinant of a square matrix, without its rows and columns before `first`.
+pub fn determinant_from(take rows: List<List<Int>>, first: Size) -> Int {
+  // Clear below the diagonal by Euclid's algorithm.
   var product = 1
-  for k in 1..rows.size {
+  for k in first..rows.size {
     for other in k + 1..rows.size {
       while rows[other][k] != 0 {
         times = rows[k][k] / rows[other][k]
@@ -66,6 +65,8 @@ fn determinant(route: [Visit]) -> Int {
   // The sign means nothing.
   min(product, prime - product)
 }
+
+fn determinant(route: [Visit]) -> Int { determinant_from(matrix_of(route), 1) }
 
 // Returns the knots that a rope can be taken for. There's just one, unless an end lies inside a
 // loop, where it can matter whether the end is led out over the loop or under it.

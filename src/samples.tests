@@ -17,6 +17,13 @@ pub const sheet_bend: Str = embed "../knots/sheet-bend.knot"
 pub const bight =
   "rope 0,240 140,240 260,270 360,310 440,280 465,200 440,120 360,90 260,130 140,160 40,160\n"
 
+pub const hook = bight
+  + "second 760,240 600,240 460,240 370,240 330,200 370,160 460,160 600,160 720,160\n"
+  + "crossings under over\n"
+
+// The reef knot's sketch, with other overs and unders.
+pub fn reef_with(levels: Str) -> Text { reef.replace("under over under under over under", levels) }
+
 // A straight second rope that lies across a first one with a loop in it.
 pub const across_a_loop = """
   second 450,-5
