@@ -15,7 +15,7 @@ fn distance_ahead(from: Vec2<F64>, direction: Vec2<F64>, center: Vec2<F64>, radi
 }
 
 // Returns the direction nearest to `wanted` that misses every post.
-fn steer(from: Vec2<F64>, wanted: Vec2<F64>, posts: [Post]) -> Vec2<F64>? {
+pub fn steer(from: Vec2<F64>, wanted: Vec2<F64>, posts: [Post]) -> Vec2<F64>? {
   for degrees in 0..=180 by 5 {
     for side in [1.0, -1.0] {
       angle = (side * F64(degrees)).to_radians()

@@ -27,6 +27,7 @@ table pull_caption(outcome: Outcome, woven: Bool) -> Str {
   :snug     | false => "Hold the standing part, and pull the end until the rope is taut."
   :looped   | _     => "Keep the loop open, and pull until the knot is snug."
   :straight | _     => "Hold the standing part, and pull the end. Nothing holds, so the rope comes straight."
+  :apart    | _     => "Hold the first rope, and pull the second. Nothing joins the two ropes."
   :jammed   | _     => "Hold the standing part, and pull the end until the rope jams."
 }
 

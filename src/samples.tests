@@ -21,6 +21,21 @@ pub const hook = bight
   + "second 760,240 600,240 460,240 370,240 330,200 370,160 460,160 600,160 720,160\n"
   + "crossings under over\n"
 
+// A bight of the second rope is pushed through the first, and only the post keeps it there.
+pub const toggled = bight
+  + "post 360,0 radius 15\n"
+  + "second 330,480 330,300 325,100 315,0 360,-45 405,0 395,100 390,300 390,480\n"
+  + "crossings under over over under\n"
+
+// Two ropes side by side, which swap places once for each of these words.
+pub fn twisted(levels: Str) -> Text {
+  points =
+    List.filled_by(levels.words().count() + 1, i => (200 * i, if i % 2 == 0 { 60 } else { -60 }))
+  first = points.map(((x, y)) => "{x},{y}").join(" ")
+  second = points.map(((x, y)) => "{x},{-y}").join(" ")
+  "rope {first}\nsecond {second}\ncrossings {levels}\n"
+}
+
 // The reef knot's sketch, with other overs and unders.
 pub fn reef_with(levels: Str) -> Text { reef.replace("under over under under over under", levels) }
 

@@ -1,7 +1,8 @@
 // Tells one way of joining two ropes from another, as knots.stet does for one rope. The numbers
 // that it goes by stay the same however the ropes are moved, unless something slips over an end.
+import arrays
 import math { pi }
-import vectors { Vec2 }
+import vectors { Vec2, vec2 }
 import ./beads
 import ./chain { Chain }
 import ./crossings { Crossing, places_per_link }
@@ -28,6 +29,19 @@ pub fn Pair.of(ropes: Chain) -> Pair {
 pub fn Pair.ends(self) -> [(Int, Int); 4] {
   last = @points.size - 1
   [(0, 1), (@second - 1, @second - 2), (@second, @second + 1), (last, last - 1)]
+}
+
+// Returns the way to each end from the middle of where the ropes cross each other, or if they
+// don't, from the middle of them both.
+pub fn Pair.outward(self) -> Headings {
+  var spots = crossings.find(@points, @second)
+    .filter(crossing => crossing.earlier < @second * places_per_link <= crossing.later)
+    .map(crossing => crossing.point)
+  if spots.is_empty() { spots = @points.map(point => point.xy()) }
+
+  var center = vec2(0.0, 0.0)
+  for spot in spots { center += spot / F64(spots.size) }
+  arrays.map(@ends(), ((end, _)) => (@points[end].xy() - center).normalize() else vec2(1.0, 0.0))
 }
 
 // A determinant for each two of the four ends.
@@ -101,9 +115,47 @@ fn Pair.has_buried_end(self) -> Bool {
   @ends().any(((end, next)) => @surrounds(found, @points[next].mix(@points[end], 1.01).xy()))
 }
 
-// Leads each end out along its heading, over or under everything. They go as far as the ropes are
+type Stop = end(Int) | crossing(Visit)
+
+// Returns the ends in the order that they lead out of the knot, clockwise. There's no such order if
+// an end is buried, or the ropes don't meet.
+pub fn Pair.ends_in_order(self) -> List<Int>? {
+  if @has_buried_end() { return none }
+  (found, route) = (crossings.find(@points, @second), @route())
+  joint = route.count(visit => visit.place < @second * places_per_link)
+
+  // Walk along the outside of the ropes, turning left at each crossing and back at each end.
+  stops = [Stop.end(0)]
+    + route[..joint].map(visit => Stop.crossing(visit))
+    + [Stop.end(1), Stop.end(2)]
+    + route[joint..].map(visit => Stop.crossing(visit))
+    + [Stop.end(3)]
+  var order: List<Int> = [0], at = 1, step = 1
+  while at != 0 {
+    match stops[at] {
+      :end(end) => {
+        order.push(end)
+        step = -step
+      }
+      :crossing(visit) => {
+        crossing = found[visit.crossing]
+        if crossing.heads_right == (visit.place == crossing.earlier) { step = -step }
+        at = stops.find_where(
+          stop => stop is :crossing(other) and other.crossing == visit.crossing and other != visit
+        ) else panic("a crossing is visited twice")
+      }
+    }
+
+    at += step
+  }
+
+  if order.size == 4 { order } else { none }
+}
+
+// Leads each end outward, over or under everything. They go as far as the ropes are
 // long, which takes them clear.
-fn Pair.led_out(self, headings: Headings, levels: [Level]) -> Pair {
+fn Pair.led_out(self, levels: [Level]) -> Pair {
+  headings = @outward()
   leads = List.filled_by(4, k => {
     end = @points[@ends()[k].0].xy()
     List.filled_by(@points.size, i => {
@@ -121,10 +173,10 @@ fn Pair.reading(self) -> Reading { reading_of(@route(), @second * places_per_lin
 
 // Returns the ways that the ropes can be taken to lie. There's just one, unless an end lies inside
 // a loop, where it can matter whether the end is led out over the loop or under it.
-fn Pair.ways_out(self, headings: Headings) -> List<Pair> {
+fn Pair.ways_out(self) -> List<Pair> {
   if not @has_buried_end() { return [self] }
   List.filled_by(16, choice => {
-    @led_out(headings, List.filled_by(4, k => Level.all[(choice >> k) & 1]))
+    @led_out(List.filled_by(4, k => Level.all[(choice >> k) & 1]))
   })
 }
 
@@ -145,8 +197,8 @@ fn Pair.reads_as_unjoined(self) -> Bool {
 
 // Whether the overs and unders alone show that the ropes can't be parted while their ends are held.
 // If not, they almost always can be, unless posts are in the way.
-pub fn is_interlocked(ropes: Chain, headings: Headings) -> Bool {
-  Pair.of(ropes).ways_out(headings).all(pair => not pair.reads_as_unjoined())
+pub fn is_interlocked(ropes: Chain) -> Bool {
+  Pair.of(ropes).ways_out().all(pair => not pair.reads_as_unjoined())
 }
 
 // Whether each rope still has the knot that it had by itself.
@@ -155,9 +207,8 @@ pub fn has_own_knots(before: Chain, after: Chain) -> Bool {
     .all(((from, to)) => { knots.is_kept(before.beads[from..to], after.beads[from..to]) })
 }
 
-// Whether two ropes are still joined as they were, now that their ends have been drawn these ways.
-pub fn is_kept(before: Chain, after: Chain, headings: Headings) -> Bool {
-  was = Set.of(Pair.of(before).ways_out(headings).map(pair => pair.reading()))
-  Pair.of(after).ways_out(headings).all(pair => was.has(pair.reading()))
-    and has_own_knots(before, after)
+// Whether two ropes are still joined as they were.
+pub fn is_kept(before: Chain, after: Chain) -> Bool {
+  was = Set.of(Pair.of(before).ways_out().map(pair => pair.reading()))
+  Pair.of(after).ways_out().all(pair => was.has(pair.reading())) and has_own_knots(before, after)
 }

@@ -1,8 +1,5 @@
-import vectors { vec2 }
 import ./samples
 import ./sketch
-
-const left_and_right = [vec2(-1.0, 0.0), vec2(-1.0, 0.0), vec2(1.0, 0.0), vec2(1.0, 0.0)]
 
 fn ropes_of(text: Str) -> Chain { samples.laid_out(sketch.parse(text)).rope }
 
@@ -27,18 +24,18 @@ test "ropes are interlocked only if no moves would part them" {
     (samples.across_a_loop, false),
     ("{samples.overhand}second 0,400 500,400", false),
   )
-  expect is_interlocked(ropes_of(text), left_and_right) == expected
+  expect is_interlocked(ropes_of(text)) == expected
 }
 
 test "a bend isn't kept if it comes undone, or turns into another" {
   reef = ropes_of(samples.reef)
-  expect is_kept(reef, reef, left_and_right)
+  expect is_kept(reef, reef)
   other = each(
     "over over under under over over",
     "under over under over under over",
     "under over over over over over",
   )
-  expect not is_kept(reef, ropes_of(samples.reef_with(other)), left_and_right)
+  expect not is_kept(reef, ropes_of(samples.reef_with(other)))
 }
 
 test "an end is buried only if rope goes all the way round it" {
@@ -50,4 +47,13 @@ test "an end is buried only if rope goes all the way round it" {
     ("{samples.overhand}second 230,-50 230,100\ncrossings over", true),
   )
   expect Pair.of(ropes_of(text)).has_buried_end() == expected
+}
+
+fn order_of(text: Str) -> List<Int>? { Pair.of(ropes_of(text)).ends_in_order() }
+
+test "the ends are listed as they lead out of the knot, wherever they go after that" {
+  expect order_of(samples.reef) == [0, 1, 3, 2]
+  expect order_of("{samples.reef}second 700,200 720,330 600,420") == [0, 1, 3, 2]
+  expect order_of("rope 0,0 100,0\nsecond 50,-50 50,50\ncrossings over") == [0, 2, 1, 3]
+  expect order_of("{samples.overhand}second 230,-50 230,100\ncrossings over") is none
 }

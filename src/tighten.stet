@@ -5,14 +5,19 @@
 // of that is only a proposal, which the chain refuses if it isn't safe. Lengths are in diameters.
 //
 // To keep a loop open, the two ends may swap jobs. So points are counted from the end that's held.
+// Two ropes move in the same way, but joining.stet draws out all four of their ends.
+part joining
+
 import ./beads
 import ./chain { Chain }
+import ./hands { Hands }
 import ./heading
 import ./hoop { Hoop }
 import ./keeping { Run }
 import ./knots
 import ./polyline { Point }
-import ./sketch { Post, Refusal }
+import ./sketch { Level, Post, Refusal }
+import ./tangles { Pair }
 
 // Strands start to push on each other a little before they touch.
 const cushion = 1.12
@@ -50,6 +55,7 @@ pub type Outcome =
   | snug      // the slack is out, and the rope presses on itself or on a post
   | looped    // the knot is snug, and the loop that was to be kept stands out from it
   | straight  // nothing held
+  | apart     // nothing joins two ropes
   | jammed    // pulling any farther would take the rope into something
 
 // Whether each of these ropes is the one before it, after any number of safe moves.
@@ -73,9 +79,9 @@ pub type Pull {
 pub fn Pull.tight(self) -> Chain { @snapshots[@snapshots.size - 1] }
 
 // Returns the push of strands and posts on each bead, or none for a bead that's free of them.
-fn pushes_on(points: [Point], posts: [Post], reach: F64 = cushion) -> List<Point?> {
+fn pushes_on(points: [Point], second: Int?, posts: [Post], reach: F64 = cushion) -> List<Point?> {
   var pushes = List<Point?>.filled(points.size, none)
-  for (i, j) in polyline.close_pairs(points, reach, chain.strand_gap) {
+  for (i, j) in polyline.close_pairs(points, reach, chain.strand_gap, second) {
     apart = points[j] - points[i]
     push = apart * (strand_stiffness * (reach / apart.length() - 1.0))
     pushes[i] = (pushes[i] else Point.zero()) - push
@@ -161,12 +167,16 @@ fn points_from(held: End, rope: Chain) -> List<Point> {
   reordered(held, beads.to_points(rope.beads))
 }
 
+type Grip =
+  | one_end(Point)  // the end that isn't held is drawn this way
+  | all_ends(Hands)
+
 type Motion {
   rope: Chain,
-  held: End,
-  hoop: Hoop?,
+  grip: Grip,
+  held: End = :standing,
+  hoop: Hoop? = none,
   posts: List<Post>,
-  toward: Point,
   velocities: List<Point>,
   // How much of the full tension is in use.
   effort: F64 = 1.0,
@@ -177,7 +187,11 @@ fn Motion.try_moving(edit self, points: [Point]) -> Bool {
   claim @rope.comes_from(old @rope)
 
   for _ in 0..10 {
-    proposed = reordered(@held, propose(points, @velocities, @toward))
+    proposed = match @grip {
+      :one_end(toward) => reordered(@held, propose(points, @velocities, toward))
+      :all_ends(hands) => @propose_for_all_ends(hands, points)
+    }
+
     if @rope.move_to(beads.from_points(proposed)) { return true }
     for edit velocity in @velocities { velocity *= 0.6 }
   }
@@ -185,24 +199,38 @@ fn Motion.try_moving(edit self, points: [Point]) -> Bool {
   false
 }
 
+// Returns the velocity of the middle one of three beads, a tick later.
+fn next_velocity(velocity: Point, three: [Point], push: Point?, bow: Point, effort: F64) -> Point {
+  tug = (three[0].mix(three[2], 0.5) - three[1]) * (tension * effort)
+  match push {
+    some(amount) => velocity * pressed_momentum + tug + amount
+    none => velocity * free_momentum + tug + bow * straightening
+  }
+}
+
+fn Motion.draw_one_end(edit self, points: [Point], pushes: [Point?]) {
+  offsets = bows(points, pushes)
+  last = points.size - 1
+  for i in 1..last {
+    @velocities[i] =
+      next_velocity(@velocities[i], points[i - 1..=i + 1], pushes[i], offsets[i], @effort)
+  }
+
+  @velocities[last] = pushes[last] else Point.zero()
+}
+
 // Returns false if the rope couldn't be pulled at this tick.
 fn Motion.tick(edit self) -> Bool {
   claim @rope.comes_from(old @rope)
 
   points = points_from(@held, @rope)
-  var pushes = pushes_on(points, @posts)
+  var pushes = pushes_on(points, @rope.second, @posts)
   if edit @hoop is some(hoop) { hoop.hold(points, tension * @effort, edit pushes) }
-  offsets = bows(points, pushes)
-  last = points.size - 1
-  for i in 1..last {
-    tug = (points[i - 1].mix(points[i + 1], 0.5) - points[i]) * (tension * @effort)
-    @velocities[i] = match pushes[i] {
-      some(push) => @velocities[i] * pressed_momentum + tug + push
-      none => @velocities[i] * free_momentum + tug + offsets[i] * straightening
-    }
+  match @grip {
+    :one_end(_) => @draw_one_end(points, pushes)
+    :all_ends(hands) => @draw_all_ends(hands, points, edit pushes)
   }
 
-  @velocities[last] = pushes[last] else Point.zero()
   if @try_moving(points) {
     @effort = min(@effort * recovery, 1.0)
     return true
@@ -212,8 +240,9 @@ fn Motion.tick(edit self) -> Bool {
 
   // Let go for a moment, so that the most crushed strands can spring apart for the next tick.
   for reach in [1.05, 1.01] {
-    relief = pushes_on(points, @posts, reach)
-    for i in 1..=last { @velocities[i] = relief[i] else Point.zero() }
+    relief = pushes_on(points, @rope.second, @posts, reach)
+    first = if @grip is :one_end(_) { 1 } else { 0 }
+    for i in first..points.size { @velocities[i] = relief[i] else Point.zero() }
     if @try_moving(points) { break }
   }
 
@@ -248,12 +277,12 @@ fn drawn_end(rope: Chain, held: End) -> Point {
 }
 
 // A straight rope may lie right beside a post, but it doesn't press on it.
-fn pressed_beads(points: [Point], posts: [Post]) -> List<Int> {
+fn pressed_beads(points: [Point], posts: [Post], second: Int? = none) -> List<Int> {
   line = (points[points.size - 1] - points[0]).normalize_or_zero()
   if points.all(point => (point - points[0]).cross(line).length() < 0.5) { return [] }
 
   var pressed = List<Int>()
-  for i, push in pushes_on(points, posts) {
+  for i, push in pushes_on(points, second, posts) {
     if push is not none { pressed.push(i) }
   }
 
@@ -270,7 +299,7 @@ fn pull_toward(
   claim identical(result.snapshots[0], loose) and result.outcome is not :looped
 
   velocities = List.filled(loose.beads.size, Point.zero())
-  var motion = Motion { rope: loose, held, hoop, posts, toward, velocities }
+  var motion = Motion { rope: loose, grip: :one_end(toward), held, hoop, posts, velocities }
   var album = Album { snapshots: [loose] }
   var gained = 0.0, is_jammed = false
 

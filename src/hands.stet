@@ -1,0 +1,137 @@
+// The four hands that draw two ropes away from each other. Lengths are in rope diameters.
+//
+// Every end is pulled equally hard, and each is balanced by one that's pulled the opposite way. So
+// ropes that catch on each other come to rest, and don't drift.
+import math { pi }
+import vectors { Vec2, vec2, vec3 }
+import ./heading
+import ./polyline { Point }
+import ./sketch { Level, Post }
+import ./tangles { Headings, Pair }
+
+// Half the angle between the two ends of one rope.
+const spread = 15.0.to_radians()
+
+// The ways that the ends go, if each rope's two are side by side, and if the ropes take turns.
+const side_by_side = [-spread, spread, pi - spread, pi + spread]
+const crosswise = [0.0, 0.5 * pi, pi, 1.5 * pi]
+
+// How steeply one rope is lifted off the other.
+table slope_of(second_goes: Level) -> F64 {
+  :over  => 0.4
+  :under => -0.4
+}
+
+// A hand that fends off rope keeps it this far away, seen from above. It lets be this many beads of
+// its own rope.
+const fending_reach = 1.5
+const fending_stiffness = 0.05
+const beads_in_hand = 8
+
+// A hand swerves round a post once it's this near.
+const post_warning = 6.0
+
+// Ropes are apart once there's a gap this wide between all of one and all of the other.
+const clearance = 3.0
+
+pub data Hands {
+  headings: Headings,
+  // How steeply the second rope's ends climb. The first's sink as steeply.
+  slope: F64 = 0.0,
+  // Whether the hands keep rope from passing over or under the ends.
+  are_fending: Bool = false,
+}
+
+fn direction(angle: F64) -> Vec2<F64> { vec2(angle.cos(), angle.sin()) }
+
+fn is_on_second(end: Int) -> Bool { end >= 2 }
+
+fn by_bearing(ropes: Pair) -> List<Int> {
+  outward = ropes.outward()
+  [0, 1, 2, 3].sorted_by(end => outward[end].y.atan2(outward[end].x))
+}
+
+// Gives each end a heading, in this order round the knot. The pattern is turned so that the ends
+// have to swing as little as they can, and then by `turn` more.
+fn arrange(ropes: Pair, take order: List<Int>, turn: F64, must_part: Bool) -> Headings {
+  if is_on_second(order[0]) == is_on_second(order[3]) { order = order[1..] + order[..1] }
+  takes_turns = is_on_second(order[0]) != is_on_second(order[1])
+  if takes_turns and must_part { order.swap(1, 2) }
+  angles = if takes_turns and not must_part { crosswise } else { side_by_side }
+
+  outward = ropes.outward()
+  var fit = vec2(0.0, 0.0)
+  for k, end in order { fit += outward[end].rotate(direction(-angles[k])) }
+
+  var headings = outward
+  for k, end in order {
+    headings[end] = direction(fit.y.atan2(fit.x) + turn + angles[k])
+  }
+
+  headings
+}
+
+// Hands that stay level, and keep the ends in the order that they lead out of the knot. If one is
+// buried, it has to pass over or under rope to get out, so they don't fend any off.
+pub fn Hands.tightening(ropes: Pair, turn: F64) -> Hands {
+  order = ropes.ends_in_order()
+  headings = arrange(ropes, order else by_bearing(ropes), turn, must_part: false)
+  Hands { headings, are_fending: order is not none }
+}
+
+// Hands that take the second rope off to one side, over the first or under it.
+pub fn Hands.parting(ropes: Pair, turn: F64, second_goes: Level) -> Hands {
+  headings = arrange(ropes, by_bearing(ropes), turn, must_part: true)
+  Hands { headings, slope: slope_of(second_goes) }
+}
+
+fn Hands.sloping(self, end: Int, flat: Vec2<F64>) -> Point {
+  Point.of(flat, if is_on_second(end) { @slope } else { -@slope }).normalize_or_zero()
+}
+
+// The way that an end is pulled when it's at this spot. If posts fence it in, it pushes on them.
+pub fn Hands.toward(self, end: Int, spot: Point, posts: [Post]) -> Point {
+  near = posts.filter(post => (spot.xy() - post.center).length() < post.radius + post_warning)
+  @sloping(end, heading.steer(spot.xy(), @headings[end], near) else @headings[end])
+}
+
+// How far the ends have got, all told.
+pub fn Hands.progress(self, ropes: Pair) -> F64 {
+  var total = 0.0
+  for end, (bead, _) in ropes.ends() {
+    total += ropes.points[bead].dot(@sloping(end, @headings[end]))
+  }
+
+  total
+}
+
+// Adds to the pushes on the beads, as if each hand held an upright rod.
+pub fn Hands.fend_off(self, ropes: Pair, edit pushes: [Point?]) {
+  if not @are_fending { return }
+  for (held, _) in ropes.ends() {
+    for i, point in ropes.points {
+      away = Point.of((point - ropes.points[held]).xy(), 0.0)
+      is_in_hand = (i - held).abs() < beads_in_hand and (i < ropes.second) == (held < ropes.second)
+      if is_in_hand or away.length_squared() >= fending_reach * fending_reach { continue }
+
+      push = away.normalize_or_zero() * (fending_stiffness * (fending_reach - away.length()))
+      pushes[i] = (pushes[i] else Point.zero()) + push
+      pushes[held] = (pushes[held] else Point.zero()) - push
+    }
+  }
+}
+
+// Whether all of the second rope is well beyond all of the first, in some direction.
+fn is_clear_along(ropes: Pair, axis: Point) -> Bool {
+  var farthest = -F64.infinity()
+  for point in ropes.points[..ropes.second] { farthest = max(farthest, point.dot(axis)) }
+  ropes.points[ropes.second..].all(point => point.dot(axis) > farthest + clearance)
+}
+
+pub fn Hands.have_drawn_apart(self, ropes: Pair) -> Bool {
+  is_clear_along(ropes, Point.of((@headings[2] + @headings[3]).normalize_or_zero(), 0.0))
+}
+
+pub fn Hands.have_lifted_apart(self, ropes: Pair) -> Bool {
+  is_clear_along(ropes, vec3(0.0, 0.0, @slope).normalize_or_zero())
+}

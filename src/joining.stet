@@ -1,0 +1,199 @@
+// Draws two ropes away from each other by all four ends, and finds whether they're joined.
+part of tighten
+
+// If rope slips over an end, the hands start again, turned by the next of these angles.
+const turns = [0.0, 50.0.to_radians(), (-50.0).to_radians()]
+
+// If an end sticks out by fewer beads than this, its rope slides that way, at up to this speed.
+const short_end = 16
+const sliding_speed = 0.01
+
+// Even ropes that lie well apart are drawn this far, so that there's a pull to see.
+const least_draw = 10.0
+
+fn sliding(pushes: [Point?]) -> F64 {
+  before = pushes.find_where(push => push is not none) else return 0.0
+  after = pushes.size - 1 - (pushes.find_last_where(push => push is not none) else before)
+  if min(before, after) >= short_end { return 0.0 }
+  (2.0 * F64(before - after) / F64(short_end)).clamp(-1.0, 1.0) * sliding_speed
+}
+
+fn Motion.draw_all_ends(edit self, hands: Hands, points: [Point], edit pushes: [Point?]) {
+  hands.fend_off(Pair.of(@rope), edit pushes)
+  for k, (from, to) in polyline.ropes(points.size, @rope.second) {
+    // Each hand is like one more bead, just beyond the end.
+    (first, last) = (points[from], points[to - 1])
+    held = [first + hands.toward(2 * k, first, @posts) * beads.spacing]
+      + points[from..to]
+      + [last + hands.toward(2 * k + 1, last, @posts) * beads.spacing]
+    for i, bow in bows(points[from..to], pushes[from..to]) {
+      edit velocity = @velocities[from + i]
+      velocity = next_velocity(velocity, held[i..i + 3], pushes[from + i], bow, @effort)
+    }
+
+    // The beads are spaced out from the middle one, so the whole rope slides with it.
+    middle = (from + to) / 2
+    along = (points[middle + 1] - points[middle - 1]).normalize_or_zero()
+    @velocities[middle] += along * (sliding(pushes[from..to]) - @velocities[middle].dot(along))
+  }
+}
+
+// Each half of each rope lets its slack out at its own end.
+fn Motion.propose_for_all_ends(self, hands: Hands, points: [Point]) -> List<Point> {
+  var proposed = List<Point>()
+  for k, (from, to) in polyline.ropes(points.size, @rope.second) {
+    middle = (from + to) / 2
+    back = hands.toward(2 * k, points[from], @posts)
+    onward = hands.toward(2 * k + 1, points[to - 1], @posts)
+    half = propose(points[from..=middle].reversed(), @velocities[from..=middle].reversed(), back)
+    proposed.append(half[1..].reversed())
+    proposed.append(propose(points[middle..to], @velocities[middle..to], onward))
+  }
+
+  proposed
+}
+
+// A pull on two ropes, as far as it has got.
+type Tug { ropes: Chain, album: Album, gained: F64 = 0.0, outcome: Outcome = :snug }
+
+fn Tug.of(loose: Chain) -> Tug { Tug { ropes: loose, album: Album { snapshots: [loose] } } }
+
+// Carries on with other hands, until the ropes come apart or come to rest.
+fn Tug.drawn_by(self, hands: Hands) -> Tug {
+  proved require @album.snapshots.size > 0, @album.leads(@album.snapshots[0], @ropes)
+  claim result.album.leads(@album.snapshots[0], result.ropes)
+  claim result.outcome is :snug | :jammed | :apart
+
+  posts = @ropes.posts.map(post => beads.to_post(post))
+  velocities = List.filled(@ropes.beads.size, Point.zero())
+  var motion = Motion { rope: @ropes, grip: :all_ends(hands), posts, velocities }
+  var album = @album, now = Pair.of(@ropes), gained = 0.0
+  start = hands.progress(now)
+
+  // The hands balance, so they can't gain forever unless the ropes come apart, and this loop ends.
+  loop {
+    invariant album.leads(@album.snapshots[0], motion.rope)
+
+    before = copy now
+    var blocked_ticks = 0
+    for _ in 0..ticks_per_check {
+      if not motion.tick() { blocked_ticks += 1 }
+      now = Pair.of(motion.rope)
+      gained = hands.progress(now) - start
+      album.offer(motion.rope, @gained + gained)
+      if gained > least_draw and hands.have_drawn_apart(now) { break }
+    }
+
+    // Ropes that posts hold back could slide up and down them forever, so that doesn't count.
+    is_lifted = hands.have_lifted_apart(now)
+    judge = if is_lifted { Hands { ..hands, slope: 0.0 } } else { hands }
+    is_spent = judge.progress(now) < judge.progress(before) + least_gain
+    outcome: Outcome = if is_lifted or hands.have_drawn_apart(now) {
+      :apart
+    } else if blocked_ticks > ticks_per_check / 2 {
+      :jammed
+    } else {
+      :snug
+    }
+
+    if is_spent or hands.have_drawn_apart(now) {
+      return Tug { ropes: motion.rope, album, gained: @gained + gained, outcome }
+    }
+  }
+}
+
+// Draws the ropes up tight, as they lie.
+fn Tug.tightened(self, turn: F64) -> Tug {
+  proved require @album.snapshots.size > 0, @album.leads(@album.snapshots[0], @ropes)
+  claim result.album.leads(@album.snapshots[0], result.ropes)
+  claim result.outcome is :snug | :jammed | :apart
+
+  hands = Hands.tightening(Pair.of(@ropes), turn)
+  drawn = @drawn_by(hands)
+  if drawn.outcome is :apart or not hands.are_fending { return drawn }
+
+  // Rope may have come to rest on a hand, which is no part of the knot.
+  drawn.drawn_by(Hands { ..hands, are_fending: false })
+}
+
+fn are_touching(ropes: Chain) -> Bool {
+  pair = Pair.of(ropes)
+  polyline.close_pairs(pair.points, cushion, chain.strand_gap, pair.second)
+    .any(((i, j)) => i < pair.second <= j)
+}
+
+fn Tug.finished(self, outcome: Outcome) -> Pull {
+  proved require @album.snapshots.size > 0, @album.leads(@album.snapshots[0], @ropes)
+  claim identical(result.snapshots[0], @album.snapshots[0]) and identical(result.tight(), @ropes)
+  claim result.outcome == outcome
+
+  posts = @ropes.posts.map(post => beads.to_post(post))
+  pressed = pressed_beads(beads.to_points(@ropes.beads), posts, @ropes.second)
+  Pull { snapshots: @album.snapshots + [@ropes], pressed, outcome }
+}
+
+// Takes the second rope off the first, which it only lies on or beneath.
+fn lift_off(loose: Chain, second_goes: Level) -> Pull? {
+  claim if result is some(pulled) {
+    identical(pulled.snapshots[0], loose) and pulled.outcome is :apart
+  }
+
+  // A post or a buried end can keep them from getting clear one way, though nothing joins them.
+  var hindered: Pull? = none
+  for turn in turns {
+    parted = Tug.of(loose).drawn_by(Hands.parting(Pair.of(loose), turn, second_goes))
+    if not tangles.has_own_knots(loose, parted.ropes) { continue }
+    if parted.outcome is :apart { return parted.finished(:apart) }
+    hindered = parted.finished(:apart)
+  }
+
+  hindered
+}
+
+// Draws the ropes up tight, and then parts them if they can be parted.
+fn draw_up(loose: Chain, turn: F64) -> Pull? {
+  claim if result is some(pulled) {
+    identical(pulled.snapshots[0], loose)
+      and pulled.outcome is :snug | :jammed | :apart
+      and (pulled.outcome is :apart or tangles.is_kept(loose, pulled.tight()))
+  }
+
+  tight = Tug.of(loose).tightened(turn)
+  if not tangles.is_kept(loose, tight.ropes) { return none }
+
+  // The ropes may only have come to rest across each other, or on posts.
+  if tight.outcome is not :apart and not tangles.is_interlocked(tight.ropes) {
+    for second_goes in Level.all {
+      parted = tight.drawn_by(Hands.parting(Pair.of(tight.ropes), 0.0, second_goes))
+      if parted.outcome is not :apart and are_touching(parted.ropes) { continue }
+      return if tangles.has_own_knots(loose, parted.ropes) { parted.finished(:apart) } else { none }
+    }
+  }
+
+  tight.finished(tight.outcome)
+}
+
+const slipped =
+  "rope slips over an end as the two are pulled, so draw all four ends leading well out"
+
+// `levels` says what the second rope does each time that it meets the first.
+pub fn pull_apart(loose: Chain, levels: [Level]) -> Pull {
+  require loose.second is not none
+  claim if succeeds {
+    identical(result.snapshots[0], loose) and result.outcome is :snug | :jammed | :apart
+  }
+
+  claim if succeeds and result.outcome is not :apart {
+    levels.has(:over) and levels.has(:under) and tangles.is_kept(loose, result.tight())
+  }
+
+  if not (levels.has(:over) and levels.has(:under)) {
+    return lift_off(loose, levels.first() else :over) else fail Refusal { message: slipped }
+  }
+
+  for turn in turns {
+    if draw_up(loose, turn) is some(pulled) { return pulled }
+  }
+
+  fail Refusal { message: slipped }
+}
