@@ -165,7 +165,7 @@ fn draw_up(loose: Chain, turn: F64) -> Pull? {
   if tight.outcome is not :apart and not tangles.is_interlocked(tight.ropes) {
     for second_goes in Level.all {
       parted = tight.drawn_by(Hands.parting(Pair.of(tight.ropes), 0.0, second_goes))
-      if parted.outcome is not :apart and are_touching(parted.ropes) { continue }
+      if parted.outcome is :snug and are_touching(parted.ropes) { continue }
       return if tangles.has_own_knots(loose, parted.ropes) { parted.finished(:apart) } else { none }
     }
   }

@@ -1,10 +1,12 @@
 // Works out everything about a knot that its lesson shows.
 import ./captions
+import ./crossings { places_per_link }
 import ./diagram { Diagram }
 import ./keeping { Stretch }
 import ./layout { Layout }
 import ./sketch { Level, Refusal, Sketch }
 import ./steps { Step }
+import ./tangles
 import ./tighten { Outcome, Pull }
 import ./weave
 
@@ -22,27 +24,66 @@ pub type Lesson {
 // Rope that's only ever laid on top of what's there, or only ever beneath it, has no knot in it.
 fn is_woven(levels: [Level]) -> Bool { levels.has(:over) and levels.has(:under) }
 
-table pull_caption(outcome: Outcome, woven: Bool) -> Str {
-  :snug     | true  => "Hold the standing part, and pull the end until the knot is snug."
-  :snug     | false => "Hold the standing part, and pull the end until the rope is taut."
-  :looped   | _     => "Keep the loop open, and pull until the knot is snug."
-  :straight | _     => "Hold the standing part, and pull the end. Nothing holds, so the rope comes straight."
-  :apart    | _     => "Hold the first rope, and pull the second. Nothing joins the two ropes."
-  :jammed   | _     => "Hold the standing part, and pull the end until the rope jams."
+// Two ropes with fewer crossings than this are merely hooked or twisted together.
+const crossings_in_a_bend = 6
+
+fn could_be_knot(drawn: Sketch) -> Bool {
+  if drawn.second is none {
+    is_woven(drawn.levels)
+  } else {
+    drawn.levels.size >= crossings_in_a_bend
+  }
+}
+
+table pull_caption(outcome: Outcome, is_knot: Bool, has_second: Bool) -> Str {
+  :snug     | true  | false => "Hold the standing part, and pull the end until the knot is snug."
+  :snug     | false | false => "Hold the standing part, and pull the end until the rope is taut."
+  :looped   | _     | _     => "Keep the loop open, and pull until the knot is snug."
+  :straight | _     | _     => "Hold the standing part, and pull the end. Nothing holds, so the rope comes straight."
+  :jammed   | _     | false => "Hold the standing part, and pull the end until the rope jams."
+  :apart    | _     | _     => "Hold the first rope, and pull the second. Nothing joins the two ropes."
+  :jammed   | _     | true  => "Hold the first rope, and pull the second until the ropes jam."
+  :snug     | false | true  => "Hold the first rope, and pull the second until the ropes are taut."
+  :snug     | true  | true  => "Hold the first rope, and pull the second until the knot is snug."
 }
 
 // A learner is told how the pull really turns out, and never that it turns out another way.
-claim every outcome: Outcome, woven: Bool {
-  pull_caption(outcome, woven).contains("snug")
-      == (outcome is :looped or (outcome is :snug and woven))
-    and pull_caption(outcome, woven).contains("loop open") == (outcome is :looped)
-    and pull_caption(outcome, woven).contains("taut") == (outcome is :snug and not woven)
-    and pull_caption(outcome, woven).contains("straight") == (outcome is :straight)
-    and pull_caption(outcome, woven).contains("jams") == (outcome is :jammed)
+claim every outcome: Outcome, is_knot: Bool, has_second: Bool {
+  said = pull_caption(outcome, is_knot, has_second)
+  said.contains("snug") == (outcome is :looped or (outcome is :snug and is_knot))
+    and said.contains("loop open") == (outcome is :looped)
+    and said.contains("taut") == (outcome is :snug and not is_knot)
+    and said.contains("straight") == (outcome is :straight)
+    and said.contains("jam") == (outcome is :jammed)
+    and said.contains("Nothing joins") == (outcome is :apart)
 }
 
-proof fn names_no_other_knot(outcome: Outcome, woven: Bool) {
-  claim if pull_caption(outcome, woven).contains("knot") { woven or outcome is :looped }
+proof fn names_no_other_knot(outcome: Outcome, is_knot: Bool, has_second: Bool) {
+  spec said = pull_caption(outcome, is_knot, has_second)
+  claim if said.contains("knot") { (is_knot and outcome is :snug) or outcome is :looped }
+  claim if said.contains("snug") or said.contains("taut") { outcome is :snug | :looped }
+}
+
+// Whether the sketch has the second rope go this way past the first anywhere.
+spec fn passes_first_rope(page: Diagram, levels: [Level], level: Level) -> Bool {
+  page.second is some(start) and any i in 0..min(levels.size, page.crossings.size) {
+    levels[i] == level
+      and page.crossings[i].earlier < start * places_per_link <= page.crossings[i].later
+  }
+}
+
+// Returns what the second rope does each time that it meets the first.
+fn levels_between_ropes(page: Diagram, levels: [Level]) -> List<Level> {
+  require levels.size == page.crossings.size
+  claim every level in result { passes_first_rope(page, levels, level) }
+
+  start = page.second_start() else return []
+  var shared = List<Level>()
+  for i, crossing in page.crossings {
+    if crossing.earlier < start <= crossing.later { shared.push(levels[i]) }
+  }
+
+  shared
 }
 
 // A loop can be kept only in a knot that would hold without it.
@@ -79,7 +120,7 @@ pub fn Lesson.of(drawn: Sketch) -> Lesson {
     result.captions.size == result.steps.size + 1
       and (every i, step in result.steps { captions.says_levels(result.captions[i], step.action) })
       and result.captions[result.steps.size]
-        == pull_caption(result.pull.outcome, is_woven(drawn.levels))
+        == pull_caption(result.pull.outcome, could_be_knot(drawn), drawn.second is not none)
   }
 
   // Rope that never goes both over and under has no knot in it, so no learner is told of one.
@@ -99,24 +140,47 @@ pub fn Lesson.of(drawn: Sketch) -> Lesson {
         == open
   }
 
-  if drawn.second is not none {
-    fail Refusal { message: "only one rope can be taught so far" }
+  // The chain has as many ropes as the sketch, and the last caption is one for that many.
+  claim if succeeds {
+    (result.loose.rope.second is none) == (drawn.second is none)
+      and if drawn.second is none {
+        result.pull.outcome is not :apart
+      } else {
+        result.pull.outcome is :snug | :jammed | :apart
+      }
+  }
+
+  // No learner is told that two ropes are snug or taut unless the second goes both over and under
+  // the first, and the last frame has passed the check that they're joined as they were threaded.
+  claim if succeeds and drawn.second is not none and Diagram.of(drawn) returns page {
+    said = result.captions[result.steps.size]
+    if said.contains("snug") or said.contains("taut") {
+      passes_first_rope(page, drawn.levels, :over)
+        and passes_first_rope(page, drawn.levels, :under)
+        and tangles.is_kept(result.loose.rope, result.pull.tight())
+    }
+  }
+
+  has_second = drawn.second is not none
+  if has_second and drawn.keep is not none {
+    fail Refusal { message: "a loop can be kept only in a sketch with one rope" }
   }
 
   page = Diagram.of(drawn)
   route = weave.visits(page.crossings, drawn.levels)
   loose = layout.lay_out(page, route)
   plan = steps.divide(page, drawn.levels)
-  woven = is_woven(drawn.levels)
+  is_knot = could_be_knot(drawn)
   pull = match drawn.keep {
+    none if has_second => tighten.pull_apart(loose.rope, levels_between_ropes(page, drawn.levels))
     none => tighten.pull(loose.rope)
     some(point) =>
-      pull_with_loop(loose, keeping.stretch_at(route, page.nearest_place(point)), woven)
+      pull_with_loop(loose, keeping.stretch_at(route, page.nearest_place(point)), is_knot)
   }
 
-  proof names_no_other_knot(pull.outcome, woven)
+  proof names_no_other_knot(pull.outcome, is_knot, has_second)
 
   var lines = captions.write(plan, page.posts.size)
-  lines.push(pull_caption(pull.outcome, woven))
+  lines.push(pull_caption(pull.outcome, is_knot, has_second))
   Lesson { title: drawn.title, steps: plan, captions: lines, loose, pull }
 }

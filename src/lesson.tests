@@ -3,7 +3,7 @@ import ./beads
 import ./knots
 import ./polyline { Point }
 import ./samples
-import ./sketch { Post, Refusal }
+import ./sketch { Level, Post, Refusal }
 
 const until_taut = "Hold the standing part, and pull the end until the rope is taut."
 
@@ -256,5 +256,75 @@ test "a curl that's nowhere near the knot can't be kept, and nor can a very shor
   )
   expect last_caption(text) fails Refusal {
     message: "that stretch can't be kept as an open loop that stands out from a snug knot",
+  }
+}
+
+const until_joined = "Hold the first rope, and pull the second until the "
+const nothing_joins = "Hold the first rope, and pull the second. Nothing joins the two ropes."
+
+test "two ropes make a knot only with six crossings or more, counting their own" {
+  set_time_limit(120s)
+  (text, ending) = each(
+    (samples.twisted("over under over under over"), "ropes are taut."),
+    (samples.twisted("over under over under over under"), "knot is snug."),
+    (samples.toggled, "ropes are taut."),
+    (
+      "{samples.overhand}second 440,0 440,150 470,150 470,0\ncrossings over under",
+      "ropes are taut.",
+    ),
+    (
+      "{samples.figure_eight}second 480,60 480,200 520,200 520,60\ncrossings over under",
+      "knot is snug.",
+    ),
+  )
+  expect last_caption(text) == until_joined + ending
+}
+
+// These posts fence in the standing end of the reef knot's second rope.
+const fence = """
+  post 607,203 radius 8
+  post 631,198 radius 8
+  post 654,207 radius 2
+  post 669,229 radius 4
+  post 668,252 radius 4
+  post 654,272 radius 4
+  post 640,280 radius 8
+  post 619,280 radius 2
+  """
+
+test "two ropes are said to jam only if they're joined" {
+  set_time_limit(120s)
+  expect last_caption(samples.reef + fence) == until_joined + "ropes jam."
+  unjoined = each("over over under under over over", "over over over over over over")
+  expect last_caption(samples.reef_with(unjoined) + fence) == nothing_joins
+}
+
+test "nothing joins a second rope that only goes over the first, or only under it" {
+  set_time_limit(120s)
+  var drawn = samples.two_scribbles(each(0..30), 4)
+  (page, level) = (Diagram.of(drawn), each(Level.all))
+  for i, crossing in page.crossings {
+    if crossing.earlier < (page.second_start() else 0) <= crossing.later { drawn.levels[i] = level }
+  }
+
+  // Only thick rope is pulled here, to save time.
+  laid = samples.laid_out(drawn) catch Refusal(_) { return }
+  if laid.rope.beads.size > 600 { return }
+  expect Lesson.of(drawn).captions.last() == nothing_joins
+}
+
+// Here an end is buried, and comes out over some strands and under others.
+test "two ropes that slip whichever way they're pulled are refused" {
+  set_time_limit(120s)
+  text = """
+    rope 272.3,353.9 293.8,266.5 342.8,191 432.4,182.5 494.8,247.4 491,337.3 418.2,390.2 330.2,371.1
+    rope 290.5,290.3
+    second 174.6,382.7 248.5,434.1 338.1,442.5 402.6,379.6 393.4,290.1 317.5,241.6 228.5,255.2
+    second 163.1,317 160,407 185.3,493.3 252.9,552.8 341.4,536.7 383.9,457.4 364.6,369.5 327.7,287.4
+    second 310.3,199.1 310.1,109.1 366.8,39.3 446.4,-2.8
+    crossings over over over under under over
+    """
+  expect last_caption(text) fails Refusal {
+    message: "rope slips over an end as the two are pulled, so draw all four ends leading well out",
   }
 }

@@ -197,3 +197,94 @@ test "every command refuses a second rope without two different points" with sce
     }
   })
 }
+
+test "prints the steps of a reef knot" with scenarios {
+  expected = """
+    1. Fold the first rope into a bight.
+    2. Now lay out the standing part of the second rope.
+    3. Tuck the end up through the bight: under one side, then over the other.
+    4. Tuck the end under both sides of the bight.
+    5. Tuck the end down through the bight: over one side, then under the other.
+    6. Hold the first rope, and pull the second until the knot is snug.
+
+    """
+  with_tool(() => {
+    expect run_command("steps -", input: samples.reef) == CommandResult { stdout: expected }
+  })
+}
+
+test "prints the steps of a sheet bend" with scenarios {
+  expected = """
+    1. Fold the first rope into a bight.
+    2. Now lay out the standing part of the second rope.
+    3. Tuck the end up through the bight: under one side, then over the other.
+    4. Tuck the end under both sides of the bight.
+    5. Pass the end over the edge of the bight, and into it.
+    6. Tuck the end under the rope from step 3, to close an underhand loop.
+    7. Pass the end over the edge of the bight, and out of it.
+    8. Hold the first rope, and pull the second until the knot is snug.
+
+    """
+  with_tool(() => {
+    expect run_command("steps -", input: samples.sheet_bend) == CommandResult { stdout: expected }
+  })
+}
+
+test "says that nothing joins two ropes that go over and under, but don't catch" with scenarios {
+  expected = """
+    1. Fold the first rope into a bight.
+    2. Now lay out the standing part of the second rope.
+    3. Pass the end over both sides of the bight.
+    4. Tuck the end under both sides of the bight.
+    5. Pass the end over both sides of the bight.
+    6. Hold the first rope, and pull the second. Nothing joins the two ropes.
+
+    """
+  with_tool(() => {
+    expect run_command("steps -", input: samples.reef_with("over over under under over over"))
+      == CommandResult { stdout: expected }
+  })
+}
+
+test "calls two ropes that are only hooked together taut" with scenarios {
+  expected = """
+    1. Fold the first rope into a bight.
+    2. Now lay out the standing part of the second rope.
+    3. Tuck the end up through the bight: under one side, then over the other.
+    4. Hold the first rope, and pull the second until the ropes are taut.
+
+    """
+  with_tool(() => {
+    expect run_command("steps -", input: samples.hook) == CommandResult { stdout: expected }
+  })
+}
+
+test "says that nothing joins a rope to one that it only lies on" with scenarios {
+  expected = """
+    1. Lay out the first rope.
+    2. Curl the end counterclockwise and tuck it under the standing part, to make an underhand loop.
+    3. Now lay out the standing part of the second rope.
+    4. Pass the end over both sides of the loop.
+    5. Pass the end over the first rope.
+    6. Hold the first rope, and pull the second. Nothing joins the two ropes.
+
+    """
+  with_tool(() => {
+    expect run_command("steps -", input: samples.across_a_loop)
+      == CommandResult { stdout: expected }
+  })
+}
+
+test "a keep line with a second rope is refused, but only where it would matter" with scenarios {
+  with_tool(() => {
+    input = "{samples.reef}keep 465,200\n"
+    expect run_command(each("steps -", "lesson -"), input: input) == CommandResult {
+      exit_code: 1,
+      stderr: "knot: a loop can be kept only in a sketch with one rope\n",
+    }
+
+    command = each("map -", "crossings -")
+    expect run_command(command, input: input)
+      == CommandResult { stdout: run_command(command, input: samples.reef).stdout }
+  })
+}

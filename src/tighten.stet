@@ -296,7 +296,7 @@ fn pull_toward(
   held: End = :standing,
   hoop: Hoop? = none,
 ) -> Pull {
-  claim identical(result.snapshots[0], loose) and result.outcome is not :looped
+  claim identical(result.snapshots[0], loose) and result.outcome is :snug | :straight | :jammed
 
   velocities = List.filled(loose.beads.size, Point.zero())
   var motion = Motion { rope: loose, grip: :one_end(toward), held, hoop, posts, velocities }
@@ -334,7 +334,7 @@ fn pull_toward(
 pub fn pull(loose: Chain) -> Pull {
   require loose.beads.size > chain.strand_gap
   claim if succeeds {
-    identical(result.snapshots[0], loose) and result.outcome is not :looped
+    identical(result.snapshots[0], loose) and result.outcome is :snug | :straight | :jammed
   }
 
   // An end that's pulled back past the standing end can drag the knot along the rope and off it.
