@@ -34,5 +34,10 @@ pub fn render(taught: Lesson) -> Text {
   }
 
   scenes = [threading.draw(taught, times, reel), pulling.draw(taught, book, times.end, reel)]
-  picture.page(taught.title, Html.join(scenes), Html.join(captions), has_second: false)
+  picture.page(
+    taught.title,
+    Html.join(scenes),
+    Html.join(captions),
+    taught.loose.rope.second is not none,
+  )
 }

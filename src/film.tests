@@ -41,7 +41,9 @@ fn expect_nearest_on_top(scene: Str, rope: Chain, tilt: F64, gap: Int, is_thread
   // turns of rope lie exactly on top of each other, their marks are the same, and either will do.
   var started = List.filled(dots.size, -1), finished = List.filled(dots.size, -1)
   for i in List.filled_by(dots.size, i => i).sorted_by(i => nearness[i]) {
-    (dot, next) = (dots[i], dots[min(i + 1, dots.size - 1)])
+    (from, to) = polyline.ropes(dots.size, rope.second).first_where(((_, end)) => i < end)
+      else panic("no rope")
+    (dot, next) = (dots[i], dots[min(i + 1, to - 1)])
     mark = Mark.bead(dot, Dot { x: (dot.x + next.x) / 2, y: (dot.y + next.y) / 2 })
     var at = painted.find(mark) else panic("a bead isn't drawn")
     while started.has(at) {
@@ -50,7 +52,7 @@ fn expect_nearest_on_top(scene: Str, rope: Chain, tilt: F64, gap: Int, is_thread
 
     started[i] = at
 
-    if i < 3 {
+    if i < from + 3 {
       at += painted[at..].find(:whipping("standing", dot)) else panic("an end is hidden")
     }
 
@@ -58,11 +60,21 @@ fn expect_nearest_on_top(scene: Str, rope: Chain, tilt: F64, gap: Int, is_thread
       at += painted[at..].find(:whipping("moving", dot)) else panic("an end is hidden")
     }
 
+    if to < dots.size and i >= to - 3 {
+      at += painted[at..].find(:whipping("resting", dot)) else panic("an end is hidden")
+    }
+
     finished[i] = at
   }
 
   for i, a in dots {
-    for j in i + gap..dots.size {
+    next_strand = if rope.second is some(start) and i < start {
+      min(i + gap, start)
+    } else {
+      i + gap
+    }
+
+    for j in next_strand..dots.size {
       (x, y) = (a.x - dots[j].x, a.y - dots[j].y)
       if x * x + y * y >= 106 * 106 { continue }
       (farther, nearer) = if nearness[i] <= nearness[j] { (i, j) } else { (j, i) }
@@ -98,7 +110,7 @@ test "in every scene, the nearer of two strands, or of a strand and a post, is o
   set_time_limit(120s)
   text = each(
     samples.overhand, samples.figure_eight, samples.bowline, samples.kept_bowline,
-    samples.clove_hitch,
+    samples.clove_hitch, samples.reef, samples.sheet_bend, samples.across_a_loop, samples.toggled,
   )
   taught = Lesson.of(sketch.parse(text))
   expect_every_scene_right(taught, render(taught))
@@ -158,6 +170,8 @@ fn dots_in(still: Str, class: Str) -> Set<Dot> {
   Set.of(viewer.tags(still, class).flat_map(tag => viewer.curves(tag)).map(((dot, _)) => dot))
 }
 
+fn rope_in(still: Str) -> Set<Dot> { dots_in(still, "rope").union(dots_in(still, "second-rope")) }
+
 // Returns the beads of the loose rope that come before a place.
 fn dots_before(taught: Lesson, place: Int) -> List<Dot> {
   count = taught.loose.places.count(other => other < place)
@@ -170,8 +184,8 @@ fn expect_steps_played(taught: Lesson, svg: Str) {
     (opening, closing) = (viewer.still(svg, span.start + 5), viewer.still(svg, span.end - 5))
     expect caption_in(opening) == "{i + 1} {taught.captions[i]}"
     expect caption_in(closing) == caption_in(opening)
-    expect dots_in(opening, "rope") == Set.of(dots_before(taught, step.start))
-    expect dots_in(closing, "rope") == Set.of(dots_before(taught, step.end))
+    expect rope_in(opening) == Set.of(dots_before(taught, step.start))
+    expect rope_in(closing) == Set.of(dots_before(taught, step.end))
 
     // What glows is the post that the end goes round, or rope that's laid and is about to be
     // crossed.
@@ -183,7 +197,7 @@ fn expect_steps_played(taught: Lesson, svg: Str) {
     }
 
     glowing = dots_in(opening, "glow")
-    expect dots_in(opening, "rope").has_all(glowing)
+    expect rope_in(opening).has_all(glowing)
     expect glows.size == if step.passes().any(pass => pass.strand != :itself) { 1 } else { 0 }
     for pass in step.passes() {
       // The crossing is between the last of these beads and the next.
@@ -196,7 +210,10 @@ fn expect_steps_played(taught: Lesson, svg: Str) {
 
 test "each step shows its caption, lights up what that names, and lays just its own rope" {
   set_time_limit(120s)
-  text = each(samples.figure_eight, samples.bowline, samples.clove_hitch, samples.two_posts)
+  text = each(
+    samples.figure_eight, samples.bowline, samples.clove_hitch, samples.two_posts,
+    samples.sheet_bend, samples.across_a_loop, samples.toggled,
+  )
   taught = Lesson.of(sketch.parse(text))
   expect_steps_played(taught, render(taught))
 }
@@ -241,4 +258,45 @@ test "a keep line changes nothing that's shown before the pull" {
     (Lesson.of(sketch.parse(samples.bowline)), Lesson.of(sketch.parse(samples.kept_bowline)))
   expect kept.steps == plain.steps and kept.loose.rope.beads == plain.loose.rope.beads
   expect_steps_played(kept, render(kept))
+}
+
+fn red_in(still: Str) -> Set<Dot> {
+  Set.of(viewer.tags(still, "moving").map(tag => viewer.dot_at(tag, "cx", "cy")))
+}
+
+test "the second rope has its own color, and once it appears, only its moving end is red" {
+  set_time_limit(120s)
+  taught = Lesson.of(sketch.parse(each(samples.reef, samples.across_a_loop)))
+  (svg, times) = (render(taught), threading.schedule(taught))
+  second = taught.loose.rope.second else panic("expected two ropes")
+  dots = dots_before(taught, Int.max_value())
+  expect svg.contains(".second-rope \{")
+
+  // Just before it appears, as its first beads do, and when it's all laid.
+  expect red_in(viewer.still(svg, times.beads[second] - 5)) == Set.of(dots[second - 3..second])
+  for laid in [second + 1, second + 5, dots.size] {
+    still = viewer.still(svg, times.beads[laid - 1] + 5)
+    expect dots_in(still, "rope") == Set.of(dots[..second])
+    expect dots_in(still, "second-rope") == Set.of(dots[second..laid])
+    expect red_in(still) == Set.of(dots[second..laid].last_items(3))
+  }
+
+  scenes = viewer.scenes(svg)
+  for i, frame in pulling.frames(taught) {
+    seen = beads.to_points(frame.rope.beads).map(point => Dot.of(point, frame.camera.tilt))
+    expect dots_in(scenes[i + 1], "rope") == Set.of(seen[..second])
+    expect dots_in(scenes[i + 1], "second-rope") == Set.of(seen[second..])
+    expect red_in(scenes[i + 1]) == Set.of(seen.last_items(3))
+  }
+}
+
+test "the whole first rope glows when it's named, or the bight is" {
+  (text, step) = each((samples.reef, 2), (samples.across_a_loop, 4))
+  taught = Lesson.of(sketch.parse(text))
+  still = viewer.still(render(taught), threading.schedule(taught).steps[step].start + 5)
+  expect dots_in(still, "glow") == dots_in(still, "rope")
+}
+
+test "a lesson with one rope has nothing of a second in it" {
+  expect not render(Lesson.of(sketch.parse(samples.overhand))).contains("second")
 }

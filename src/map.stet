@@ -37,7 +37,7 @@ pub fn render(title: Str, page: Diagram) -> Text {
   var content = posts.map(post => picture.post(post, 0.0, 0.0, 0.0))
   for (from, to) in polyline.ropes(dots.size, page.second) {
     class = if from == 0 { "pencil" } else { "second-pencil" }
-    content.push("<path class='{class}' d='{picture.curve(dots[from..to], 0, to - from)}'/>")
+    content.push("<path class='{class}' d='{picture.curve(dots, from, to, page.second)}'/>")
     content.push(picture.whipping(dots[from], :standing))
     content.push(picture.whipping(dots[to - 1], if to == dots.size { :moving } else { :resting }))
   }

@@ -64,8 +64,17 @@ fn joint_before(dots: [Dot], bead: Int) -> Dot {
 
 // Returns SVG path data for a smooth curve along the beads in from..to. Two such curves meet
 // without a kink. Each `t` reflects the last control point in a joint, which gives the next bead.
-pub fn curve(dots: [Dot], from: Int, to: Int) -> Text {
+// The beads have to be on one rope.
+pub fn curve(dots: [Dot], from: Int, to: Int, second: Int? = none) -> Text {
   require 0 <= from < to <= dots.size
+
+  if second is some(start) {
+    return if from < start {
+      curve(dots[..start], from, to)
+    } else {
+      curve(dots[start..], from - start, to - start)
+    }
+  }
 
   start = joint_before(dots, from)
   var last = joint_before(dots, from + 1)
@@ -86,18 +95,19 @@ pub fn in_painting_order(pieces: [Piece]) -> List<Html> {
   pieces.sorted_by(piece => piece.layer).map(piece => piece.svg)
 }
 
-pub fn rope(dots: [Dot], from: Int, to: Int) -> Html {
-  path = curve(dots, from, to)
-  "<path class='edge' d='{path}'/><path class='rope' d='{path}'/>"
+pub fn rope(dots: [Dot], from: Int, to: Int, second: Int? = none) -> Html {
+  path = curve(dots, from, to, second)
+  class = if second is some(start) and from >= start { "second-rope" } else { "rope" }
+  "<path class='edge' d='{path}'/><path class='{class}' d='{path}'/>"
 }
 
 // A very short step may have no beads to mark.
-pub fn glow(dots: [Dot], from: Int, to: Int) -> Html {
-  if from == to { "" } else { "<path class='glow' d='{curve(dots, from, to)}'/>" }
+pub fn glow(dots: [Dot], from: Int, to: Int, second: Int?) -> Html {
+  if from == to { "" } else { "<path class='glow' d='{curve(dots, from, to, second)}'/>" }
 }
 
-pub fn guide(dots: [Dot], from: Int, to: Int) -> Html {
-  if from == to { "" } else { "<path class='guide' d='{curve(dots, from, to)}'/>" }
+pub fn guide(dots: [Dot], from: Int, to: Int, second: Int?) -> Html {
+  if from == to { "" } else { "<path class='guide' d='{curve(dots, from, to, second)}'/>" }
 }
 
 pub fn glow_round(drawn: Post) -> Html {

@@ -6,7 +6,7 @@ import ./beads
 import ./chain { Chain }
 import ./diagram { Bounds }
 import ./lesson { Lesson }
-import ./picture { Camera, Dot, Piece, whipped_beads }
+import ./picture { Camera, Dot, End, Piece, whipped_beads }
 import ./polyline { Point }
 import ./sketch { Post }
 import ./threading
@@ -26,14 +26,14 @@ const post_overhang = 2.0
 pub data Frame { rope: Chain, camera: Camera, duration: Int }
 
 // What the camera closes in on: the rope that's pressed together, any loop that's kept, and the
-// posts that they're on.
+// posts that they're on. Ropes that come apart are shown whole.
 data Subject { points: List<Point>, posts: List<Post>, low: F64, high: F64 }
 
 fn Subject.of(taught: Lesson) -> Subject {
   tight = taught.pull.tight()
   all = beads.to_points(tight.beads)
   pressed = taught.pull.pressed.map(bead => all[bead])
-  var points = if pressed.is_empty() { all } else { pressed }
+  var points = if pressed.is_empty() or taught.pull.outcome is :apart { all } else { pressed }
   if taught.pull.open_loop is some(open) { points.extend(all[open.first..=open.last]) }
 
   posts = tight.posts.map(post => beads.to_post(post)).filter(post => {
@@ -78,7 +78,7 @@ pub fn frames(taught: Lesson) -> List<Frame> {
     book.push(Frame { rope, camera: Camera { bounds }, duration })
   }
 
-  if taught.pull.outcome is :straight { return book }
+  if taught.pull.outcome is :straight | :apart { return book }
   for i in 1..=tilt_frames {
     t = F64(i) / F64(tilt_frames)
     camera = subject.camera(full_tilt * t * t * (3.0 - 2.0 * t))
@@ -94,7 +94,7 @@ fn draw_frame(frame: Frame, subject: Subject) -> Html {
   points = beads.to_points(frame.rope.beads)
   posts = frame.rope.posts.map(post => beads.to_post(post))
   dots = points.map(point => Dot.of(point, tilt))
-  layers = view.stack(points, posts, tilt)
+  layers = view.stack(points, posts, tilt, frame.rope.second)
 
   var pieces = List<Piece>()
   for i, post in posts {
@@ -104,20 +104,25 @@ fn draw_frame(frame: Frame, subject: Subject) -> Html {
     })
   }
 
-  // Neighboring beads in one layer are drawn as one curve.
-  var from = 0
-  for run in layers.beads.chunks_by(layer => layer) {
-    pieces.push(Piece { layer: run[0], svg: picture.rope(dots, from, from + run.size) })
-    from += run.size
-  }
-
-  for bead, layer in layers.beads {
-    if bead < whipped_beads {
-      pieces.push(Piece { layer, svg: picture.whipping(dots[bead], :standing) })
+  for (start, end) in polyline.ropes(dots.size, frame.rope.second) {
+    // Neighboring beads in one layer are drawn as one curve.
+    var from = start
+    for run in layers.beads[start..end].chunks_by(layer => layer) {
+      svg = picture.rope(dots, from, from + run.size, frame.rope.second)
+      pieces.push(Piece { layer: run[0], svg })
+      from += run.size
     }
 
-    if bead >= dots.size - whipped_beads {
-      pieces.push(Piece { layer, svg: picture.whipping(dots[bead], :moving) })
+    tip: End = if end == dots.size { :moving } else { :resting }
+    for bead in start..end {
+      layer = layers.beads[bead]
+      if bead < start + whipped_beads {
+        pieces.push(Piece { layer, svg: picture.whipping(dots[bead], :standing) })
+      }
+
+      if bead >= end - whipped_beads {
+        pieces.push(Piece { layer, svg: picture.whipping(dots[bead], tip) })
+      }
     }
   }
 

@@ -35,3 +35,25 @@ test "a kept loop is shown whole with its knot, from above and all through the t
     expect knot_and_loop.all(point => is_inside(point, frame.camera))
   }
 }
+
+test "a snug bend is shown whole and close up, with a length of all four ends leading out of it" {
+  taught = Lesson.of(sketch.parse(each(samples.reef, samples.sheet_bend)))
+  tight = beads.to_points(taught.pull.tight().beads)
+  book = frames(taught)
+  for (from, to) in polyline.ropes(tight.size, taught.pull.tight().second) {
+    pressed = taught.pull.pressed.filter(bead => from <= bead < to)
+    (first, last) = (pressed[0] - 8, pressed[pressed.size - 1] + 8)
+    expect from <= first and last < to
+    for frame in book.last_items(tilt_frames + 1) {
+      expect tight[first..=last].all(point => is_inside(point, frame.camera))
+      expect frame.camera.bounds.longer_side() < 0.7 * book[0].camera.bounds.longer_side()
+    }
+  }
+}
+
+test "two ropes that come apart are both shown whole, from above, even if one has a knot in it" {
+  book = frames(Lesson.of(sketch.parse("{samples.overhand}second 0,400 500,400")))
+  last = book[book.size - 1]
+  expect last.camera.tilt == 0.0
+  expect beads.to_points(last.rope.beads).all(point => is_inside(point, last.camera))
+}

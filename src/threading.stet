@@ -5,6 +5,7 @@ import ./diagram { Bounds }
 import ./layout { Layout }
 import ./lesson { Lesson }
 import ./picture { Camera, Dot, Piece, whipped_beads }
+import ./polyline
 import ./steps { Step, Strand }
 import ./timeline { Reel, Span, Timeline }
 import ./view
@@ -43,9 +44,10 @@ fn beads_named(taught: Lesson, strand: Strand) -> Span? {
 
 // A glow on what the step's caption names, and a dotted line where the end is about to go.
 fn hints(taught: Lesson, step: Step, dots: [Dot]) -> Html {
+  second = taught.loose.rope.second
   var marks = List<Html>()
   if step.passes().first() is some(pass) and beads_named(taught, pass.strand) is some(named) {
-    marks.push(picture.glow(dots, named.start, named.end))
+    marks.push(picture.glow(dots, named.start, named.end, second))
   }
 
   if step.action is :go_round(turn) {
@@ -53,8 +55,27 @@ fn hints(taught: Lesson, step: Step, dots: [Dot]) -> Html {
   }
 
   ahead = beads_between(taught.loose, step.start, step.end)
-  marks.push(picture.guide(dots, ahead.start, ahead.end))
+  marks.push(picture.guide(dots, ahead.start, ahead.end, second))
   Html.join(marks)
+}
+
+// A bead is red while it's at the moving end of the rope that's being laid, which stops before the
+// bead `to`.
+fn moving_end(dot: Dot, bead: Int, to: Int, times: Timeline, reel: Reel) -> Html {
+  (tip, start) = (picture.whipping(dot, :moving), times.beads[bead])
+  if bead + whipped_beads < to {
+    return reel.show(Span { start, end: times.beads[bead + whipped_beads] }, tip)
+  }
+
+  second_appears =
+    times.beads.get(to) else return reel.show_in_still(Span { start, end: times.end }, tip)
+  Html.join([
+    reel.show(Span { start, end: second_appears }, tip),
+    reel.show_in_still(
+      Span { start: second_appears, end: times.end },
+      picture.whipping(dot, :resting),
+    ),
+  ])
 }
 
 pub fn draw(taught: Lesson, times: Timeline, reel: Reel) -> Html {
@@ -64,23 +85,23 @@ pub fn draw(taught: Lesson, times: Timeline, reel: Reel) -> Html {
 
   // Each bead has its final layer from the start, so the end slips beneath earlier rope.
   var pieces = List<Piece>()
-  for bead, layer in view.stack(points, posts, 0.0).beads {
-    laid = Span { start: times.beads[bead], end: times.end }
-    pieces.push(Piece { layer, svg: reel.show_in_still(laid, picture.rope(dots, bead, bead + 1)) })
-    if bead < whipped_beads {
-      pieces.push(Piece {
-        layer,
-        svg: reel.show_in_still(laid, picture.whipping(dots[bead], :standing)),
-      })
-    }
+  second = taught.loose.rope.second
+  layers = view.stack(points, posts, 0.0, second).beads
+  for (from, to) in polyline.ropes(dots.size, second) {
+    for bead in from..to {
+      layer = layers[bead]
+      laid = Span { start: times.beads[bead], end: times.end }
+      svg = reel.show_in_still(laid, picture.rope(dots, bead, bead + 1, second))
+      pieces.push(Piece { layer, svg })
+      if bead < from + whipped_beads {
+        pieces.push(Piece {
+          layer,
+          svg: reel.show_in_still(laid, picture.whipping(dots[bead], :standing)),
+        })
+      }
 
-    tip = picture.whipping(dots[bead], :moving)
-    svg = match times.beads.get(bead + whipped_beads) {
-      some(passed) => reel.show(Span { ..laid, end: passed }, tip)
-      none => reel.show_in_still(laid, tip)
+      pieces.push(Piece { layer, svg: moving_end(dots[bead], bead, to, times, reel) })
     }
-
-    pieces.push(Piece { layer, svg })
   }
 
   var content = List<Html>()

@@ -31,9 +31,9 @@ pub fn project(point: Point, tilt: F64) -> Point {
 pub data Layers { beads: List<Int>, posts: List<Int> }
 
 // Returns each pair of overlapping beads as (farther, nearer), from the back to the front.
-fn find_overlaps(seen: [Point], reach: Reach) -> List<(Int, Int)> {
+fn find_overlaps(seen: [Point], second: Int?, reach: Reach) -> List<(Int, Int)> {
   flat = seen.map(point => Point.of(point.xy(), 0.0))
-  var pairs = polyline.close_pairs(flat, reach.bead, reach.gap)
+  var pairs = polyline.close_pairs(flat, reach.bead, reach.gap, second)
     .map(((i, j)) => if seen[i].z <= seen[j].z { (i, j) } else { (j, i) })
   pairs.sort_by(((_, nearer)) => (seen[nearer].z, nearer))
   pairs
@@ -44,8 +44,8 @@ fn raise_nearer_beads(edit layers: [Int], overlaps: [(Int, Int)]) {
 }
 
 // Keeps each bead as low as it can be, so that long stretches of rope share a layer.
-fn stack_within(points: [Point], posts: [Post], tilt: F64, reach: Reach) -> Layers {
-  overlaps = find_overlaps(points.map(point => project(point, tilt)), reach)
+fn stack_within(points: [Point], posts: [Post], tilt: F64, second: Int?, reach: Reach) -> Layers {
+  overlaps = find_overlaps(points.map(point => project(point, tilt)), second, reach)
   var layers = Layers { beads: List.filled(points.size, 0), posts: List.filled(posts.size, -1) }
   raise_nearer_beads(edit layers.beads, overlaps)
   if tilt == 0.0 { return layers }
@@ -82,11 +82,11 @@ fn posts_hide_rope(layers: Layers, points: [Point], posts: [Post]) -> Bool {
 }
 
 // Uses the widest reach that lets each post hide the rope behind it.
-pub fn stack(points: [Point], posts: [Post], tilt: F64) -> Layers {
+pub fn stack(points: [Point], posts: [Post], tilt: F64, second: Int? = none) -> Layers {
   for reach in reaches[..reaches.size - 1] {
-    layers = stack_within(points, posts, tilt, reach)
+    layers = stack_within(points, posts, tilt, second, reach)
     if tilt == 0.0 or posts_hide_rope(layers, points, posts) { return layers }
   }
 
-  stack_within(points, posts, tilt, reaches[reaches.size - 1])
+  stack_within(points, posts, tilt, second, reaches[reaches.size - 1])
 }

@@ -50,8 +50,8 @@ pub fn marks(svg: Str) -> List<Mark> {
     class = attribute(tag, "class")
     match class {
       "edge" => outline = attribute(tag, "d")
-      "rope" => {
-        // Rope is all one color, so only its dark edge shows which strand is on top.
+      "rope" | "second-rope" => {
+        // A rope is all one color, so only its dark edge shows which strand is on top.
         expect attribute(tag, "d") == outline
         for (control, end) in curves(tag) { found.push(:bead(control, end)) }
       }
