@@ -46,26 +46,20 @@ fn direction(angle: F64) -> Vec2<F64> { vec2(angle.cos(), angle.sin()) }
 
 fn is_on_second(end: Int) -> Bool { end >= 2 }
 
-fn by_bearing(ropes: Pair) -> List<Int> {
-  outward = ropes.outward()
-  [0, 1, 2, 3].sorted_by(end => outward[end].y.atan2(outward[end].x))
+// Returns the way to turn a pattern so that the ends, in this order, have to swing as little as
+// they can to match it. It's longer if they match it better.
+fn fit(outward: Headings, order: [Int], pattern: [F64]) -> Vec2<F64> {
+  var total = vec2(0.0, 0.0)
+  for k, end in order { total += outward[end].rotate(direction(-pattern[k])) }
+  total
 }
 
-// Gives each end a heading, in this order round the knot. The pattern is turned so that the ends
-// have to swing as little as they can, and then by `turn` more.
-fn arrange(ropes: Pair, take order: List<Int>, turn: F64, must_part: Bool) -> Headings {
-  if is_on_second(order[0]) == is_on_second(order[3]) { order = order[1..] + order[..1] }
-  takes_turns = is_on_second(order[0]) != is_on_second(order[1])
-  if takes_turns and must_part { order.swap(1, 2) }
-  angles = if takes_turns and not must_part { crosswise } else { side_by_side }
-
-  outward = ropes.outward()
-  var fit = vec2(0.0, 0.0)
-  for k, end in order { fit += outward[end].rotate(direction(-angles[k])) }
-
+// Gives each end its heading from the pattern, turned by `turn` from where it fits best.
+fn arrange(outward: Headings, order: [Int], pattern: [F64], turn: F64) -> Headings {
+  best = fit(outward, order, pattern)
   var headings = outward
   for k, end in order {
-    headings[end] = direction(fit.y.atan2(fit.x) + turn + angles[k])
+    headings[end] = direction(best.y.atan2(best.x) + turn + pattern[k])
   }
 
   headings
@@ -74,15 +68,20 @@ fn arrange(ropes: Pair, take order: List<Int>, turn: F64, must_part: Bool) -> He
 // Hands that stay level, and keep the ends in the order that they lead out of the knot. If one is
 // buried, it has to pass over or under rope to get out, so they don't fend any off.
 pub fn Hands.tightening(ropes: Pair, turn: F64) -> Hands {
-  order = ropes.ends_in_order()
-  headings = arrange(ropes, order else by_bearing(ropes), turn, must_part: false)
-  Hands { headings, are_fending: order is not none }
+  (outward, as_led) = (ropes.outward(), ropes.ends_in_order())
+  var order = as_led else [0, 1, 2, 3].sorted_by(end => outward[end].y.atan2(outward[end].x))
+  if is_on_second(order[0]) == is_on_second(order[3]) { order = order[1..] + order[..1] }
+  pattern = if is_on_second(order[0]) == is_on_second(order[1]) { side_by_side } else { crosswise }
+  Hands { headings: arrange(outward, order, pattern, turn), are_fending: as_led is not none }
 }
 
-// Hands that take the second rope off to one side, over the first or under it.
+// Hands that take the second rope off to the nearest side, over the first or under it.
 pub fn Hands.parting(ropes: Pair, turn: F64, second_goes: Level) -> Hands {
-  headings = arrange(ropes, by_bearing(ropes), turn, must_part: true)
-  Hands { headings, slope: slope_of(second_goes) }
+  outward = ropes.outward()
+  orders = [[0, 1, 2, 3], [0, 1, 3, 2], [1, 0, 2, 3], [1, 0, 3, 2]]
+  order =
+    orders.max_by(order => fit(outward, order, side_by_side).length()) else panic("there are four")
+  Hands { headings: arrange(outward, order, side_by_side, turn), slope: slope_of(second_goes) }
 }
 
 fn Hands.sloping(self, end: Int, flat: Vec2<F64>) -> Point {

@@ -357,3 +357,9 @@ test "a rope keeps its own knot as it's drawn away from the other" {
     pulled.tight().beads[..pulled.tight().second else 0],
   )
 }
+
+test "a straight rope that lies across another is taken off to one side, and isn't doubled up" {
+  pulled = pull_both(sketch.parse(samples.across_a_loop))
+  second = each_rope(pulled.tight())[1]
+  expect (second[second.size - 1] - second[0]).length() > 0.5 * polyline.length(second)
+}
