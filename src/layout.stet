@@ -95,6 +95,7 @@ fn with_thickness(page: Diagram, route: [Visit], thickness: F64) -> Layout {
     follows(result.rope, route)
       and result.rope.posts.size == page.posts.size
       and (result.rope.second is none) == (page.second is none)
+      and chain.has_long_ropes(result.rope.beads.size, result.rope.second)
   }
 
   var strung = string_beads(page, route, thickness, 0, page.second else page.curve.size)
@@ -132,6 +133,7 @@ pub fn lay_out(page: Diagram, route: [Visit]) -> Layout {
     follows(result.rope, route)
       and result.rope.posts.size == page.posts.size
       and (result.rope.second is none) == (page.second is none)
+      and chain.has_long_ropes(result.rope.beads.size, result.rope.second)
   }
 
   var thickness = thickest

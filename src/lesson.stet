@@ -1,5 +1,6 @@
 // Works out everything about a knot that its lesson shows.
 import ./captions
+import ./chain
 import ./crossings { places_per_link }
 import ./diagram { Diagram }
 import ./keeping { Stretch }
@@ -111,9 +112,11 @@ pub fn Lesson.of(drawn: Sketch) -> Lesson {
   // post is left out.
   claim if succeeds and Diagram.of(drawn) returns page {
     steps.can_be_followed(result.steps, page.end())
+      and steps.change_ropes_only_at(result.steps, page.second_start())
       and steps.tell_every_crossing(result.steps, page.crossings, drawn.levels)
       and layout.follows(result.loose.rope, weave.visits(page.crossings, drawn.levels))
       and result.loose.rope.posts.size == drawn.posts.size
+      and chain.has_long_ropes(result.loose.rope.beads.size, result.loose.rope.second)
   }
 
   claim if succeeds {

@@ -28,7 +28,8 @@ spec fn partway(before: [Bead], after: [Bead], k: Int, n: Int) -> [Spot] {
     .map(i => mix(spot_of(before[i]), spot_of(after[i]), k, n))
 }
 
-spec fn has_long_ropes(size: Int, second: Int?) -> Bool {
+// The proof below needs a few beads in each rope.
+pub spec fn has_long_ropes(size: Int, second: Int?) -> Bool {
   if second is some(start) {
     start > strand_gap and size - start > strand_gap
   } else {

@@ -116,6 +116,13 @@ pub spec fn can_be_followed(plan: [Step], end: Int) -> Bool {
     and every i, step in plan { names_only_laid_rope(plan[..i], step.start, step.action) }
 }
 
+// Whether a step takes up the second rope only at the place where that starts.
+pub spec fn change_ropes_only_at(plan: [Step], second_start: Int?) -> Bool {
+  every step in plan {
+    if step.takes_up_second_rope() { second_start == step.start }
+  }
+}
+
 // A crossing, and what the end does there.
 spec data Meeting { crossing: Crossing, level: Level }
 
@@ -269,26 +276,39 @@ fn clear_of_crossings(page: Diagram, turn: Turn) -> Turn {
   Turn { ..turn, place: turn.place.clamp(previous + room, next - room) }
 }
 
+// Puts in something that's no crossing, ahead of whatever else is at its place.
+fn insert_in_order(edit events: List<Event>, added: Event) {
+  proved require added is not :meets(_, _)
+  proved require every i in 1..events.size { events[i - 1].place() <= events[i].place() }
+  claim identical(meetings(events), meetings(old events))
+  claim every i in 1..events.size { events[i - 1].place() <= events[i].place() }
+  claim every event in events {
+    identical(event, added) or (old events).any(other => identical(other, event))
+  }
+
+  events.insert(events.partition_point(event => event.place() < added.place()), added)
+}
+
 fn list_events(page: Diagram, levels: [Level]) -> List<Event> {
   require levels.size == page.crossings.size
   claim identical(meetings(result), sketched(page.crossings, levels))
   claim every event in result { 0 <= event.place() <= page.end() }
+  claim every event in result {
+    if event is :second_rope_starts(place) { page.second_start() == place }
+  }
+
   claim every i in 1..result.size { result[i - 1].place() <= result[i].place() }
 
   var events = List<Event>()
   for i, crossing in page.crossings { events.push(:meets(crossing, levels[i])) }
 
-  // Each turn goes in ahead of whatever else is at its place, so turns that were moved to the same
-  // place keep their order.
+  // Turns go in from the last to the first, so those that were moved to the same place keep their
+  // order.
   for found in reverse turns.find(page.curve, page.posts, page.second) {
-    turn = clear_of_crossings(page, found)
-    events.insert(events.partition_point(event => event.place() < turn.place), :turns(turn))
+    insert_in_order(edit events, :turns(clear_of_crossings(page, found)))
   }
 
-  if page.second_start() is some(start) {
-    at = events.partition_point(event => event.place() < start)
-    events.insert(at, :second_rope_starts(start))
-  }
+  if page.second_start() is some(start) { insert_in_order(edit events, :second_rope_starts(start)) }
 
   events
 }
@@ -301,6 +321,7 @@ fn first_opening(page: Diagram) -> Opening {
 pub fn divide(page: Diagram, levels: [Level]) -> List<Step> {
   require levels.size == page.crossings.size
   claim can_be_followed(result, page.end())
+  claim change_ropes_only_at(result, page.second_start())
   claim tell_every_crossing(result, page.crossings, levels)
 
   events = list_events(page, levels)
@@ -311,7 +332,11 @@ pub fn divide(page: Diagram, levels: [Level]) -> List<Step> {
   var done = 0
   while done < events.size {
     invariant steps.size > 0 and can_be_followed(steps, steps[steps.size - 1].end)
-    invariant 0 <= done <= events.size
+    invariant 0 <= done <= events.size and change_ropes_only_at(steps, page.second_start())
+    invariant if events.get(done) is some(:second_rope_starts(place)) {
+      steps[steps.size - 1].end == place
+    }
+
     invariant identical(steps.flat_map(step => told_by(step.action)), meetings(events[..done]))
     invariant if done < events.size {
       steps[steps.size - 1].end <= events[done].place()
