@@ -10,7 +10,7 @@ import ./sketch { Level, Post }
 import ./tangles { Headings, Pair }
 
 // Half the angle between the two ends of one rope.
-const spread = 15.0.to_radians()
+const spread = 20.0.to_radians()
 
 // The ways that the ends go, if each rope's two are side by side, and if the ropes take turns.
 const side_by_side = [-spread, spread, pi - spread, pi + spread]
