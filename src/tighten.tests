@@ -363,3 +363,14 @@ test "a straight rope that lies across another is taken off to one side, and isn
   second = each_rope(pulled.tight())[1]
   expect (second[second.size - 1] - second[0]).length() > 0.5 * polyline.length(second)
 }
+
+test "a rope that's closed round a post stays on it while the bend is drawn up" {
+  set_time_limit(120s)
+  turn =
+    "rope -420,290 -280,290 -160,270 -130,180 -210,120 -290,180 -260,260 -170,330 -70,290 0,240"
+  text =
+    samples.reef.replace("rope 0,240", turn).replace("crossings", "crossings {each(Level.all)}")
+  pulled = pull_both(sketch.parse("{text}post -210,200 radius 30"))
+  expect pulled.outcome == :snug
+  expect turns_round(beads.to_post(pulled.tight().posts[0]), each_rope(pulled.tight())[0]) > 1.0
+}
