@@ -1,7 +1,7 @@
 # Notes
 
 ## Open questions
-None.
+- With two ropes, all four ends move, so a turn that's left open round a post can come off as its end is drawn away. The lesson is still made, since the join is as sketched. Should that be refused as "slips"?
 
 ## What must always hold
 1. The rope visits every crossing exactly twice, once over and once under, the way I said.
@@ -22,15 +22,19 @@ None.
 - The standing part is the rope of step 1. It runs just past the first crossing, unless the rope goes round a post first.
 - A crossing makes a named loop only if the loop shares no rope with an earlier one.
 - The rope goes round a post once it has swept 0.7 of a circle about it, and again with each further circle. Posts are numbered in the sketch's order.
-- With no `keep` line, the standing end is held still. The moving end is pulled the way it points, but swerves round posts and climbs over rope. If that loses the knot, it's pulled away from the standing end instead, and if that loses it too, the sketch is refused.
+- With one rope and no `keep` line, the standing end is held still. The moving end is pulled the way it points, but swerves round posts and climbs over rope. If that loses the knot, it's pulled away from the standing end instead, and if that loses it too, the sketch is refused.
 - With a `keep` line, the moving end is held and the standing end is drawn out, so the tail stays short. If that leaves no loop, the ends swap jobs, and after that each is drawn out sideways.
 - A kept loop has about the shape that was sketched, with its two ends drawn together. The crossings before and after it may be the same one.
 - A loop counts as kept if it's at least two rope thicknesses wide on average, touches rope only at its ends, and has at least three crossings at its neck. Both ends of the rope have to stick out of the knot. Its length has to be within a fifth of the stretch's, which leaves room inside the promised quarter.
-- The last caption says whether the knot came snug, or the rope came taut, came straight or jammed. A post that bends the rope by less than half its thickness doesn't hold it.
+- With one rope, the last caption says whether the knot came snug, or the rope came taut, came straight or jammed. A post that bends the rope by less than half its thickness doesn't hold it.
 - The first rope is laid whole, and then the second is threaded. A second rope needs two different points, and can't go with a `keep` line.
 - A first rope is a bight if it never crosses itself, goes round no post, and has its ends closer together than a third of its length. It's crossed in the words for a loop, but isn't counted as one. Its inside is what a straight line between its ends would enclose.
 - In the second rope's steps, "the end", "the standing part" and "again" are about that rope alone. Loops are counted over both ropes, any other part of the first is "the first rope", and crossing it never makes a loop.
+- The second rope's standing part runs just past the spot where it will first cross itself, if it gets there before it meets anything. Otherwise it runs halfway to what it first meets.
 - Two ropes are drawn away from each other by all four ends. The last caption says that nothing joins them, or else that they jam, or else that they're taut if there are fewer than six crossings in all, or else that the knot is snug. If rope slips over an end, the sketch is refused.
-- The second rope has its own color. Once it appears, only its moving end is red.
+- Each rope's two ends are drawn out 40 degrees apart, opposite the other rope's. If the ends take turns round the knot, as after an odd number of twists, they're drawn out in a cross. They swerve round posts. If rope slips, they're turned 50 degrees each way before the sketch is refused.
+- Ropes that can be parted by lifting one over or under the other aren't joined, even if both hang on one post. A post joins them if it keeps them caught on each other.
+- Ropes that aren't joined are shown whole, from above, and the pull stops once they're clear of each other.
+- The second rope is purple. Once it appears, only its moving end is red, and the first rope's turns white. Both standing ends are green.
 - The animation repeats. A viewer that can't animate shows the loose knot.
 - A picture is never saved over its own sketch, or an exact copy of it, even if the sketch came on standard input.
