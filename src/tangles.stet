@@ -1,6 +1,5 @@
 // Tells one way of joining two ropes from another, as knots.stet does for one rope. The numbers
 // that it goes by stay the same however the ropes are moved, unless something slips over an end.
-import arrays
 import math { pi }
 import vectors { Vec2, vec2 }
 import ./beads
@@ -41,7 +40,14 @@ pub fn Pair.outward(self) -> Headings {
 
   var center = vec2(0.0, 0.0)
   for spot in spots { center += spot / F64(spots.size) }
-  arrays.map(@ends(), ((end, _)) => (@points[end].xy() - center).normalize() else vec2(1.0, 0.0))
+
+  // An end that's right at the middle can go any way.
+  var headings: Headings = [vec2(1.0, 0.0); 4]
+  for k, (end, _) in @ends() {
+    if (@points[end].xy() - center).normalize() is some(way) { headings[k] = way }
+  }
+
+  headings
 }
 
 // A determinant for each two of the four ends.
