@@ -1,11 +1,11 @@
 # Notes
 
 ## Open questions
-- With two ropes, all four ends move, so a turn that's left open round a post can come off as its end is drawn away. The lesson is still made, since the join is as sketched. Should that be refused as "slips"?
+- The end can cross a named stretch before all of it is laid, as when the name covers the whole rope. Using the name there would break rule 2, so that step keeps its usual words and glow. Would you rather have the name as soon as the crossed spot is laid, with only the laid part glowing?
 
 ## What must always hold
 1. The rope visits every crossing exactly twice, once over and once under, the way I said.
-2. A caption never names rope that hasn't been laid yet.
+2. A caption never names rope that hasn't been laid yet. So it uses my name only if that whole stretch is laid when the step begins.
 3. The steps take me along the whole rope, and tell me about every crossing, in order.
 4. Pulling never takes a rope through itself, the other rope or a post, even while a loop is kept.
 5. The picture shows on top the strand that is on top. README.md gives the one exception, beside a post.
@@ -15,6 +15,8 @@
 9. A lesson calls two ropes snug or taut only if they're joined, and it ends with them joined the way I sketched.
 10. A second rope that goes only over the first, only under it, or never meets it, isn't joined to it.
 11. Joining ropes changes no caption and no frame of a sketch with one rope.
+12. A caption uses my name only for crossings that really lie on that stretch.
+13. Names change only words and glow. The steps, their overs and unders, and the pull stay as they are without them.
 
 ## Other rules
 - Numbers in a sketch lie between minus a billion and a billion. A point within a 500th of the sketch's size of the one before it is skipped.
@@ -36,5 +38,8 @@
 - Ropes that can be parted by lifting one over or under the other aren't joined, even if both hang on one post. A post joins them if it keeps them caught on each other.
 - Ropes that aren't joined are shown whole, from above, and the pull stops once they're clear of each other.
 - The second rope is purple. Once it appears, only its moving end is red, and the first rope's turns white. Both standing ends are green.
+- A name's length is counted in the characters that a reader sees, once its runs of spaces are made one. A tab counts as a space, and `#` is part of the name.
+- A name never replaces "itself", since that rope isn't laid when the step begins. A line whose stretch isn't all laid yet gives way to a later line whose stretch is.
+- A name's spots have to be on the same rope even if the name is never used. Several lines can give the same name, and each is a stretch of its own.
 - The animation repeats. A viewer that can't animate shows the loose knot.
 - A picture is never saved over its own sketch, or an exact copy of it, even if the sketch came on standard input.
