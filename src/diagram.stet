@@ -103,7 +103,7 @@ pub fn Diagram.rope_at(self, place: Int) -> (Int, Int) {
   if place < start { (0, start) } else { (start, @end()) }
 }
 
-// Returns the place on the rope that's nearest to a point, which is in the sketch's own units.
+// Returns the place on either rope that's nearest to a point, which is in the sketch's own units.
 pub fn Diagram.nearest_place(self, point: Vec2<F64>) -> Int {
   // From a million pages away, only the direction matters, and much farther would overflow.
   offset = point - @source.low
@@ -111,6 +111,9 @@ pub fn Diagram.nearest_place(self, point: Vec2<F64>) -> Int {
 
   var nearest = 0, least = F64.infinity()
   for link in 0..@curve.size - 1 {
+    // No rope runs from the end of the first to the start of the second.
+    if @second == link + 1 { continue }
+
     (from, along) = (@curve[link].xy(), (@curve[link + 1] - @curve[link]).xy())
     fraction = ((target - from).dot(along) / along.length_squared()).clamp(0.0, 1.0)
     distance = (from + along * fraction - target).length()

@@ -28,6 +28,14 @@ test "finds the nearest place on the rope, at any scale and from any distance" {
   expect page.nearest_place(vec2(1e9, 0.0)) == page.end() - 1
 }
 
+// Both points lie on the line from the first rope's end to the second's start.
+test "the nearest place is on one of two ropes, and never in the gap between them" {
+  page = Diagram.of(sketch.parse("rope 0,0 1000,0\nsecond 0,500 1000,500"))
+  second = page.second_start() else panic("expected two ropes")
+  expect (page.nearest_place(vec2(801.0, 99.5)) - 400_500).abs() <= 1
+  expect (page.nearest_place(vec2(201.0, 399.5)) - second - 100_500).abs() <= 1
+}
+
 test "a rope that's a speck beside the other rope is refused" {
   expect listing("rope 0,0 9000,0\nsecond 0,5 1,5") fails Refusal {
     message: "the second rope is too short to see beside the rest of the sketch",
