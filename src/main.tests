@@ -288,3 +288,35 @@ test "a keep line with a second rope is refused, but only where it would matter"
       == CommandResult { stdout: run_command(command, input: samples.reef).stdout }
   })
 }
+
+test "every command refuses a name line without two points and a short name" with scenarios {
+  wrong_length = "expected a name of 1 to 30 characters after the two points"
+  (line, reason) = each(
+    ("name 620,240 560,240 the second rope's standing part", wrong_length),
+    ("name 620,240 560,240", wrong_length),
+    ("name 620,240 the end", "expected a point such as 40,25, but found 'the'"),
+  )
+  with_tool(() => {
+    command = "{each("lesson", "steps", "map", "crossings")} -"
+    expect run_command(command, input: samples.reef + line)
+      == CommandResult { exit_code: 1, stderr: "knot: line 5: {reason}\n" }
+  })
+}
+
+test "a name changes nothing in the map or the crossings, wherever it points" with scenarios {
+  expected = """
+    1. at 460,240
+    2. at 300,288
+    3. at 140,240
+    4. at 140,160
+    5. at 300,112
+    6. at 460,160
+
+    """
+  with_tool(() => {
+    input = "{samples.reef}name 0,240 {each("620,240", "360,310", "-9000,9000")} the join\n"
+    expect run_command("crossings -", input: input) == CommandResult { stdout: expected }
+    expect run_command("map -", input: input)
+      == CommandResult { stdout: run_command("map -", input: samples.reef).stdout }
+  })
+}

@@ -1,8 +1,11 @@
 // Reads a sketch: the points that each rope passes through, the posts, and the overs and unders.
+import unicode
 import vectors { Vec2, vec2 }
 
 // Far beyond any page, but small enough that squared distances stay finite.
 const max_coordinate = 1e9
+
+const max_name_length = 30
 
 pub type Level = over | under
 
@@ -18,6 +21,9 @@ pub fn Level.opposite(self) -> Level {
 // An upright post, seen from above.
 pub data Post { center: Vec2<F64>, radius: F64 }
 
+// The sketcher's own words for the rope between the spots that are nearest to two points.
+pub data Name { from: Vec2<F64>, to: Vec2<F64>, text: Text }
+
 // As on a screen, x grows to the right and y grows downward.
 pub data Sketch {
   title: Text,
@@ -30,6 +36,8 @@ pub data Sketch {
   levels: List<Level>,
   // A point near the stretch of rope that's to stay an open loop.
   keep: Vec2<F64>? = none,
+  // In the order of their lines.
+  names: List<Name> = [],
 }
 
 // Why a sketch can't be tied, in words for the person who drew it.
@@ -74,6 +82,22 @@ fn parse_keep(text: Str) -> Vec2<F64> {
   parse_point(point)
 }
 
+fn parse_name(line: Str) -> Name {
+  words = line.words().list()
+  [first, second, ..] = words
+    else fail Refusal { message: "expected two points and a name, as in 'name 0,0 40,25 the tree'" }
+
+  (from, to) = (parse_point(first), parse_point(second))
+  text = words[2..].join(" ")
+  if not (1 <= unicode.grapheme_count(text) <= max_name_length) {
+    fail Refusal {
+      message: "expected a name of 1 to {max_name_length} characters after the two points",
+    }
+  }
+
+  Name { from, to, text }
+}
+
 fn Sketch.add_line(edit self, line: Str) {
   keyword = line.words().first() else return
   if keyword.starts_with("#") { return }
@@ -91,8 +115,9 @@ fn Sketch.add_line(edit self, line: Str) {
     "crossings" => for word in rest.words() { @levels.push(parse_level(word)) }
     "keep" if @keep is none => @keep = parse_keep(rest)
     "keep" => fail Refusal { message: "a sketch can have only one keep line" }
+    "name" => @names.push(parse_name(rest))
     else => fail Refusal {
-      message: "expected title, post, rope, second, crossings or keep, but found '{keyword}'",
+      message: "expected title, post, rope, second, crossings, keep or name, but found '{keyword}'",
     }
   }
 }

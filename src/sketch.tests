@@ -38,7 +38,7 @@ test "says what's wrong, and on which line" {
   expect refusal_of("post 1,1 radius 0") == "line 1: a post's radius must be more than 0"
   expect refusal_of("crossings up") == "line 1: expected over or under, but found 'up'"
   expect refusal_of("cord")
-    == "line 1: expected title, post, rope, second, crossings or keep, but found 'cord'"
+    == "line 1: expected title, post, rope, second, crossings, keep or name, but found 'cord'"
 }
 
 test "a keep line is one point, and there's only one such line" {
@@ -58,4 +58,28 @@ test "a second rope's lines are joined too, wherever they are" {
   drawn = parse("second 0,1 2,3\nrope 0,0 9,0\nsecond 2,3 4,5")
   expect drawn.points == [vec2(0.0, 0.0), vec2(9.0, 0.0)]
   expect drawn.second == [vec2(0.0, 1.0), vec2(2.0, 3.0), vec2(4.0, 5.0)]
+}
+
+test "a name is the rest of its line, with runs of spaces made one" {
+  drawn = parse("name 1,2  3,4  the \t <Big>  #1 & 5,6 \r\nrope 0,0 9,0\nname 3,4 1,2 x")
+  expect drawn.names == [
+    Name { from: vec2(1.0, 2.0), to: vec2(3.0, 4.0), text: "the <Big> #1 & 5,6" },
+    Name { from: vec2(3.0, 4.0), to: vec2(1.0, 2.0), text: "x" },
+  ]
+}
+
+test "a name line needs two points" {
+  expect refusal_of(each("name", "name 1,2", "name tree"))
+    == "line 1: expected two points and a name, as in 'name 0,0 40,25 the tree'"
+  expect refusal_of(each("name 1,2 the tree", "name the tree", "name 1,2 the"))
+    == "line 1: expected a point such as 40,25, but found 'the'"
+}
+
+test "a name has 1 to 30 characters, however many bytes they take" {
+  letter = each("x", "é", "e\u{301}", "木", "🐇")
+  start = "rope 0,0 9,0\nname 1,2 3,4 "
+  expect refusal_of(start + each(letter.repeat(30), "{letter.repeat(28)}    {letter}  "))
+    == "accepted"
+  expect refusal_of(start + each("", letter.repeat(31), "{letter.repeat(29)} {letter}"))
+    == "line 2: expected a name of 1 to 30 characters after the two points"
 }
