@@ -1,4 +1,5 @@
 // Puts each step into words.
+import ./naming { Part }
 import ./sketch { Level }
 import ./steps { Action, Opening, Pass, Step, Strand }
 import ./turns { Turn }
@@ -14,7 +15,9 @@ fn direction(is_clockwise: Bool) -> Str {
 
 fn loop_count(laid: [Step]) -> Int { laid.count(step => step.closed_loop() is not none) }
 
-fn name(laid: [Step], strand: Strand) -> Text {
+fn name(laid: [Step], strand: Strand, part: Part?) -> Text {
+  if part is some(named) { return named.name }
+
   match strand {
     :loop(at) => if loop_count(laid) == 1 { "the loop" } else { "the loop from step {at + 1}" }
     :laid_in(at) if laid[at].action is :lay_out(_) => "the standing part"
@@ -45,21 +48,22 @@ fn going_round(laid: [Step], turn: Turn, post_count: Int) -> Text {
   "Take the end {direction(turn.is_clockwise)} round {post}{again}."
 }
 
-fn making_loop(laid: [Step], pass: Pass, is_clockwise: Bool) -> Text {
+fn making_loop(laid: [Step], pass: Pass, is_clockwise: Bool, part: Part?) -> Text {
+  strand = name(laid, pass.strand, part)
+
   // If other steps have already taken the end round, all that's left is to close the loop.
   if laid.any(step => step.start > pass.crossing.earlier) {
-    return "{verb(pass.level)} the end {pass.level} {name(laid, pass.strand)}, "
-      + "to close an {pass.level}hand loop."
+    return "{verb(pass.level)} the end {pass.level} {strand}, to close an {pass.level}hand loop."
   }
 
   action = verb(pass.level).lower_ascii()
-  "Curl the end {direction(is_clockwise)} and {action} it {pass.level} {name(laid, pass.strand)}, "
+  "Curl the end {direction(is_clockwise)} and {action} it {pass.level} {strand}, "
     + "to make an {pass.level}hand loop."
 }
 
-fn crossing(laid: [Step], pass: Pass) -> Text {
+fn crossing(laid: [Step], pass: Pass, part: Part?) -> Text {
   start = "{verb(pass.level)} the end {pass.level}"
-  strand = name(laid, pass.strand)
+  strand = name(laid, pass.strand, part)
   if pass.strand is :loop(_) | :bight {
     way = if pass.is_inward { "into" } else { "out of" }
     return "{start} the edge of {strand}, and {way} it."
@@ -100,25 +104,28 @@ pub spec fn says_levels(text: [u8], action: Action) -> Bool {
   }
 }
 
-// A caption is given only the steps that came before it.
-fn caption(laid: [Step], action: Action, post_count: Int) -> Text {
+// A caption is given only the steps that came before it, and any named part that its step crosses.
+fn caption(laid: [Step], action: Action, post_count: Int, part: Part?) -> Text {
   claim says_levels(result, action)
 
   match action {
     :lay_out(opening) => laying_out(opening)
     :go_round(turn) => going_round(laid, turn, post_count)
-    :make_loop(pass, closed) => making_loop(laid, pass, closed.is_clockwise)
-    :cross(pass) => crossing(laid, pass)
-    :cross_loop(first, second) => crossing_loop(first.level, second.level, name(laid, first.strand))
+    :make_loop(pass, closed) => making_loop(laid, pass, closed.is_clockwise, part)
+    :cross(pass) => crossing(laid, pass, part)
+    :cross_loop(first, second) =>
+      crossing_loop(first.level, second.level, name(laid, first.strand, part))
   }
 }
 
 // Returns a caption for each step.
-pub fn write(plan: [Step], post_count: Int) -> List<Text> {
+pub fn write(plan: [Step], post_count: Int, parts: [Part] = []) -> List<Text> {
   claim result.size == plan.size
   claim every i, step in plan { says_levels(result[i], step.action) }
 
-  List.filled_by(plan.size, i => caption(plan[..i], plan[i].action, post_count))
+  List.filled_by(plan.size, i => {
+    caption(plan[..i], plan[i].action, post_count, naming.crossed_by(plan[i], parts))
+  })
 }
 
 pub fn numbered(lines: [Text]) -> Text {

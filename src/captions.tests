@@ -4,7 +4,8 @@ import ./samples
 
 fn captions_of(text: Str) -> List<Text> {
   drawn = sketch.parse(text)
-  write(steps.divide(Diagram.of(drawn), drawn.levels), drawn.posts.size)
+  page = Diagram.of(drawn)
+  write(steps.divide(page, drawn.levels), drawn.posts.size, naming.locate_all(page, drawn.names))
 }
 
 fn overhand_with(levels: Str) -> List<Text> {
@@ -225,4 +226,74 @@ test "the first rope's steps are those that it has by itself" (seed: u32, size: 
   lines = write(steps.divide(Diagram.of(both), both.levels), both.posts.size)
   expect lines[1..alone.size] == alone[1..]
   expect lines[alone.size] == "Now lay out the standing part of the second rope."
+}
+
+test "a name isn't used until its whole stretch is laid, and till then a later line may do" {
+  names = "name 0,170 470,160 my rope\nname 0,170 320,245 the tree\n"
+  expect captions_of(samples.bowline + names)[1..] == [
+    "Curl the end counterclockwise and pass it over the standing part, to make an overhand loop.",
+    "Take the end counterclockwise round the post.",
+    "Tuck the end up through the loop: under one side, then over the other.",
+    "Tuck the end under the tree.",
+    "Pass the end over the tree.",
+    "Tuck the end down through the loop: over one side, then under the other.",
+  ]
+}
+
+test "the two sides of a bight take no name from two lines, even if it's the same name" {
+  halves = samples.reef + "name 0,240 465,200 the leg\nname 465,200 40,160 the leg\n"
+  expect captions_of(halves)[2..] == [
+    "Tuck the end up through the leg: under one side, then over the other.",
+    "Tuck the end under both sides of the bight.",
+    "Tuck the end down through the leg: over one side, then under the other.",
+  ]
+
+  expect captions_of(halves + "name 0,240 40,160 the hook")[3]
+    == "Tuck the end under both sides of the hook."
+}
+
+test "a name whose two spots are the same is never used" {
+  expect captions_of(samples.bowline + "name 0,170 0,170 the tip") == captions_of(samples.bowline)
+}
+
+// Puts a name in place of a caption's usual words for the rope that it crosses.
+fn renamed(line: Str, name: Str) -> Text {
+  var usual: List<Text> = ["the standing part", "the first rope", "the bight", "the loop", "itself"]
+  if line.cut_text("from step ").1 is some(after) {
+    number = after[..after.bytes.skip(0, ascii_set("0123456789"))]
+    usual = ["the loop from step {number}", "the rope from step {number}"]
+  }
+
+  [words] = usual.filter(it => line.contains(it)) else panic("the caption names no rope")
+  line.replace(words, name)
+}
+
+// Each name's points lie on the curve itself, so its places are known without a search.
+test "a caption takes the first name whose stretch is laid and has all its crossings" (
+  seed: u32,
+  size: u8,
+  has_second: Bool,
+) {
+  count = 3 + size % 6
+  drawn = if has_second {
+    samples.two_scribbles(seed, count)
+  } else {
+    samples.scribble(seed, 2 * count)
+  }
+
+  page = Diagram.of(drawn)
+  (names, spots) = samples.random_names(seed, drawn)
+  plan = steps.divide(page, drawn.levels)
+  plain = write(plan, drawn.posts.size)
+
+  for i, line in write(plan, drawn.posts.size, naming.locate_all(page, names)) {
+    crossed = plan[i].passes().map(pass => pass.crossing.earlier)
+    first = spots.find_where(((a, b)) => {
+      crossed.size > 0
+        and crossed.all(place => a <= place <= b or b <= place <= a)
+        and max(a, b) < plan[i].start
+    })
+
+    expect line == if first is some(k) { renamed(plain[i], names[k].text) } else { plain[i] }
+  }
 }

@@ -5,6 +5,7 @@ import ./crossings { places_per_link }
 import ./diagram { Diagram }
 import ./keeping { Stretch }
 import ./layout { Layout }
+import ./naming
 import ./sketch { Level, Refusal, Sketch }
 import ./steps { Step }
 import ./tangles
@@ -172,6 +173,7 @@ pub fn Lesson.of(drawn: Sketch) -> Lesson {
   page = Diagram.of(drawn)
   route = weave.visits(page.crossings, drawn.levels)
   loose = layout.lay_out(page, route)
+  parts = naming.locate_all(page, drawn.names)
   plan = steps.divide(page, drawn.levels)
   is_knot = could_be_knot(drawn)
   pull = match drawn.keep {
@@ -183,7 +185,7 @@ pub fn Lesson.of(drawn: Sketch) -> Lesson {
 
   proof names_no_other_knot(pull.outcome, is_knot, has_second)
 
-  var lines = captions.write(plan, page.posts.size)
+  var lines = captions.write(plan, page.posts.size, parts)
   lines.push(pull_caption(pull.outcome, is_knot, has_second))
   Lesson { title: drawn.title, steps: plan, captions: lines, loose, pull }
 }

@@ -320,3 +320,107 @@ test "a name changes nothing in the map or the crossings, wherever it points" wi
       == CommandResult { stdout: run_command("map -", input: samples.reef).stdout }
   })
 }
+
+test "teaches a bowline with the rabbit hole and the tree" with scenarios {
+  set_time_limit(120s)
+  input = samples.named_bowline
+  expected = """
+    1. Lay out the standing part of the rope.
+    2. Curl the end counterclockwise and pass it over the tree, to make an overhand loop.
+    3. Take the end counterclockwise round the post.
+    4. Tuck the end up through the rabbit hole: under one side, then over the other.
+    5. Tuck the end under the tree.
+    6. Pass the end over the tree.
+    7. Tuck the end down through the rabbit hole: over one side, then under the other.
+    8. Keep the loop open, and pull until the knot is snug.
+
+    """
+  with_tool(() => {
+    expect run_command("steps -", input: input) == CommandResult { stdout: expected }
+  })
+}
+
+test "names a bight and part of the second rope, from spots in either order" with scenarios {
+  input = samples.sheet_bend
+    + "name 40,160 0,240 the thick hook\n"
+    + "name 640,215   330,175   its  own standing   part\n"
+  expected = """
+    1. Fold the first rope into a bight.
+    2. Now lay out the standing part of the second rope.
+    3. Tuck the end up through the thick hook: under one side, then over the other.
+    4. Tuck the end under both sides of the thick hook.
+    5. Pass the end over the edge of the thick hook, and into it.
+    6. Tuck the end under its own standing part, to close an underhand loop.
+    7. Pass the end over the edge of the thick hook, and out of it.
+    8. Hold the first rope, and pull the second until the knot is snug.
+
+    """
+  with_tool(() => {
+    expect run_command("steps -", input: input) == CommandResult { stdout: expected }
+  })
+}
+
+test "tells the parts of the first rope apart by their names" with scenarios {
+  input = samples.carrick_bend
+    + "name -80,20 205,220 the first rope's standing part\n"
+    + "name 165,215 -80,380 the tail\n"
+  expected = """
+    1. Lay out the first rope.
+    2. Curl the end counterclockwise and pass it over the first rope's standing part, to make an overhand loop.
+    3. Now lay out the standing part of the second rope.
+    4. Pass the end over both sides of the loop.
+    5. Tuck the end under the first rope's standing part.
+    6. Pass the end over the tail.
+    7. Tuck the end under the edge of the loop, and into it.
+    8. Pass the end over the rope from step 4, to close an overhand loop.
+    9. Tuck the end under the edge of the loop from step 2, and out of it.
+    10. Hold the first rope, and pull the second until the knot is snug.
+
+    """
+  with_tool(() => {
+    expect run_command("steps -", input: input) == CommandResult { stdout: expected }
+  })
+}
+
+test "doesn't call both sides of a bight by the name of one" with scenarios {
+  input = samples.reef + "name 0,240 360,310 the long leg\n"
+  expected = """
+    1. Fold the first rope into a bight.
+    2. Now lay out the standing part of the second rope.
+    3. Tuck the end up through the bight: under one side, then over the other.
+    4. Tuck the end under both sides of the bight.
+    5. Tuck the end down through the bight: over one side, then under the other.
+    6. Hold the first rope, and pull the second until the knot is snug.
+
+    """
+  with_tool(() => {
+    expect run_command("steps -", input: input) == CommandResult { stdout: expected }
+  })
+}
+
+test "takes the earliest name that would do, just as it was typed" with scenarios {
+  input = "name 0,150 150,155 the line to the boat\n"
+    + samples.figure_eight
+    + "name 0,150 250,190 the <main> line & reel\n"
+  expected = """
+    1. Lay out the standing part of the rope.
+    2. Curl the end counterclockwise and pass it over the <main> line & reel, to make an overhand loop.
+    3. Tuck the end under the line to the boat.
+    4. Tuck the end down through the loop: over one side, then under the other.
+    5. Hold the standing part, and pull the end until the knot is snug.
+
+    """
+  with_tool(() => {
+    expect run_command("steps -", input: input) == CommandResult { stdout: expected }
+  })
+}
+
+test "a name's two spots have to be on the same rope" with scenarios {
+  with_tool(() => {
+    input = "{samples.reef}name {each("0,240 620,240", "620,240 0,240")} the join\n"
+    expect run_command(each("steps -", "lesson -"), input: input) == CommandResult {
+      exit_code: 1,
+      stderr: "knot: the two spots for 'the join' have to be on the same rope\n",
+    }
+  })
+}

@@ -4,11 +4,13 @@ import vectors { vec2 }
 import ./sketch { Level, Sketch }
 import ./diagram { Diagram }
 import ./layout
+import ./polyline
 import ./weave
 
 pub const overhand: Str = embed "../knots/overhand.knot"
 pub const figure_eight: Str = embed "../knots/figure-eight.knot"
 pub const kept_bowline: Str = embed "../knots/bowline.knot"
+pub const named_bowline: Str = embed "../knots/named-bowline.knot"
 pub const clove_hitch: Str = embed "../knots/clove-hitch.knot"
 pub const reef: Str = embed "../knots/reef.knot"
 pub const sheet_bend: Str = embed "../knots/sheet-bend.knot"
@@ -20,6 +22,15 @@ pub const bight =
 pub const hook = bight
   + "second 760,240 600,240 460,240 370,240 330,200 370,160 460,160 600,160 720,160\n"
   + "crossings under over\n"
+
+pub const carrick_bend = """
+  rope -80,20 40,90 160,180 260,270 360,310 450,280 480,200 450,120 360,90 260,130 160,220 40,310
+  rope -80,380
+  second 700,380 580,310 460,220 360,130 260,90 170,120 140,200 170,280 260,310 360,270 460,180
+  second 580,90 700,20
+  crossings over over over under over under over under
+
+  """
 
 // A bight of the second rope is pushed through the first, and only the post keeps it there.
 pub const toggled = bight
@@ -120,6 +131,27 @@ pub fn two_scribbles(seed: Int, point_count: Size) -> Sketch {
   drawn.levels =
     Diagram.of(drawn).crossings.map(_ => if rng.chance(0.5) { Level.over } else { Level.under })
   drawn
+}
+
+// Returns a dozen names for random stretches of a sketch, and the places of each one's two spots.
+pub fn random_names(seed: Int, drawn: Sketch) -> (List<sketch.Name>, List<(Int, Int)>) {
+  page = Diagram.of(drawn)
+  source = diagram.Bounds.of(drawn.points + (drawn.second else []), drawn.posts)
+  ropes = polyline.ropes(page.curve.size, page.second)
+  var rng = random.new(seed + 2), names = List<sketch.Name>(), spots = List<(Int, Int)>()
+  for number in 0..12 {
+    (start, end) = ropes[number % ropes.size]
+    links = List.filled_by(2, _ => start + rng.below(end - 1 - start))
+    points = links.map(link => {
+      middle = page.curve[link].mix(page.curve[link + 1], 0.5005).xy()
+      source.low + middle / diagram.page_size * source.longer_side()
+    })
+
+    names.push(sketch.Name { from: points[0], to: points[1], text: "part {number}" })
+    spots.push((links[0] * 1000 + 500, links[1] * 1000 + 500))
+  }
+
+  (names, spots)
 }
 
 pub fn laid_out(drawn: Sketch) -> layout.Layout {
