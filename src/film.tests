@@ -212,7 +212,7 @@ test "each step shows its caption, lights up what that names, and lays just its 
   set_time_limit(120s)
   text = each(
     samples.figure_eight, samples.bowline, samples.clove_hitch, samples.two_posts,
-    samples.sheet_bend, samples.across_a_loop, samples.toggled,
+    samples.sheet_bend, samples.across_a_loop, samples.toggled, samples.named_bowline,
   )
   taught = Lesson.of(sketch.parse(text))
   expect_steps_played(taught, render(taught))
@@ -299,4 +299,48 @@ test "the whole first rope glows when it's named, or the bight is" {
 
 test "a lesson with one rope has nothing of a second in it" {
   expect not render(Lesson.of(sketch.parse(samples.overhand))).contains("second")
+}
+
+fn glows_at(taught: Lesson, svg: Str, step: Int) -> List<Text> {
+  viewer.tags(viewer.still(svg, threading.schedule(taught).steps[step].start + 5), "glow")
+}
+
+test "names change only words and glow, and what glows is the stretch that's named" {
+  set_time_limit(120s)
+  drawn = sketch.parse(each(samples.bowline, samples.clove_hitch, samples.carrick_bend))
+  (names, spots) = samples.random_names(each(0..3), drawn)
+  (plain, named) = (Lesson.of(drawn), Lesson.of(sketch.Sketch { ..drawn, names }))
+  (plain_svg, svg) = (render(plain), render(named))
+  expect named.steps == plain.steps and named.captions.last() == plain.captions.last()
+  expect viewer.scenes(svg).map(scene => viewer.marks(scene))
+    == viewer.scenes(plain_svg).map(scene => viewer.marks(scene))
+  expect shown_spans(svg) == shown_spans(plain_svg)
+  expect_steps_played(named, svg)
+
+  expect named.captions != plain.captions
+  for i in 0..named.steps.size {
+    glows = glows_at(named, svg, i)
+    used = names.find_where(name => named.captions[i].contains(name.text)) else {
+      expect named.captions[i] == plain.captions[i]
+      expect glows == glows_at(plain, plain_svg, i)
+      continue
+    }
+
+    // The glow starts on the last bead before the stretch.
+    (a, b) = spots[used]
+    first = dots_before(named, min(a, b)).size - 1
+    expect glows.flat_map(tag => viewer.curves(tag)).map(((dot, _)) => dot)
+      == dots_before(named, max(a, b))[first..]
+  }
+}
+
+// Each of these stretches is much shorter than a link of the chain.
+test "even a very short stretch glows" {
+  x = each(500..510)
+  text =
+    "rope 0,0 1000,0\nsecond {x},-300 {x},300\ncrossings over\nname {x - 2},0 {x + 2},0 the mark"
+  taught = Lesson.of(sketch.parse(text))
+  expect taught.captions[2] == "Pass the end over the mark."
+  [glow] = glows_at(taught, render(taught), 2) else panic("expected one glow")
+  expect viewer.curves(glow).size <= 2
 }

@@ -5,7 +5,7 @@ import ./crossings { places_per_link }
 import ./diagram { Diagram }
 import ./keeping { Stretch }
 import ./layout { Layout }
-import ./naming
+import ./naming { Part }
 import ./sketch { Level, Refusal, Sketch }
 import ./steps { Step }
 import ./tangles
@@ -15,6 +15,7 @@ import ./weave
 pub type Lesson {
   pub readonly title: Text,
   pub readonly steps: List<Step>,
+  pub readonly parts: List<Part>,
   // One for each step, and a last one for the pull.
   pub readonly captions: List<Text>,
   pub readonly loose: Layout,
@@ -187,5 +188,5 @@ pub fn Lesson.of(drawn: Sketch) -> Lesson {
 
   var lines = captions.write(plan, page.posts.size, parts)
   lines.push(pull_caption(pull.outcome, is_knot, has_second))
-  Lesson { title: drawn.title, steps: plan, captions: lines, loose, pull }
+  Lesson { title: drawn.title, steps: plan, parts, captions: lines, loose, pull }
 }

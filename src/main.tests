@@ -424,3 +424,11 @@ test "a name's two spots have to be on the same rope" with scenarios {
     }
   })
 }
+
+test "a name can't add markup to the picture" with scenarios {
+  with_tool(() => {
+    input = "{samples.overhand}name 0,250 200,240 <script>&amp;"
+    svg = run_command("lesson -", input: input).stdout
+    expect svg.contains("&lt;script&gt;&amp;amp;,") and not svg.contains("<script")
+  })
+}

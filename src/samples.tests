@@ -147,7 +147,7 @@ pub fn random_names(seed: Int, drawn: Sketch) -> (List<sketch.Name>, List<(Int, 
       source.low + middle / diagram.page_size * source.longer_side()
     })
 
-    names.push(sketch.Name { from: points[0], to: points[1], text: "part {number}" })
+    names.push(sketch.Name { from: points[0], to: points[1], text: "part {number.zero_pad(2)}" })
     spots.push((links[0] * 1000 + 500, links[1] * 1000 + 500))
   }
 

@@ -4,6 +4,7 @@ import ./beads
 import ./diagram { Bounds }
 import ./layout { Layout }
 import ./lesson { Lesson }
+import ./naming
 import ./picture { Camera, Dot, Piece, whipped_beads }
 import ./polyline
 import ./steps { Step, Strand }
@@ -42,11 +43,22 @@ fn beads_named(taught: Lesson, strand: Strand) -> Span? {
   }
 }
 
+// A named part glows in place of its strand. It gets a bead even if it's too short to hold one.
+fn glowing_beads(taught: Lesson, step: Step) -> Span? {
+  if naming.crossed_by(step, taught.parts) is some(part) {
+    run = part.stretch.beads_of(taught.loose)
+    return Span { start: run.first, end: run.last + 1 }
+  }
+
+  pass = try step.passes().first()
+  beads_named(taught, pass.strand)
+}
+
 // A glow on what the step's caption names, and a dotted line where the end is about to go.
 fn hints(taught: Lesson, step: Step, dots: [Dot]) -> Html {
   second = taught.loose.rope.second
   var marks = List<Html>()
-  if step.passes().first() is some(pass) and beads_named(taught, pass.strand) is some(named) {
+  if glowing_beads(taught, step) is some(named) {
     marks.push(picture.glow(dots, named.start, named.end, second))
   }
 
