@@ -1,5 +1,6 @@
 // Puts a whole lesson together as one animated SVG.
 import markup
+import unicode
 import unicode/wrapping
 import ./lesson { Lesson }
 import ./picture
@@ -9,8 +10,20 @@ import ./timeline { Reel, Span }
 
 const caption_columns = 66.0
 
+// A name may be all capitals, or in another script, and such letters can be twice as wide. The
+// columns leave room for a capital at the start of a word.
+fn columns_in(word: Str) -> F64 {
+  var columns = 0.0
+  for letter in unicode.graphemes(word) {
+    is_wide = not letter.is_ascii() or (columns > 0.0 and letter[0] is 'A'..='Z')
+    columns += if is_wide { 2.0 } else { 1.0 }
+  }
+
+  columns
+}
+
 fn caption(number: Int, count: Int, text: Str) -> Html {
-  lines = wrapping.at_spaces(text, caption_columns, part => F64(part.size))
+  lines = wrapping.at_spaces(text, caption_columns, columns_in)
   var rows = List<Html>()
   for i, line in lines {
     y = 692 + 28 * i - 14 * lines.size

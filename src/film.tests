@@ -344,3 +344,15 @@ test "even a very short stretch glows" {
   [glow] = glows_at(taught, render(taught), 2) else panic("expected one glow")
   expect viewer.curves(glow).size <= 2
 }
+
+fn rows_of(text: Str) -> List<Text> {
+  viewer.tags(caption(1, 1, text).text(), "caption").map(tag => viewer.words(tag))
+}
+
+test "a caption with a wide name is wrapped sooner, in no more than the three rows that fit" {
+  (start, end) = ("Curl the end counterclockwise and tuck it under", "to make an underhand loop.")
+  expect rows_of("{start} the standing part, {end}") == ["{start} the standing part,", end]
+
+  name = each("W", "木", "🐇").repeat(30)
+  expect rows_of("{start} {name}, {end}") == [start, "{name}, to", "make an underhand loop."]
+}
