@@ -107,6 +107,9 @@ pub spec fn says_levels(text: [u8], action: Action) -> Bool {
 // A caption is given only the steps that came before it, and any named part that its step crosses.
 fn caption(laid: [Step], action: Action, post_count: Int, part: Part?) -> Text {
   claim says_levels(result, action)
+  claim if part is some(named) and action is not :lay_out(_) | :go_round(_) {
+    result.contains(named.name)
+  }
 
   match action {
     :lay_out(opening) => laying_out(opening)
@@ -122,6 +125,12 @@ fn caption(laid: [Step], action: Action, post_count: Int, part: Part?) -> Text {
 pub fn write(plan: [Step], post_count: Int, parts: [Part] = []) -> List<Text> {
   claim result.size == plan.size
   claim every i, step in plan { says_levels(result[i], step.action) }
+  claim every i, step in plan {
+    match naming.crossed_by(step, parts) {
+      some(part) => result[i].contains(part.name)
+      none => result[i] == caption(plan[..i], step.action, post_count, none)
+    }
+  }
 
   List.filled_by(plan.size, i => {
     caption(plan[..i], plan[i].action, post_count, naming.crossed_by(plan[i], parts))

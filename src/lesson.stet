@@ -166,6 +166,25 @@ pub fn Lesson.of(drawn: Sketch) -> Lesson {
     }
   }
 
+  // Each name stands for the rope between its own two spots. A caption has the earliest one that
+  // would do, and if none would, it's the caption that the step has without names.
+  claim if succeeds and Diagram.of(drawn) returns page {
+    result.parts.size == drawn.names.size and every i, name in drawn.names {
+      (from, to) = (page.nearest_place(name.from), page.nearest_place(name.to))
+      naming.is_as_named(result.parts[i], name.text, from, to, page.second_start())
+    }
+  }
+
+  claim if succeeds and captions.write(result.steps, drawn.posts.size) returns usual {
+    every i, step in result.steps {
+      chosen = naming.crossed_by(step, result.parts)
+      naming.is_earliest(chosen, step, result.parts) and match chosen {
+        some(part) => result.captions[i].contains(part.name)
+        none => result.captions[i] == usual[i]
+      }
+    }
+  }
+
   has_second = drawn.second is not none
   if has_second and drawn.keep is not none {
     fail Refusal { message: "a loop can be kept only in a sketch with one rope" }
@@ -189,4 +208,15 @@ pub fn Lesson.of(drawn: Sketch) -> Lesson {
   var lines = captions.write(plan, page.posts.size, parts)
   lines.push(pull_caption(pull.outcome, is_knot, has_second))
   Lesson { title: drawn.title, steps: plan, parts, captions: lines, loose, pull }
+}
+
+// Names change no step, no bead and no frame of the pull.
+pub proof fn names_change_only_words(drawn: Sketch) {
+  claim if Lesson.of(drawn) returns named
+      and Lesson.of(Sketch { ..drawn, names: [] }) returns plain {
+    identical(named.steps, plain.steps)
+      and identical(named.loose, plain.loose)
+      and identical(named.pull, plain.pull)
+      and named.captions[named.steps.size] == plain.captions[plain.steps.size]
+  }
 }
