@@ -4,7 +4,7 @@
 
 ### What I tried
 - About 4,900 random sketches, with one rope or two, posts, `keep` and names, some on a coarse grid and
-  some tiny or huge. None panicked. For about 900 of the lessons, I compared the last caption with a
+  some tiny or huge. None panicked. For about 800 of the lessons, I compared the last caption with a
   model of my own (a determinant, and undoing curls and overlaps). It showed no wrong caption, but it
   takes no account of posts.
 - The samples and a carrick bend, 60 times each: turned, mirrored, stretched and shaken. Bends that are
