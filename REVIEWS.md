@@ -63,3 +63,65 @@ Each of these follows README.md, NOTES.md or the ticket, but could mislead a lea
   leave the end lying in the loop. The pull lifts it out, and the lesson ends on a snug knot.
 - **A granny and a thief knot are "snug", just as a reef knot is.** A scout gets no hint that they slip.
 - **`-o` replaces any other sketch.** `map a.knot -o b.knot` overwrites b.knot without asking.
+
+## 2027-01-09, at 546f6fb
+
+### What I tried
+The review above left posts out of its model, so I looked mostly at posts, and at knots that aren't samples.
+- About 3,850 random sketches, most with posts. None panicked, and the slowest took about a minute.
+- For about 800 with one rope and one post, I read the pulled rope back from the SVG, and compared it with
+  the sketch by a determinant that counts the post. No hitch changed. That leaves out ends that are sketched
+  inside a loop. In about 1,650 other lessons, I measured the last frame from above, and found no slack.
+- A cow hitch, a round turn, one and two half hitches, a fisherman's knot, a water knot, overhand and
+  figure-eight loops, and rope round two to four posts. I looked at stills of about 35 lessons in Chromium.
+- Dense points as from a pen, very long ends, very thin posts, and ropes that touch or lie on each other.
+- Saving to a link, a pipe or a folder, or over an old picture when the sketch is refused. CRLF, UTF-16
+  and odd titles.
+
+### Bugs
+**1. With several posts, the steps can take the end round them in the wrong order.** This ropes off a square:
+
+    post 100,100 radius 30
+    post 700,100 radius 30
+    post 700,500 radius 30
+    post 100,500 radius 30
+    rope -150,20 100,20 400,20 700,20 780,100 780,300 780,500 700,580 400,580 100,580 20,500 20,300 20,100 20,-150
+    crossings over
+
+The rope passes post 1, goes round 2, 3 and 4, and comes back past 1. So the steps should name 2, 3 and 4
+in that order, with 1 first, last or not at all. README.md says that turns are "told in order". It prints:
+
+    2. Take the end clockwise round post 2.
+    3. Take the end clockwise round post 3.
+    4. Take the end clockwise round post 1.
+    5. Take the end clockwise round post 4.
+
+A scout who follows that cuts across the square. In step 4 of the picture, post 1 glows at the top while the
+end runs along the bottom, from post 3 to post 4. The order is the same with either end drawn longer.
+
+**2. A step takes the end round a post that it only runs straight past.** This may be the same fault.
+
+    post 200,200 radius 40
+    post 600,200 radius 40
+    rope -100,290 200,290 600,290 690,200 600,110 200,110 -100,110
+
+This is a plain U round post 2, with post 1 standing between its two straight legs. It should have one turn.
+But after "round post 2" comes "3. Take the end counterclockwise round post 1." A scout who does that has
+wrapped both posts, which isn't what was sketched. The step is the same if the rope really does wrap
+them, with `110,200 60,420` in place of its last point, and `crossings over`.
+
+Both bugs follow the rule in NOTES.md about 0.7 of a circle, but the captions teach another route than the sketch's.
+
+### For the owner to decide
+- **An overhand or figure-eight loop can't be taught without a post in it.** Take the post out of
+  `overhand_loop` in src/samples.tests, and add `keep 734,105`. It's refused, because "nothing holds the
+  loop". Without `keep`, a loop like it ends on "Nothing holds, so the rope comes straight". That follows
+  README.md, but README.md also says that an overhand loop can be kept, and doesn't mention the post.
+- **Such a loop is often refused if it's drawn a little way from its knot.** In `overhand_loop`, add 50 to
+  every x from 418 up, the post's too, and add `keep 784,105`. After 14 s, it "can't be kept". README.md's
+  advice is to draw the loop large and round, which it is. Drawing it close to the knot is what helps.
+- **"Nothing joins the two ropes" can end on a picture of both caught on a post.** Try `rope 0,200 400,200`,
+  `second 200,0 200,400`, `post 260,260 radius 20` and `crossings over`. Both ropes are sketched straight, but
+  the pull wraps them round the post. With the post in any of the other three corners, they come apart.
+- **Captions say "post 2", but neither the map nor the lesson numbers the posts.** Only the glow tells which
+  is meant, so a scout can't follow the printed `steps` without the sketch's file.
