@@ -1,7 +1,7 @@
 # Notes
 
 ## Open questions
-- The end can cross a named stretch before all of it is laid, as when the name covers the whole rope. Using the name there would break rule 2, so that step keeps its usual words and glow. Would you rather have the name as soon as the crossed spot is laid, with only the laid part glowing?
+None.
 
 ## What must always hold
 1. The rope visits every crossing exactly twice, once over and once under, the way I said.
