@@ -432,3 +432,45 @@ test "a name can't add markup to the picture" with scenarios {
     expect svg.contains("&lt;script&gt;&amp;amp;,") and not svg.contains("<script")
   })
 }
+
+test "goes round the corners of a square in the rope's order" with scenarios {
+  expected = """
+    1. Lay out the standing part of the rope.
+    2. Take the end clockwise round post 2.
+    3. Take the end clockwise round post 3.
+    4. Take the end clockwise round post 4.
+    5. Pass the end over the standing part, to close an overhand loop.
+    6. Hold the standing part, and pull the end until the rope is taut.
+
+    """
+  with_tool(() => {
+    expect run_command("steps -", input: samples.roped_square) == CommandResult { stdout: expected }
+  })
+}
+
+test "goes round a post inside a U only if the end turns in behind it" with scenarios {
+  start = """
+    post 200,200 radius 40
+    post 600,200 radius 40
+    rope -100,290 200,290 600,290 690,200 600,110 200,110
+    """
+  past_it = """
+    1. Lay out the standing part of the rope.
+    2. Take the end counterclockwise round post 2.
+    3. Hold the standing part, and pull the end until the rope is taut.
+
+    """
+  round_it = """
+    1. Lay out the standing part of the rope.
+    2. Take the end counterclockwise round post 2.
+    3. Take the end counterclockwise round post 1.
+    4. Pass the end over the standing part, to close an overhand loop.
+    5. Hold the standing part, and pull the end until the rope is taut.
+
+    """
+  with_tool(() => {
+    expect run_command("steps -", input: "{start} 110,200 60,420\ncrossings over")
+      == CommandResult { stdout: round_it }
+    expect run_command("steps -", input: "{start} -100,110") == CommandResult { stdout: past_it }
+  })
+}

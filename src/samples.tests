@@ -158,3 +158,14 @@ pub fn laid_out(drawn: Sketch) -> layout.Layout {
   page = Diagram.of(drawn)
   layout.lay_out(page, weave.visits(page.crossings, drawn.levels))
 }
+
+// A rope round three corners of a square, which only passes the post at the fourth.
+pub const roped_square = """
+  post 100,100 radius 30
+  post 700,100 radius 30
+  post 700,500 radius 30
+  post 100,500 radius 30
+  rope -150,20 100,20 400,20 700,20 780,100 780,300 780,500 700,580 400,580 100,580 20,500 20,300
+  rope 20,100 20,-150
+  crossings over
+  """
