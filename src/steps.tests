@@ -87,6 +87,91 @@ test "turns are told in the order that they're made, however the posts are liste
   expect told == expected
 }
 
+// A bend that a route is made to have, and a point in the middle of it.
+data Corner { post: Int, is_clockwise: Bool, middle: Vec2<F64> }
+
+data Route { points: List<Vec2<F64>>, posts: List<sketch.Post>, corners: List<Corner> }
+
+fn distance_to_leg(point: Vec2<F64>, from: Vec2<F64>, to: Vec2<F64>) -> F64 {
+  along = ((point - from).dot(to - from) / (to - from).length_squared()).clamp(0.0, 1.0)
+  (from.mix(to, along) - point).length()
+}
+
+// Draws straight legs among two to five posts, with a wide bend round some of them, and some more
+// than once. Returns none if a bend is slight, or a leg comes near a post that it should just pass.
+fn try_route(edit rng: random.Rng) -> Route? {
+  count = 2 + rng.below(4)
+  spots = List.filled_by(count + 2, _ => vec2(rng.float(), rng.float()) * 1000.0)
+  stops = [count] + List.filled_by(1 + rng.below(5), _ => rng.below(count)) + [count + 1]
+  for k in 1..stops.size {
+    (from, to) = (spots[stops[k - 1]], spots[stops[k]])
+    if (to - from).length() < 200.0 { return none }
+    for post in 0..count {
+      is_passed = post != stops[k - 1] and post != stops[k]
+      if is_passed and distance_to_leg(spots[post], from, to) < 70.0 { return none }
+    }
+  }
+
+  posts = spots[..count].map(center => sketch.Post { center, radius: 1.0 + 14.0 * rng.float() })
+  var route = Route { points: [spots[count]], posts, corners: [] }
+  for k in 1..stops.size - 1 {
+    center = spots[stops[k]]
+    (inward, outward) = (center - spots[stops[k - 1]], spots[stops[k + 1]] - center)
+    angle = inward.cross(outward).atan2(inward.dot(outward))
+    if angle.abs() < 0.5 { return none }
+
+    arm = vec2(inward.y, -inward.x).normalize_or_zero() * if angle > 0.0 { 40.0 } else { -40.0 }
+    arc = List.filled_by(7, i => {
+      turned = angle * F64(i) / 6.0
+      center + arm.rotate(vec2(turned.cos(), turned.sin()))
+    })
+
+    route.points.append([center + arm - inward * 0.3] + arc + [arc[6] + outward * 0.3])
+    route.corners.push(Corner { post: stops[k], is_clockwise: angle > 0.0, middle: arc[3] })
+  }
+
+  route.points.push(spots[count + 1])
+  route
+}
+
+fn random_route(seed: Int) -> Route {
+  var rng = random.new(seed)
+  loop {
+    if try_route(edit rng) is some(route) { return route }
+  }
+}
+
+test "either rope is taken round just the posts that its route bends on, each as it gets there" (
+  seed: u32,
+  is_second: Bool,
+) {
+  route = random_route(seed)
+  var drawn = sketch.Sketch {
+    title: "A route",
+    points: route.points,
+    posts: route.posts,
+    levels: [],
+  }
+
+  if is_second {
+    (drawn.points, drawn.second) = ([vec2(0.0, -99.0), vec2(300.0, -99.0)], route.points)
+  }
+
+  page = Diagram.of(drawn)
+  plan = divide(page, page.crossings.map(_ => :over))
+  told = plan.filter_map(step => if step.action is :go_round(turn) { (step, turn) } else { none })
+  expect told.map(((_, turn)) => (turn.post, turn.is_clockwise))
+    == route.corners.map(corner => (corner.post, corner.is_clockwise))
+
+  // A post glows all through its step, so that step has to lay the middle of the bend.
+  source = diagram.Bounds.of(drawn.points + (drawn.second else []), drawn.posts)
+  for k, (step, _) in told {
+    middle = (route.corners[k].middle - source.low) / source.longer_side() * diagram.page_size
+    laid = page.curve[step.start / places_per_link..=step.end / places_per_link]
+    expect laid.any(point => (point.xy() - middle).length() < 15.0 * 1000.0 / source.longer_side())
+  }
+}
+
 // Whether a point is in a ring, by the number of its edges that a ray from the point crosses.
 fn is_inside(ring: [Point], probe: Vec2<F64>) -> Bool {
   edges =
