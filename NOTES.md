@@ -17,13 +17,15 @@ None.
 11. Joining ropes changes no caption and no frame of a sketch with one rope.
 12. A caption uses my name only for crossings that really lie on that stretch.
 13. Names change only words and glow. The steps, their overs and unders, and the pull stay as they are without them.
+14. The steps go round posts in the rope's own order, and skip any that it only runs straight past.
 
 ## Other rules
 - Numbers in a sketch lie between minus a billion and a billion. A point within a 500th of the sketch's size of the one before it is skipped.
 - The rope is between a 28th and a 250th of the sketch's size thick. If the thinnest doesn't fit, the sketch is refused, with the spot where there is one.
 - The standing part is the rope of step 1. It runs just past the first crossing, unless the rope goes round a post first.
 - A crossing makes a named loop only if the loop shares no rope with an earlier one.
-- The rope goes round a post once it has swept 0.7 of a circle about it, and again with each further circle. Posts are numbered in the sketch's order.
+- With one post, the rope goes round it once it has swept 0.7 of a circle about it, and again with each further circle. README.md has the rule for several, which are numbered in the sketch's order.
+- With several posts, a turn comes before or after a crossing according to where the middle of its bend is. Its step runs on to the end of the bend, unless something else happens first.
 - With one rope and no `keep` line, the standing end is held still. The moving end is pulled the way it points, but swerves round posts and climbs over rope. If that loses the knot, it's pulled away from the standing end instead, and if that loses it too, the sketch is refused.
 - With a `keep` line, the moving end is held and the standing end is drawn out, so the tail stays short. If that leaves no loop, the ends swap jobs, and after that each is drawn out sideways.
 - A kept loop has about the shape that was sketched, with its two ends drawn together. The crossings before and after it may be the same one.

@@ -256,15 +256,17 @@ fn end_of_standing_part(page: Diagram, start: Int, next: Int) -> Int {
 fn end_of_step(page: Diagram, action: Action, place: Int, following: Event?) -> Int {
   next = following else return page.end()
   if next is :second_rope_starts(start) { return start }
-  if action is :lay_out(_) {
-    end_of_standing_part(page, place, next.place())
-  } else {
-    pause_between(place, next.place())
+  match action {
+    :lay_out(_) => end_of_standing_part(page, place, next.place())
+    // The end finishes going round while its post glows, unless something else is about to happen.
+    :go_round(turn) if turn.until is some(until) =>
+      pause_between(max(place, min(until, next.place() - 2 * follow_through)), next.place())
+    else => pause_between(place, next.place())
   }
 }
 
-// A turn has no exact spot, so it makes way for crossings. Otherwise a step could stop with the end
-// halfway across a strand.
+// A turn round a lone post has no exact spot, so it makes way for crossings. Otherwise a step could
+// stop with the end halfway across a strand.
 fn clear_of_crossings(page: Diagram, turn: Turn) -> Turn {
   claim 0 <= result.place <= page.end()
 
@@ -272,7 +274,7 @@ fn clear_of_crossings(page: Diagram, turn: Turn) -> Turn {
   (start, end) = page.rope_at(turn.place)
   previous = max(page.crossings.get(made - 1)?.later else start, start)
   next = min(page.crossings.get(made)?.later else end, end)
-  room = min(2 * follow_through, (next - previous) / 2)
+  room = if turn.until is none { min(2 * follow_through, (next - previous) / 2) } else { 0 }
   Turn { ..turn, place: turn.place.clamp(previous + room, next - room) }
 }
 
@@ -287,6 +289,20 @@ fn insert_in_order(edit events: List<Event>, added: Event) {
   }
 
   events.insert(events.partition_point(event => event.place() < added.place()), added)
+}
+
+// Returns the crossings where the end catches on rope, by going over it and straight back under, or
+// the other way about.
+fn hooks(page: Diagram, levels: [Level]) -> List<Crossing> {
+  var found = List<Crossing>()
+  for i in 1..levels.size {
+    (there, back) = (page.crossings[i - 1], page.crossings[i])
+    is_back = there.heads_right != back.heads_right
+      and page.rope_at(there.later) == page.rope_at(back.later)
+    if is_back and levels[i - 1] != levels[i] { found.push(back) }
+  }
+
+  found
 }
 
 fn list_events(page: Diagram, levels: [Level]) -> List<Event> {
@@ -304,7 +320,7 @@ fn list_events(page: Diagram, levels: [Level]) -> List<Event> {
 
   // Turns go in from the last to the first, so those that were moved to the same place keep their
   // order.
-  for found in reverse turns.find(page.curve, page.posts, page.second) {
+  for found in reverse turns.find(page.curve, page.posts, page.second, hooks(page, levels)) {
     insert_in_order(edit events, :turns(clear_of_crossings(page, found)))
   }
 

@@ -1,4 +1,5 @@
 import vectors { vec2, vec3 }
+import ./diagram
 
 const post = Post { center: vec2(0.0, 0.0), radius: 1.0 }
 
@@ -30,4 +31,29 @@ test "counts each turn round a post, with its direction" {
 test "a wobble doesn't hide a turn, or add one" {
   expect directions([150, -10, 150]) == [true]
   expect directions([200, -200, 200]).is_empty()
+}
+
+test "among several posts, a turn is made again once it's well past a whole circle" {
+  posts = [post, Post { center: vec2(90.0, 0.0), radius: 1.0 }]
+
+  // A path that sweeps an angle at this distance bends by 106 degrees less.
+  (sweep, count) = each((120, 0), (135, 1), (520, 1), (560, 2), (920, 3))
+  side = each(1, -1)
+  expect ways(find(sweeping([side * sweep]), posts)) == List.filled(count, (0, side > 0))
+  expect find(sweeping([side * sweep, -side * sweep]), posts).is_empty()
+}
+
+fn posts_told(text: Str) -> List<Int> {
+  page = diagram.Diagram.of(sketch.parse(text))
+  find(page.curve, page.posts).map(turn => turn.post + 1)
+}
+
+const u_turn = "rope 0,100 300,100 600,100 700,0 600,-100 300,-100 0,-100\n"
+
+// The rope only brushes the middle one of a row, and a thick post keeps it off a thin one.
+test posts_told {
+  u_turn + "post 600,50 radius 9\npost 600,0 radius 9\npost 600,-50 radius 9" => [1, 3]
+  u_turn + "post 500,0 radius 9\npost 500,0 radius 9"                         => [1]
+  u_turn + "post 450,50 radius 5\npost 560,0 radius 70"                       => [2]
+  u_turn + "post 800,0 radius 9\npost 300,200 radius 9"                       => []
 }
