@@ -474,3 +474,40 @@ test "goes round a post inside a U only if the end turns in behind it" with scen
     expect run_command("steps -", input: "{start} -100,110") == CommandResult { stdout: past_it }
   })
 }
+
+test "a post beside the rope doesn't make a knot of one that's tied wrongly" with scenarios {
+  tied = "{samples.overhand}post 450,170 radius 25\n"
+  wrong = tied.replace("over under over", "over over under")
+  snug = """
+    1. Lay out the standing part of the rope.
+    2. Curl the end counterclockwise and pass it over the standing part, to make an overhand loop.
+    3. Tuck the end up through the loop: under one side, then over the other.
+    4. Hold the standing part, and pull the end until the knot is snug.
+
+    """
+  taut = """
+    1. Lay out the standing part of the rope.
+    2. Curl the end counterclockwise and pass it over the standing part, to make an overhand loop.
+    3. Tuck the end down through the loop: over one side, then under the other.
+    4. Hold the standing part, and pull the end until the rope is taut.
+
+    """
+  nothing_holds = "knot: nothing holds the loop, since this rope doesn't pull into a snug knot\n"
+  (input, expected) = each(
+    (tied, CommandResult { stdout: snug }),
+    (wrong, CommandResult { stdout: taut }),
+    ("{wrong}keep 250,15", CommandResult { exit_code: 1, stderr: nothing_holds }),
+  )
+  with_tool(() => { expect run_command("steps -", input: input) == expected })
+}
+
+test "a lesson with no title isn't headed as a knot if its rope comes straight" with scenarios {
+  with_tool(() => {
+    expect not run_command("lesson line").stdout.contains("knot")
+    expect run_command("map line").stdout.contains("<title>A knot</title>")
+
+    input =
+      each("title A knot\nrope 0,0 9,0", samples.overhand.replace("title ", "# "), samples.hook)
+    expect run_command("lesson -", input: input).stdout.contains("<title>A knot</title>")
+  })
+}
