@@ -1,4 +1,5 @@
 // Works out everything about a knot that its lesson shows.
+import ./beads
 import ./captions
 import ./chain
 import ./crossings { places_per_link }
@@ -131,6 +132,13 @@ pub fn Lesson.of(drawn: Sketch) -> Lesson {
   // Rope that never goes both over and under has no knot in it, so no learner is told of one.
   claim if succeeds and result.captions[result.steps.size].contains("knot") {
     drawn.levels.has(:over) and drawn.levels.has(:under)
+  }
+
+  // Nor is a learner told of a knot in a single rope that ends up not crossing itself.
+  claim if succeeds
+      and drawn.second is none
+      and result.captions[result.steps.size].contains("knot") {
+    crossings.find(beads.to_points(result.pull.tight().beads)).size > 0
   }
 
   // A lesson says to keep the loop open just when the sketch asks for that, and then its last rope
