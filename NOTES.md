@@ -18,6 +18,7 @@ None.
 12. A caption uses my name only for crossings that really lie on that stretch.
 13. Names change only words and glow. The steps, their overs and unders, and the pull stay as they are without them.
 14. The steps go round posts in the rope's own order, and skip any that it only runs straight past.
+15. A single rope that ends up not crossing itself is never called a knot.
 
 ## Other rules
 - Numbers in a sketch lie between minus a billion and a billion. A point within a 500th of the sketch's size of the one before it is skipped.
@@ -31,6 +32,7 @@ None.
 - A kept loop has about the shape that was sketched, with its two ends drawn together. The crossings before and after it may be the same one.
 - A loop counts as kept if it's at least two rope thicknesses wide on average, touches rope only at its ends, and has at least three crossings at its neck. Both ends of the rope have to stick out of the knot. Its length has to be within a fifth of the stretch's, which leaves room inside the promised quarter.
 - With one rope, the last caption says whether the knot came snug, or the rope came taut, came straight or jammed. A post that bends the rope by less than half its thickness doesn't hold it.
+- With no `title` line, a picture is headed "A knot". But a lesson whose single rope ends up not crossing itself is headed "A rope".
 - The first rope is laid whole, and then the second is threaded. A second rope needs two different points, and can't go with a `keep` line.
 - A first rope is a bight if it never crosses itself, goes round no post, and has its ends closer together than a third of its length. It's crossed in the words for a loop, but isn't counted as one. Its inside is what a straight line between its ends would enclose.
 - In the second rope's steps, "the end", "the standing part" and "again" are about that rope alone. Loops are counted over both ropes, any other part of the first is "the first rope", and crossing it never makes a loop.

@@ -124,6 +124,8 @@ fn goes_round(ring: [Point], post: Post) -> Bool {
 
 // Whether a run's two ends come together in a knot, which takes at least three crossings.
 fn is_tied_at_neck(points: [Point], run: Run) -> Bool {
+  claim if result { crossings.find(points).size > 0 }
+
   (a, b) = (points[run.first], points[run.last])
   neck = a.mix(b, 0.5).xy()
   (b - a).length() < run.length() / 4.0
@@ -141,6 +143,8 @@ fn has_same_knot(loose: Chain, kept: Run, tight: Chain, open: Run) -> Bool {
 // Returns the loop that a pull has left in place of the kept beads, if it's all that a lesson
 // promises, and the rest of the rope is taut.
 pub fn loop_left(loose: Chain, kept: Run, tight: Chain) -> Run? {
+  claim if result is not none { knots.crosses_itself(tight.beads) }
+
   points = beads.to_points(tight.beads)
   posts = tight.posts.map(post => beads.to_post(post))
   open = try only_slack_run(points, posts)

@@ -4,6 +4,7 @@
 import vectors { vec3 }
 import ./beads
 import ./chain { Bead }
+import ./crossings
 import ./layout
 import ./polyline { Point }
 import ./sketch { Level }
@@ -81,6 +82,9 @@ fn readings(row: [Bead]) -> Set<Int> {
 
   found
 }
+
+// Seen from above. If it doesn't, it's neither a knot nor a hitch.
+pub fn crosses_itself(row: [Bead]) -> Bool { crossings.find(beads.to_points(row)).size > 0 }
 
 // Whether a rope still has the knot that it had.
 pub fn is_kept(before: [Bead], after: [Bead]) -> Bool {

@@ -1,10 +1,11 @@
 // Works out everything about a knot that its lesson shows.
 import ./beads
 import ./captions
-import ./chain
+import ./chain { Chain }
 import ./crossings { places_per_link }
 import ./diagram { Diagram }
 import ./keeping { Stretch }
+import ./knots
 import ./layout { Layout }
 import ./naming { Part }
 import ./sketch { Level, Refusal, Sketch }
@@ -31,12 +32,18 @@ fn is_woven(levels: [Level]) -> Bool { levels.has(:over) and levels.has(:under) 
 // Two ropes with fewer crossings than this are merely hooked or twisted together.
 const crossings_in_a_bend = 6
 
-fn could_be_knot(drawn: Sketch) -> Bool {
+// A post can hold a rope that has no knot left in it.
+fn could_be_knot(drawn: Sketch, tight: Chain) -> Bool {
   if drawn.second is none {
-    is_woven(drawn.levels)
+    is_woven(drawn.levels) and knots.crosses_itself(tight.beads)
   } else {
     drawn.levels.size >= crossings_in_a_bend
   }
+}
+
+fn title_of(drawn: Sketch, tight: Chain) -> Text {
+  is_plain_rope = drawn.second is none and not knots.crosses_itself(tight.beads)
+  drawn.title else if is_plain_rope { "A rope" } else { sketch.usual_title }
 }
 
 table pull_caption(outcome: Outcome, is_knot: Bool, has_second: Bool) -> Str {
@@ -91,9 +98,10 @@ fn levels_between_ropes(page: Diagram, levels: [Level]) -> List<Level> {
 }
 
 // A loop can be kept only in a knot that would hold without it.
-fn pull_with_loop(loose: Layout, stretch: Stretch, woven: Bool) -> Pull {
+fn pull_with_loop(drawn: Sketch, loose: Layout, stretch: Stretch) -> Pull {
+  require drawn.second is none
   claim if succeeds {
-    woven
+    could_be_knot(drawn, result.tight())
       and identical(result.snapshots[0], loose.rope)
       and result.outcome is :looped
       and result.open_loop is some(open)
@@ -101,7 +109,7 @@ fn pull_with_loop(loose: Layout, stretch: Stretch, woven: Bool) -> Pull {
   }
 
   plain = tighten.pull(loose.rope)
-  if not (woven and plain.outcome is :snug) {
+  if not (plain.outcome is :snug and could_be_knot(drawn, plain.tight())) {
     fail Refusal {
       message: "nothing holds the loop, since this rope doesn't pull into a snug knot",
     }
@@ -125,8 +133,11 @@ pub fn Lesson.of(drawn: Sketch) -> Lesson {
   claim if succeeds {
     result.captions.size == result.steps.size + 1
       and (every i, step in result.steps { captions.says_levels(result.captions[i], step.action) })
-      and result.captions[result.steps.size]
-        == pull_caption(result.pull.outcome, could_be_knot(drawn), drawn.second is not none)
+      and result.captions[result.steps.size] == pull_caption(
+        result.pull.outcome,
+        could_be_knot(drawn, result.pull.tight()),
+        drawn.second is not none,
+      )
   }
 
   // Rope that never goes both over and under has no knot in it, so no learner is told of one.
@@ -203,19 +214,19 @@ pub fn Lesson.of(drawn: Sketch) -> Lesson {
   loose = layout.lay_out(page, route)
   parts = naming.locate_all(page, drawn.names)
   plan = steps.divide(page, drawn.levels)
-  is_knot = could_be_knot(drawn)
   pull = match drawn.keep {
     none if has_second => tighten.pull_apart(loose.rope, levels_between_ropes(page, drawn.levels))
     none => tighten.pull(loose.rope)
     some(point) =>
-      pull_with_loop(loose, keeping.stretch_at(route, page.nearest_place(point)), is_knot)
+      pull_with_loop(drawn, loose, keeping.stretch_at(route, page.nearest_place(point)))
   }
 
+  is_knot = could_be_knot(drawn, pull.tight())
   proof names_no_other_knot(pull.outcome, is_knot, has_second)
 
   var lines = captions.write(plan, page.posts.size, parts)
   lines.push(pull_caption(pull.outcome, is_knot, has_second))
-  Lesson { title: drawn.title, steps: plan, parts, captions: lines, loose, pull }
+  Lesson { title: title_of(drawn, pull.tight()), steps: plan, parts, captions: lines, loose, pull }
 }
 
 // Names change no step, no bead and no frame of the pull.

@@ -86,6 +86,21 @@ test "a plain turn round a post, or a mere bend, isn't called a knot" {
   expect last_caption(text) == until_taut
 }
 
+// Tries every pair of links, seen from above.
+fn has_crossing(points: [Point]) -> Bool {
+  for i in 1..points.size {
+    for j in i + 2..points.size {
+      (a, b, c, d) = (points[i - 1].xy(), points[i].xy(), points[j - 1].xy(), points[j].xy())
+      if (b - a).cross(c - a) * (b - a).cross(d - a) < 0.0
+          and (d - c).cross(a - c) * (d - c).cross(b - c) < 0.0 {
+        return true
+      }
+    }
+  }
+
+  false
+}
+
 // Rope that's always laid on top of what's there, or always beneath it, can't be knotted.
 test "rope that's wound round a post is called a knot only if it goes both over and under" {
   set_time_limit(120s)
@@ -94,7 +109,11 @@ test "rope that's wound round a post is called a knot only if it goes both over 
   taught = Lesson.of(drawn)
   said = taught.captions[taught.steps.size]
   expect taught.pull.outcome == :snug
-  if drawn.levels.has(:over) and drawn.levels.has(:under) {
+
+  // The end of the last one points back, so its turn may be pulled open into a plain U.
+  is_crossed = has_crossing(beads.to_points(taught.pull.tight().beads))
+  expect is_crossed or drawn.posts.size == 2
+  if drawn.levels.has(:over) and drawn.levels.has(:under) and is_crossed {
     expect said == "Hold the standing part, and pull the end until the knot is snug."
   } else {
     expect said == until_taut

@@ -7,6 +7,9 @@ const max_coordinate = 1e9
 
 const max_name_length = 30
 
+// For a sketch with no title line.
+pub const usual_title = "A knot"
+
 pub type Level = over | under
 
 pub fn Level.opposite(self) -> Level {
@@ -26,7 +29,7 @@ pub data Name { from: Vec2<F64>, to: Vec2<F64>, text: Text }
 
 // As on a screen, x grows to the right and y grows downward.
 pub data Sketch {
-  title: Text,
+  title: Text? = none,
   // From the standing end to the moving end.
   points: List<Vec2<F64>>,
   // The same for a second rope, which is threaded once the first is laid.
@@ -123,7 +126,7 @@ fn Sketch.add_line(edit self, line: Str) {
 }
 
 pub fn parse(text: Str) -> Sketch {
-  var sketch = Sketch { title: "A knot", points: [], posts: [], levels: [] }
+  var sketch = Sketch { points: [], posts: [], levels: [] }
   for index, line in text.trim_prefix("\u{feff}").lines() {
     sketch.add_line(line) catch e { fail Refusal { message: "line {index + 1}: {e.message}" } }
   }
