@@ -169,3 +169,11 @@ pub const roped_square = """
   rope 20,100 20,-150
   crossings over
   """
+
+// The first rope's turn squeezes the second against a post that's about as thin as they are.
+pub const on_a_thin_post = """
+  post 50,0 radius 6
+  rope -150,50 -50,40 40,35 85,0 50,-35 15,0 60,35 150,40 250,50
+  second 200,-90 110,-30 74,-8 74,8 110,20 130,70 140,140
+  crossings over under over under
+  """

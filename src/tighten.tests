@@ -1,4 +1,5 @@
 import math { tau }
+import random
 import vectors { vec2, vec3 }
 import ./diagram { Diagram }
 import ./layout
@@ -373,4 +374,30 @@ test "a rope that's closed round a post stays on it while the bend is drawn up" 
   pulled = pull_both(sketch.parse("{text}post -210,200 radius 30"))
   expect pulled.outcome == :snug
   expect turns_round(beads.to_post(pulled.tight().posts[0]), each_rope(pulled.tight())[0]) > 1.0
+}
+
+// How far the hands get in the time of one check, as they start to part ropes that are drawn tight.
+fn gained_in_parting(tight: Chain) -> F64 {
+  hands = Hands.parting(Pair.of(tight), 0.0, :over)
+  var motion = Motion {
+    rope: tight,
+    grip: :all_ends(hands),
+    posts: tight.posts.map(post => beads.to_post(post)),
+    velocities: List.filled(tight.beads.size, Point.zero()),
+  }
+
+  for _ in 0..ticks_per_check { _ = motion.tick() }
+  hands.progress(Pair.of(motion.rope)) - hands.progress(Pair.of(tight))
+}
+
+// The ends start in a cross, so they have some 50 diameters to go. This counts ticks and not time,
+// so it's the same on any machine.
+test "however thin the post, rope that's squeezed against it doesn't slow the ends to a crawl" {
+  set_time_limit(120s)
+  var drawn = sketch.parse(samples.on_a_thin_post), rng = random.new(each(0..4))
+  drawn.posts[0].radius = each(0.5, 3.0, 5.0, 6.0, 8.0)
+  for edit point in drawn.points { point += vec2(rng.float() - 0.5, rng.float() - 0.5) * 4.0 }
+
+  tight = Tug.of(samples.laid_out(drawn).rope).tightened(0.0)
+  expect tight.outcome == :snug and gained_in_parting(tight.ropes) > 15.0
 }
