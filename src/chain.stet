@@ -201,18 +201,28 @@ pub fn Chain.new(beads: [Bead], posts: [Pillar], second: Int? = none) -> Chain {
   Chain { beads, second, posts, history: proof_only([beads]) }
 }
 
-// Moves the beads if it's safe to, and returns whether it was. Nothing else can move them.
-pub fn Chain.move_to(edit self, proposed: [Bead]) -> Bool {
-  claim result == (is_small_move(old @beads, proposed) and is_clear(proposed, @second, @posts))
-  claim @beads == if result { proposed } else { old @beads }
-  claim @comes_from(old self)
+// Whether the beads could get there in one move, if nothing were in the way.
+pub fn Chain.is_in_reach(self, proposed: [Bead]) -> Bool {
+  claim result == is_small_move(@beads, proposed)
 
   if proposed.size != @beads.size { return false }
   for i, bead in proposed {
     if axis_distance(@beads[i], bead) > max_move { return false }
   }
 
-  if find_fault(proposed, @second, @posts) is not none { return false }
+  true
+}
+
+// Moves the beads if it's safe to, and returns whether it was. Nothing else can move them.
+pub fn Chain.move_to(edit self, proposed: [Bead]) -> Bool {
+  claim result == (is_small_move(old @beads, proposed) and is_clear(proposed, @second, @posts))
+  claim @beads == if result { proposed } else { old @beads }
+  claim @comes_from(old self)
+
+  if not @is_in_reach(proposed) or find_fault(proposed, @second, @posts) is not none {
+    return false
+  }
+
   @beads = proposed
   @history = proof_only(@history + [proposed])
   true

@@ -41,6 +41,10 @@ const easing = 0.8
 const recovery = 1.0005
 const least_effort = 0.05
 
+// Rope that's crushed against something may still move if it's slowed enough, but then it only
+// crawls. That counts as blocked, once it has happened at this many more ticks than it hasn't.
+const patience = 100
+
 // The pull is over when the end gains less than this much in this many ticks. That's long enough to
 // outlast a pause, and for what's left of a bow to straighten.
 const least_gain = 0.1
@@ -180,23 +184,33 @@ type Motion {
   velocities: List<Point>,
   // How much of the full tension is in use.
   effort: F64 = 1.0,
+  // How many more of the recent ticks were slowed by an obstacle than weren't.
+  hindered_ticks: Int = 0,
 }
 
+type Progress =
+  | free      // nothing but the chain's top speed held the rope back
+  | hindered  // it had to slow down for something in its way
+  | blocked
+
 // Moves the rope by its velocities, slowed as much as the chain demands.
-fn Motion.try_moving(edit self, points: [Point]) -> Bool {
+fn Motion.try_moving(edit self, points: [Point]) -> Progress {
   claim @rope.comes_from(old @rope)
 
+  var progress = Progress.free
   for _ in 0..10 {
     proposed = match @grip {
       :one_end(toward) => reordered(@held, propose(points, @velocities, toward))
       :all_ends(hands) => @propose_for_all_ends(hands, points)
     }
 
-    if @rope.move_to(beads.from_points(proposed)) { return true }
+    row = beads.from_points(proposed)
+    if @rope.move_to(row) { return progress }
+    if @rope.is_in_reach(row) { progress = :hindered }
     for edit velocity in @velocities { velocity *= 0.6 }
   }
 
-  false
+  :blocked
 }
 
 // Returns the velocity of the middle one of three beads, a tick later.
@@ -231,7 +245,9 @@ fn Motion.tick(edit self) -> Bool {
     :all_ends(hands) => @draw_all_ends(hands, points, edit pushes)
   }
 
-  if @try_moving(points) {
+  progress = @try_moving(points)
+  @hindered_ticks = max(@hindered_ticks + if progress is :hindered { 1 } else { -1 }, 0)
+  if progress is not :blocked and @hindered_ticks < patience {
     @effort = min(@effort * recovery, 1.0)
     return true
   }
@@ -239,11 +255,12 @@ fn Motion.tick(edit self) -> Bool {
   @effort = max(@effort * easing, least_effort)
 
   // Let go for a moment, so that the most crushed strands can spring apart for the next tick.
+  now = points_from(@held, @rope)
   for reach in [1.05, 1.01] {
-    relief = pushes_on(points, @rope.second, @posts, reach)
+    relief = pushes_on(now, @rope.second, @posts, reach)
     first = if @grip is :one_end(_) { 1 } else { 0 }
     for i in first..points.size { @velocities[i] = relief[i] else Point.zero() }
-    if @try_moving(points) { break }
+    if @try_moving(now) is not :blocked { break }
   }
 
   false

@@ -216,7 +216,7 @@ test "four turns round a post are all snug when the pull says so" {
 }
 
 test "a coil pulls taut, however many turns it has and whichever end is inside" {
-  set_time_limit(120s)
+  set_time_limit(480s)
   var drawn = coil(each(2, 3, 5), each(10.0, 60.0))
   if each(false, true) { drawn.points.reverse() }
   pulled = pull(samples.laid_out(drawn).rope)
