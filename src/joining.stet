@@ -18,15 +18,44 @@ fn sliding(pushes: [Point?]) -> F64 {
   (2.0 * F64(before - after) / F64(short_end)).clamp(-1.0, 1.0) * sliding_speed
 }
 
+// Tension takes ages to swing a straight end of this many beads the last of the way into line with
+// its hand. So that's helped along as a bow is, but never so fast as to outrun the chain.
+const long_end = 150
+const widest_swing = 35.0.to_radians()
+const farthest_swing = 12.0
+
+// Adds to the bows of the beads from one that's pressed to an end that's pulled `toward`.
+fn swing(edit offsets: [Point], points: [Point], pressed: Int, end: Int, toward: Point) {
+  reach = points[end] - points[pressed]
+  links = (end - pressed).abs()
+  is_straight = reach.length() > 0.97 * F64(links) * beads.spacing
+  is_nearly_there = reach.dot(toward) > widest_swing.cos() * reach.length()
+  if not (links >= long_end and is_straight and is_nearly_there) { return }
+
+  way = toward * reach.length() - reach
+  most = way.normalize_or_zero() * min(way.length(), farthest_swing)
+  for i in min(pressed, end)..=max(pressed, end) {
+    offsets[i] += most * (F64(i - pressed) / F64(end - pressed))
+  }
+}
+
 fn Motion.draw_all_ends(edit self, hands: Hands, points: [Point], edit pushes: [Point?]) {
   hands.fend_off(Pair.of(@rope), edit pushes)
   for k, (from, to) in polyline.ropes(points.size, @rope.second) {
     // Each hand is like one more bead, just beyond the end.
     (first, last) = (points[from], points[to - 1])
-    held = [first + hands.toward(2 * k, first, @posts) * beads.spacing]
-      + points[from..to]
-      + [last + hands.toward(2 * k + 1, last, @posts) * beads.spacing]
-    for i, bow in bows(points[from..to], pushes[from..to]) {
+    (back, onward) = (hands.toward(2 * k, first, @posts), hands.toward(2 * k + 1, last, @posts))
+    held = [first + back * beads.spacing] + points[from..to] + [last + onward * beads.spacing]
+    var offsets = bows(points[from..to], pushes[from..to])
+    if pushes[from..to].find_where(push => push is not none) is some(pressed) {
+      swing(edit offsets, points[from..to], pressed, 0, back)
+    }
+
+    if pushes[from..to].find_last_where(push => push is not none) is some(pressed) {
+      swing(edit offsets, points[from..to], pressed, to - from - 1, onward)
+    }
+
+    for i, bow in offsets {
       edit velocity = @velocities[from + i]
       velocity = next_velocity(velocity, held[i..i + 3], pushes[from + i], bow, @effort)
     }

@@ -31,3 +31,13 @@ timeout 90 "$PROGRAM" steps large > steps
 grep -q 'until the ropes are taut' steps
 timeout 90 "$PROGRAM" lesson large -o large.svg
 grep -q 'are taut' large.svg
+
+# This copy is shaken a little, which makes it need much thinner rope.
+cat > shaken <<'END'
+post -154,94 radius 2
+rope -427,-3 -165,-51 -93,9 -95,89 -151,154 -242,139 -286,68 -243,-10 -145,-21 -76,-60 225,-401
+second 427,-31 184,87 159,175 72,197 -3,155 -63,84 -96,6 -43,-69 51,-51 171,-182 158,-263 -15,-316
+crossings over under over under
+END
+timeout 90 "$PROGRAM" steps shaken > steps
+grep -q 'until the ropes are taut' steps
