@@ -511,3 +511,17 @@ test "a lesson with no title isn't headed as a knot if its rope comes straight" 
     expect run_command("lesson -", input: input).stdout.contains("<title>A knot</title>")
   })
 }
+
+test "teaches a figure-eight without its last tuck, which comes straight" with scenarios {
+  set_time_limit(120s)
+  expected = """
+    1. Lay out the standing part of the rope.
+    2. Curl the end clockwise and pass it over the standing part, to make an overhand loop.
+    3. Tuck the end under the standing part.
+    4. Hold the standing part, and pull the end. Nothing holds, so the rope comes straight.
+
+    """
+  with_tool(() => {
+    expect run_command("steps -", input: samples.untucked) == CommandResult { stdout: expected }
+  })
+}

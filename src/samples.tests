@@ -177,3 +177,10 @@ pub const on_a_thin_post = """
   second 200,-90 110,-30 74,-8 74,8 110,20 130,70 140,140
   crossings over under over under
   """
+
+// A figure-eight without its last tuck, whose end points at the loop.
+pub const untucked = """
+  rope 0,0 119,7 231,28 320,43 397,56 466,78 566,116 668,159 716,226 714,345 632,427 535,432 474,384
+  rope 459,286 517,194 617,147 629,45 537,-32 465,-19 433,85 495,168
+  crossings over under
+  """
