@@ -86,6 +86,8 @@ fn readings(row: [Bead]) -> Set<Int> {
 // Seen from above. If it doesn't, it's neither a knot nor a hitch.
 pub fn crosses_itself(row: [Bead]) -> Bool { crossings.find(beads.to_points(row)).size > 0 }
 
+pub fn may_be_knotless(row: [Bead]) -> Bool { readings(row).has(1) }
+
 // Whether a rope still has the knot that it had.
 pub fn is_kept(before: [Bead], after: [Bead]) -> Bool {
   (was, now) = (readings(before), readings(after))

@@ -354,6 +354,11 @@ pub fn pull(loose: Chain) -> Pull {
     identical(result.snapshots[0], loose) and result.outcome is :snug | :straight | :jammed
   }
 
+  // Nobody is told that a knot slipped off a rope that may have had none.
+  claim if fails Refusal { message } and message.contains("knot slips") {
+    not knots.may_be_knotless(loose.beads)
+  }
+
   // An end that's pulled back past the standing end can drag the knot along the rope and off it.
   points = beads.to_points(loose.beads)
   posts = loose.posts.map(post => beads.to_post(post))

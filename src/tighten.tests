@@ -401,3 +401,12 @@ test "however thin the post, rope that's squeezed against it doesn't slow the en
   tight = Tug.of(samples.laid_out(drawn).rope).tightened(0.0)
   expect tight.outcome == :snug and gained_in_parting(tight.ropes) > 15.0
 }
+
+// Two crossings are too few for any knot, if the ends are outside the loops.
+test "a rope with no knot comes straight, even if its end points at a loop" {
+  set_time_limit(120s)
+  var drawn = sketch.parse(samples.untucked), rng = random.new(each(0..6))
+  drawn.levels = [each(Level.all), each(Level.all)]
+  for edit point in drawn.points { point += vec2(rng.float() - 0.5, rng.float() - 0.5) * 20.0 }
+  expect pull(samples.laid_out(drawn).rope).outcome == :straight
+}
