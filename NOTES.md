@@ -27,7 +27,7 @@ None.
 - A crossing makes a named loop only if the loop shares no rope with an earlier one.
 - With one post, the rope goes round it once it has swept 0.7 of a circle about it, and again with each further circle. README.md has the rule for several, which are numbered in the sketch's order.
 - With several posts, a turn comes before or after a crossing according to where the middle of its bend is. Its step runs on to the end of the bend, unless something else happens first.
-- With one rope and no `keep` line, the standing end is held still. The moving end is pulled the way it points, but swerves round posts and climbs over rope. If that loses the knot, it's pulled away from the standing end instead, and if that loses it too, the sketch is refused.
+- With one rope and no `keep` line, the standing end is held still. The moving end is pulled the way it points, but swerves round posts and climbs over rope. If that changes the knot, it's pulled away from the standing end instead. If that does too, a real knot is refused. A rope that can be read as knotless is first tried three more ways: under the rope ahead, and off to each side.
 - With a `keep` line, the moving end is held and the standing end is drawn out, so the tail stays short. If that leaves no loop, the ends swap jobs, and after that each is drawn out sideways.
 - A kept loop has about the shape that was sketched, with its two ends drawn together. The crossings before and after it may be the same one.
 - A loop counts as kept if it's at least two rope thicknesses wide on average, touches rope only at its ends, and has at least three crossings at its neck. Both ends of the rope have to stick out of the knot. Its length has to be within a fifth of the stretch's, which leaves room inside the promised quarter.

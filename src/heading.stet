@@ -3,7 +3,7 @@ import vectors { Vec2, vec2, vec3 }
 import ./chain
 import ./crossings
 import ./polyline { Point }
-import ./sketch { Post }
+import ./sketch { Level, Post }
 
 // How wide a berth the end gives to what's in its way.
 const berth = 2.0
@@ -29,28 +29,36 @@ pub fn steer(from: Vec2<F64>, wanted: Vec2<F64>, posts: [Post]) -> Vec2<F64>? {
   none
 }
 
-// The end goes the way that's wanted, but swerves round posts and climbs over rope. If posts fence
-// it in, it goes straight up.
-fn aim(points: [Point], posts: [Post], wanted: Vec2<F64>) -> Point {
+// The end goes the way that's wanted, but swerves round posts and goes over or under rope. If posts
+// fence it in, it goes straight up or down.
+fn aim(points: [Point], posts: [Post], wanted: Vec2<F64>, level: Level = :over) -> Point {
   require points.size > chain.strand_gap
 
   end = points[points.size - 1]
-  up = vec3(0.0, 0.0, 1.0)
-  flat = wanted.normalize() else return up
-  direction = steer(end.xy(), flat, posts) else return up
+  rise = if level is :over { 1.0 } else { -1.0 }
+  flat = wanted.normalize() else return vec3(0.0, 0.0, rise)
+  direction = steer(end.xy(), flat, posts) else return vec3(0.0, 0.0, rise)
 
   var slope = 0.0
   for point in points[..points.size - chain.strand_gap] {
     along = distance_ahead(end.xy(), direction, point.xy(), 0.0) else continue
-    slope = max(slope, (point.z + berth - end.z) / max(along, berth))
+    slope = max(slope, (rise * point.z + berth - rise * end.z) / max(along, berth))
   }
 
-  Point.of(direction, slope).normalize_or_zero()
+  Point.of(direction, rise * slope).normalize_or_zero()
 }
 
 // The way that the end was drawn pointing.
 pub fn as_drawn(points: [Point], posts: [Post]) -> Point {
   aim(points, posts, (points[points.size - 1] - points[points.size - 2]).xy())
+}
+
+// An end that climbs over a loop as it closes can make a tuck that wasn't sketched. These ways go
+// under the rope that's ahead instead, or off to either side of it.
+pub fn evasive(points: [Point], posts: [Post]) -> List<Point> {
+  ahead = (points[points.size - 1] - points[points.size - 2]).xy()
+  side = vec2(-ahead.y, ahead.x)
+  [aim(points, posts, ahead, :under), aim(points, posts, side), aim(points, posts, -side)]
 }
 
 fn toward_crossings(points: [Point]) -> Vec2<F64> {

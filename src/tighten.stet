@@ -348,6 +348,26 @@ fn pull_toward(
   Pull { snapshots: album.snapshots + [motion.rope], pressed, outcome }
 }
 
+// Returns the first pull that leaves the rope with the knot that it had.
+fn pull_any_way(loose: Chain, posts: [Post], ways: [Point]) -> Pull? {
+  claim if result is some(pulled) {
+    identical(pulled.snapshots[0], loose) and pulled.outcome is :snug | :straight | :jammed
+  }
+
+  for toward in ways {
+    pulled = pull_toward(loose, posts, toward)
+    if knots.is_kept(loose.beads, pulled.tight().beads) { return pulled }
+  }
+
+  none
+}
+
+const slips_off =
+  "the knot slips off an end as it's pulled, so draw its ends leading out on opposite sides"
+
+const ties_itself =
+  "the rope tangles as it's pulled, so draw its ends leading well away from its loops"
+
 pub fn pull(loose: Chain) -> Pull {
   require loose.beads.size > chain.strand_gap
   claim if succeeds {
@@ -362,14 +382,12 @@ pub fn pull(loose: Chain) -> Pull {
   // An end that's pulled back past the standing end can drag the knot along the rope and off it.
   points = beads.to_points(loose.beads)
   posts = loose.posts.map(post => beads.to_post(post))
-  for toward in [heading.as_drawn(points, posts), heading.away_from_standing_end(points, posts)] {
-    pulled = pull_toward(loose, posts, toward)
-    if knots.is_kept(loose.beads, pulled.tight().beads) { return pulled }
-  }
+  usual = [heading.as_drawn(points, posts), heading.away_from_standing_end(points, posts)]
+  if pull_any_way(loose, posts, usual) is some(pulled) { return pulled }
+  if not knots.may_be_knotless(loose.beads) { fail Refusal { message: slips_off } }
 
-  fail Refusal {
-    message: "the knot slips off an end as it's pulled, so draw its ends leading out on opposite sides",
-  }
+  pull_any_way(loose, posts, heading.evasive(points, posts))
+    else fail Refusal { message: ties_itself }
 }
 
 fn pull_on_hoop(loose: Chain, kept: Run, held: End, is_sideways: Bool) -> Pull {
