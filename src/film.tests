@@ -158,6 +158,14 @@ test "so does one that the rope climbs steeply round" {
   expect_every_scene_right(taught, render(taught), gap: 8)
 }
 
+test "the last picture doesn't show the rope cut through where a bend is seen edge on" {
+  set_time_limit(120s)
+  cut_short =
+    samples.overhand.replace("300,115 380,105 500,105", "270,110").replace("under over", "under")
+  scenes = viewer.scenes(render(Lesson.of(sketch.parse(each(cut_short, samples.carrick_bend)))))
+  viewer.expect_outlined(scenes[scenes.size - 1])
+}
+
 // Returns the number and the words of the caption in a still.
 fn caption_in(still: Str) -> Text {
   (viewer.tags(still, "number") + viewer.tags(still, "caption"))

@@ -1,4 +1,5 @@
 // Reads a picture back from its SVG text, so that tests can judge what a viewer would show.
+import vectors { Vec2, vec2 }
 import ./picture { Dot }
 
 // Something that's painted. Two beads may be at one spot, so each is also known by where it stops.
@@ -21,7 +22,7 @@ pub fn attribute(tag: Str, name: Str) -> Str {
 pub fn words(tag: Str) -> Str { tag.cut('>').1 else "" }
 
 fn numbers(text: Str) -> List<Int> {
-  text.split_in(ascii_set("MQt ")).filter_map(word => word.to_int())
+  text.split_in(ascii_set("MLQt ")).filter_map(word => word.to_int())
 }
 
 pub fn dot_at(tag: Str, x: Str, y: Str) -> Dot {
@@ -40,6 +41,54 @@ pub fn curves(tag: Str) -> List<(Dot, Dot)> {
   }
 
   found
+}
+
+fn spot(dot: Dot) -> Vec2<F64> { vec2(F64(dot.x), F64(dot.y)) }
+
+// Returns the corners of a path. Those of a curve give it the right direction at both ends.
+fn corners(tag: Str) -> List<Vec2<F64>> {
+  data = numbers(attribute(tag, "d"))
+  var dots = data.chunks(2).map(pair => Dot { x: pair[0], y: pair[1] })
+  if attribute(tag, "d").contains("Q") {
+    dots = dots[..1] + curves(tag).flat_map(((control, end)) => [control, end])
+  }
+
+  dots.dedup()
+  dots.map(dot => spot(dot))
+}
+
+// Whether a point is under a stroke that's as wide as the outline, with square ends and round
+// joins.
+fn is_stroked(path: [Vec2<F64>], point: Vec2<F64>) -> Bool {
+  for i in 1..path.size {
+    (link, past) = (path[i] - path[i - 1], point - path[i])
+    is_beside = -link.length_squared() <= link.dot(past) <= 0.0
+    if is_beside and link.cross(past).abs() <= 53.0 * link.length() { return true }
+
+    next = path.get(i + 1) else break
+    is_at_join = link.dot(past) >= 0.0 and (next - path[i]).dot(past) <= 0.0
+    if is_at_join and past.length() <= 53.0 { return true }
+  }
+
+  false
+}
+
+// Checks that the outline goes all round each spot where one piece of rope meets the next. The
+// texture that's drawn there reaches out 50 units. A rope's own ends are under its whippings.
+pub fn expect_outlined(svg: Str) {
+  outlines = (tags(svg, "edge") + tags(svg, "bend-edge")).map(tag => corners(tag))
+  ends = (tags(svg, "standing") + tags(svg, "moving") + tags(svg, "resting")).map(
+    tag => spot(dot_at(tag, "cx", "cy"))
+  )
+  for tag in tags(svg, "edge") {
+    joint = corners(tag)[0]
+    if ends.any(end => (end - joint).length() < 50.0) { continue }
+    near = outlines.filter(path => path.any(corner => (corner - joint).length() < 110.0))
+    for degrees in 5..360 by 30 {
+      angle = F64(degrees).to_radians()
+      expect near.any(path => is_stroked(path, joint + vec2(angle.cos(), angle.sin()) * 50.0))
+    }
+  }
 }
 
 // Returns what's painted, from the bottom to the top.
