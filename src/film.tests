@@ -103,6 +103,7 @@ fn expect_every_scene_right(taught: Lesson, svg: Str, gap: Int = 4) {
   expect_nearest_on_top(scenes[0], taught.loose.rope, 0.0, gap, is_threading: true)
   for i, frame in book {
     expect_nearest_on_top(scenes[i + 1], frame.rope, frame.camera.tilt, gap)
+    viewer.expect_outlined(scenes[i + 1])
   }
 }
 

@@ -1,3 +1,6 @@
+import random
+import ./viewer
+
 const dots = [Dot { x: 0, y: 0 }, Dot { x: 40, y: 0 }, Dot { x: 60, y: 20 }, Dot { x: 60, y: 60 }]
 
 test "a curve runs from joint to joint, and the next one starts where it stops" {
@@ -23,4 +26,30 @@ test "a post is a circle from above, and shows its side at a slant" {
   upright = Post { center: vec2(1.0, 2.0), radius: 3.0 }
   expect post(upright, -1.0, 1.0, 0.0).text().contains("cx='100' cy='200' rx='300' ry='300'")
   expect post(upright, -1.0, 1.0, 60.0.to_radians()).text().contains("v172a300 150")
+}
+
+// A U of rope whose plane is at any slant, up to exactly edge on. It may run straight away from the
+// viewer for a while at its tip, and its beads are split into pieces at random.
+test "a bend is rounded and outlined, however it's seen and wherever its pieces meet" (seed: u32) {
+  var rng = random.new(seed)
+  (phase, slant) = (each(0.0, 0.5, rng.float()), each(0.0, 0.1 * rng.float(), rng.float()))
+  turned = 6.3 * rng.float()
+  var seen = List<Dot>()
+  for i in -12..=12 {
+    along = (F64(i) + phase) * 0.38
+    angle = along.clamp(-1.57, 1.57)
+    flat = vec2(angle.cos() - (along - angle).abs(), angle.sin() * slant)
+    dot = Dot.of(Point.of(flat.rotate(vec2(turned.cos(), turned.sin())), 0.0), 0.0)
+    seen.grow_by(if i == 0 { 1 + rng.below(3) } else { 1 }, dot)
+  }
+
+  var parts: List<Html> = [whipping(seen[0], :standing), whipping(seen[seen.size - 1], :moving)]
+  var from = 0
+  while from < seen.size {
+    to = min(from + 1 + rng.below(3), seen.size)
+    parts.push(rope(seen, from, to))
+    from = to
+  }
+
+  viewer.expect_outlined(Html.join(parts).text())
 }
