@@ -95,10 +95,37 @@ pub fn in_painting_order(pieces: [Piece]) -> List<Html> {
   pieces.sorted_by(piece => piece.layer).map(piece => piece.svg)
 }
 
+// Where the rope is seen end on, its curve stops dead or doubles back, and a stroke along that is
+// left square. Returns path data for a corner to put there, which a stroke will round.
+fn corner_at(dots: [Dot], bead: Int) -> Text? {
+  dot = dots[bead]
+  before = try dots[..bead].find_last_where(other => other != dot)
+  after = bead + (try dots[bead..].find_where(other => other != dot))
+  (a, b) = (dots[before], dots[after])
+  doubles_back = (a.x - dot.x) * (b.x - dot.x) + (a.y - dot.y) * (b.y - dot.y) > 0
+  if after - before == 2 and not doubles_back { return none }
+
+  (start, end) = (joint_before(dots, before + 1), joint_before(dots, after))
+  "M{start.x} {start.y}L{dot.x} {dot.y} {end.x} {end.y}"
+}
+
+// A corner has the widths and colors of the rope's styles, but none of its texture.
+fn corner(class: Str, path: Str, color: Str, width: Int) -> Html {
+  "<path class='{class}' d='{path}' fill='none' stroke='{color}' stroke-width='{width}' stroke-linejoin='round'/>"
+}
+
 pub fn rope(dots: [Dot], from: Int, to: Int, second: Int? = none) -> Html {
   path = curve(dots, from, to, second)
-  class = if second is some(start) and from >= start { "second-rope" } else { "rope" }
-  "<path class='edge' d='{path}'/><path class='{class}' d='{path}'/>"
+  (start, end) = polyline.ropes(dots.size, second).first_where(((_, stop)) => from < stop)
+    else panic("a bead is on a rope")
+  (class, color) = if start == 0 { ("rope", "#d3a35c") } else { ("second-rope", "#a568c4") }
+
+  corners = List
+    .filled_by(to - from, i => from + i - start)
+    .filter_map(bead => corner_at(dots[start..end], bead))
+  edges = corners.map(it => corner("bend-edge", it, "#4a3116", 106))
+  fills = corners.map(it => corner("bend", it, color, 88))
+  "{edges}<path class='edge' d='{path}'/>{fills}<path class='{class}' d='{path}'/>"
 }
 
 // A very short step may have no beads to mark.
