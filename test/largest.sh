@@ -27,3 +27,14 @@ code=0
 "$PROGRAM" lesson tangle 2> err || code=$?
 [ "$code" = 1 ]
 grep -q 'says over or under for 0' err
+
+# A rope that weaves round forty posts, in a field of two thousand others.
+awk 'BEGIN {
+  print "rope -100,0"
+  for (i = 0; i < 40; i++) print "rope " 100 * i "," (i % 2 ? 90 : -90)
+  print "rope 4000,0"
+  for (i = 0; i < 40; i++) print "post " 100 * i "," (i % 2 ? 40 : -40) " radius 5"
+  for (i = 0; i < 2000; i++) print "post " 40 * (i % 100) "," 300 + 40 * int(i / 100) " radius 5"
+}' > field
+"$PROGRAM" steps field > steps
+[ "$(sed -n 's/.* round post \([0-9]*\)\./\1/p' steps)" = "$(seq 40)" ]
