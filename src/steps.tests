@@ -35,8 +35,20 @@ test "each crossing is told once, in order, by the step that makes it" (seed: u3
   }
 }
 
-// This decides what's inside a loop by counting the edges that a ray from the point crosses.
+// Where the first links of two paths meet. A crossing's own point is rounded, and may be off one.
+fn meeting_of(a: [Point], b: [Point]) -> Vec2<F64> {
+  (along, across) = ((a[1] - a[0]).xy(), (b[1] - b[0]).xy())
+  a[0].xy() + along * ((b[0] - a[0]).xy().cross(across) / along.cross(across))
+}
+
 test "the end is said to enter a loop just when it ends up inside" (seed: u32) {
+  expect_loops_entered(seed)
+}
+
+test "and so it is where it cuts the very corner of a loop" { expect_loops_entered(266_873_660) }
+
+// This decides what's inside a loop by counting the edges that a ray from the point crosses.
+fn expect_loops_entered(seed: Int) {
   drawn = samples.scribble(seed, 8)
   page = Diagram.of(drawn)
   steps = divide(page, drawn.levels)
@@ -47,7 +59,7 @@ test "the end is said to enter a loop just when it ends up inside" (seed: u32) {
     probe = pass.crossing.point + (page.curve[link + 1] - page.curve[link]).xy() * 1e-6
 
     first = closed.start / places_per_link
-    corner = page.crossings.first_where(c => c.later == closed.end)?.point else panic("no crossing")
+    corner = meeting_of(page.curve[first..], page.curve[closed.end / places_per_link..])
     ring =
       [corner] + page.curve[first + 1..=closed.end / places_per_link].map(p => p.xy()) + [corner]
     var is_inside = false
