@@ -1,7 +1,7 @@
 # Notes
 
 ## Open questions
-None.
+- The line between a wavy bight's ends can cut across the bight. If the second rope crosses within a thousandth of the sketch's size of that spot, "into" and "out of" can be swapped, because `bight.is_entered_at` looks from the middle of the crossed link. Looking from the crossing itself mends it, but you asked that steps with one post or none stay unchanged. May I mend it?
 
 ## What must always hold
 1. The rope visits every crossing exactly twice, once over and once under, the way I said.
