@@ -35,6 +35,18 @@ test "each crossing is told once, in order, by the step that makes it" (seed: u3
   }
 }
 
+// Whether a point is in a ring, by the number of its edges that a ray from the point crosses.
+fn is_inside(ring: [Vec2<F64>], probe: Vec2<F64>) -> Bool {
+  edges = List.filled_by(ring.size, i => (ring[i] - probe, ring[(i + 1) % ring.size] - probe))
+  edges.count(((a, b)) => (a.y > 0.0) != (b.y > 0.0) and a.cross(b) / (b.y - a.y) > 0.0) % 2 == 1
+}
+
+// Where the end is, a hair after it makes a crossing.
+fn just_past(page: Diagram, crossing: Crossing) -> Vec2<F64> {
+  link = crossing.later / places_per_link
+  crossing.point + (page.curve[link + 1] - page.curve[link]).xy() * 1e-6
+}
+
 // Where the first links of two paths meet. A crossing's own point is rounded, and may be off one.
 fn meeting_of(a: [Point], b: [Point]) -> Vec2<F64> {
   (along, across) = ((a[1] - a[0]).xy(), (b[1] - b[0]).xy())
@@ -45,9 +57,10 @@ test "the end is said to enter a loop just when it ends up inside" (seed: u32) {
   expect_loops_entered(seed)
 }
 
-test "and so it is where it cuts the very corner of a loop" { expect_loops_entered(266_873_660) }
+test "the end is said to enter a loop just when it does, even if it cuts the very corner" {
+  expect_loops_entered(266_873_660)
+}
 
-// This decides what's inside a loop by counting the edges that a ray from the point crosses.
 fn expect_loops_entered(seed: Int) {
   drawn = samples.scribble(seed, 8)
   page = Diagram.of(drawn)
@@ -55,20 +68,56 @@ fn expect_loops_entered(seed: Int) {
   for pass in steps.flat_map(step => step.passes()) {
     :loop(at) = pass.strand else continue
     closed = steps[at].closed_loop() else panic("not a loop")
-    link = pass.crossing.later / places_per_link
-    probe = pass.crossing.point + (page.curve[link + 1] - page.curve[link]).xy() * 1e-6
+    (first, last) = (closed.start / places_per_link, closed.end / places_per_link)
+    corner = meeting_of(page.curve[first..], page.curve[last..])
+    ring = [corner] + page.curve[first + 1..=last].map(point => point.xy())
+    expect closed.is_entered_at(pass.crossing) == is_inside(ring, just_past(page, pass.crossing))
+  }
+}
 
-    first = closed.start / places_per_link
-    corner = meeting_of(page.curve[first..], page.curve[closed.end / places_per_link..])
-    ring =
-      [corner] + page.curve[first + 1..=closed.end / places_per_link].map(p => p.xy()) + [corner]
-    var is_inside = false
-    for i in 1..ring.size {
-      (a, b) = (ring[i - 1] - probe, ring[i] - probe)
-      if (a.y > 0.0) != (b.y > 0.0) and a.cross(b) / (b.y - a.y) > 0.0 { is_inside = not is_inside }
-    }
+// Returns the spots where the line between a rope's ends cuts across the rope.
+fn cuts_across(rope: [Point]) -> List<Vec2<F64>> {
+  ends = [rope[0], rope[rope.size - 1]]
+  (start, line) = (ends[0].xy(), (ends[1] - ends[0]).xy())
+  var spots = List<Vec2<F64>>()
+  for i in 1..rope.size - 2 {
+    if line.cross(rope[i].xy() - start) * line.cross(rope[i + 1].xy() - start) > 0.0 { continue }
+    spot = meeting_of(ends, rope[i..])
+    if 0.0 < line.dot(spot - start) < line.length_squared() { spots.push(spot) }
+  }
 
-    expect closed.is_entered_at(pass.crossing) == is_inside
+  spots
+}
+
+test "the end is said to enter a bight just when it ends up inside" (seed: u32) {
+  expect_bights_entered(seed)
+}
+
+test "a wavy bight may get either word only right where the line between its ends cuts it" {
+  expect_bights_entered(60_272)
+}
+
+// The line between the ends of the wavy bight cuts across one of its sides.
+fn expect_bights_entered(seed: Int) {
+  wavy = "rope 30,0 5,20 30,40 90,30 95,70 60,80 35,60"
+  text = each("rope 0,40 60,20 90,50 60,80 0,60", wavy)
+  var drawn = sketch.parse(text)
+  if each(false, true) { drawn.points.reverse() }
+  drawn.second = samples.scribble(seed, 6).points
+  page = Diagram.of(drawn)
+  steps = divide(page, page.crossings.map(_ => :over))
+  expect steps[0].action is :lay_out(:bight)
+
+  rope = page.curve[..page.second else 0]
+  (ring, cuts) = (rope.map(point => point.xy()), cuts_across(rope))
+  expect cuts.size == if text == wavy { 1 } else { 0 }
+  for pass in steps.flat_map(step => step.passes()) {
+    expect (pass.strand == :bight) == (pass.crossing.earlier < steps[1].start)
+    if pass.strand != :bight { continue }
+
+    // README.md gives this as a limit.
+    is_at_cut = cuts.any(cut => (cut - pass.crossing.point).length() <= diagram.page_size / 1000.0)
+    expect is_at_cut or pass.is_inward == is_inside(ring, just_past(page, pass.crossing))
   }
 }
 
@@ -181,33 +230,6 @@ test "either rope is taken round just the posts that its route bends on, each as
     middle = (route.corners[k].middle - source.low) / source.longer_side() * diagram.page_size
     laid = page.curve[step.start / places_per_link..=step.end / places_per_link]
     expect laid.any(point => (point.xy() - middle).length() < 15.0 * 1000.0 / source.longer_side())
-  }
-}
-
-// Whether a point is in a ring, by the number of its edges that a ray from the point crosses.
-fn is_inside(ring: [Point], probe: Vec2<F64>) -> Bool {
-  edges =
-    List.filled_by(ring.size, i => (ring[i].xy() - probe, ring[(i + 1) % ring.size].xy() - probe))
-  edges.count(((a, b)) => (a.y > 0.0) != (b.y > 0.0) and a.cross(b) / (b.y - a.y) > 0.0) % 2 == 1
-}
-
-// The line between the ends of the wavy bight cuts across one of its sides.
-test "the end is said to enter a bight just when it ends up inside" (seed: u32) {
-  wavy = "rope 30,0 5,20 30,40 90,30 95,70 60,80 35,60"
-  var drawn = sketch.parse(each("rope 0,40 60,20 90,50 60,80 0,60", wavy))
-  if each(false, true) { drawn.points.reverse() }
-  drawn.second = samples.scribble(seed, 6).points
-  page = Diagram.of(drawn)
-  steps = divide(page, page.crossings.map(_ => :over))
-  expect steps[0].action is :lay_out(:bight)
-
-  ring = page.curve[..page.second else 0]
-  for pass in steps.flat_map(step => step.passes()) {
-    expect (pass.strand == :bight) == (pass.crossing.earlier < steps[1].start)
-    if pass.strand != :bight { continue }
-    link = pass.crossing.later / places_per_link
-    probe = pass.crossing.point + (page.curve[link + 1] - page.curve[link]).xy() * 1e-6
-    expect pass.is_inward == is_inside(ring, probe)
   }
 }
 
