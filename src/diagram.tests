@@ -1,6 +1,7 @@
+import ./loading { page_of }
 import ./samples { overhand }
 
-fn listing(text: Str) -> Text { Diagram.of(sketch.parse(text)).list_crossings() }
+fn listing(text: Str) -> Text { page_of(text).list_crossings() }
 
 test "lists crossings in the order that they're made, in the sketch's units" {
   expect listing(overhand) == "1. at 182,244\n2. at 286,205\n3. at 348,106\n"
@@ -30,7 +31,7 @@ test "finds the nearest place on the rope, at any scale and from any distance" {
 
 // Both points lie on the line from the first rope's end to the second's start.
 test "the nearest place is on one of two ropes, and never in the gap between them" {
-  page = Diagram.of(sketch.parse("rope 0,0 1000,0\nsecond 0,500 1000,500"))
+  page = page_of("rope 0,0 1000,0\nsecond 0,500 1000,500")
   second = page.second_start() else panic("expected two ropes")
   expect (page.nearest_place(vec2(801.0, 99.5)) - 400_500).abs() <= 1
   expect (page.nearest_place(vec2(201.0, 399.5)) - second - 100_500).abs() <= 1

@@ -2,6 +2,7 @@ import ./beads
 import ./chain { Chain }
 import ./picture { Dot }
 import ./polyline { Point }
+import ./loading { laid_out, lesson_of }
 import ./samples
 import ./sketch { Refusal }
 import ./viewer { Mark }
@@ -15,7 +16,7 @@ fn shown_spans(svg: Str) -> List<(F64, F64)> {
 }
 
 test "one caption is on show at every moment, in order" {
-  taught = Lesson.of(sketch.parse(samples.figure_eight))
+  taught = lesson_of(samples.figure_eight)
   svg = render(taught)
   expect shown_spans(svg).all(((start, end)) => 0.0 <= start < end <= 1.0)
 
@@ -113,7 +114,7 @@ test "in every scene, the nearer of two strands, or of a strand and a post, is o
     samples.overhand, samples.figure_eight, samples.bowline, samples.kept_bowline,
     samples.clove_hitch, samples.reef, samples.sheet_bend, samples.across_a_loop, samples.toggled,
   )
-  taught = Lesson.of(sketch.parse(text))
+  taught = lesson_of(text)
   expect_every_scene_right(taught, render(taught))
 }
 
@@ -135,7 +136,7 @@ test "a thin post hides the rope that's wound behind it" {
       crossings under under
       """,
   )
-  taught = Lesson.of(sketch.parse(text))
+  taught = lesson_of(text)
   expect_every_scene_right(taught, render(taught))
 }
 
@@ -155,7 +156,7 @@ test "so does one that the rope climbs steeply round" {
     post -156,-192 radius 10
     crossings under
     """
-  taught = Lesson.of(sketch.parse(text))
+  taught = lesson_of(text)
   expect_every_scene_right(taught, render(taught), gap: 8)
 }
 
@@ -163,7 +164,7 @@ test "the last picture doesn't show the rope cut through where a bend is seen ed
   set_time_limit(120s)
   cut_short =
     samples.overhand.replace("300,115 380,105 500,105", "270,110").replace("under over", "under")
-  scenes = viewer.scenes(render(Lesson.of(sketch.parse(each(cut_short, samples.carrick_bend)))))
+  scenes = viewer.scenes(render(lesson_of(each(cut_short, samples.carrick_bend))))
   viewer.expect_outlined(scenes[scenes.size - 1])
 }
 
@@ -223,13 +224,13 @@ test "each step shows its caption, lights up what that names, and lays just its 
     samples.figure_eight, samples.bowline, samples.clove_hitch, samples.two_posts,
     samples.sheet_bend, samples.across_a_loop, samples.toggled, samples.named_bowline,
   )
-  taught = Lesson.of(sketch.parse(text))
+  taught = lesson_of(text)
   expect_steps_played(taught, render(taught))
 }
 
 test "the pull plays one frame at a time, in order, under the last caption" {
   set_time_limit(120s)
-  taught = Lesson.of(sketch.parse(samples.overhand))
+  taught = lesson_of(samples.overhand)
   svg = render(taught)
   scenes = viewer.scenes(svg)
 
@@ -250,7 +251,7 @@ test "a scribble is either refused or taught from start to finish" {
   drawn = samples.scribble(each(0..40), 5)
 
   // Only thick rope is pulled here, to save time. test/largest.sh pulls the thinnest.
-  laid = samples.laid_out(drawn) catch Refusal(_) { return }
+  laid = laid_out(drawn) catch Refusal(_) { return }
   if laid.rope.beads.size > 400 { return }
 
   taught = Lesson.of(drawn)
@@ -263,8 +264,7 @@ test "a scribble is either refused or taught from start to finish" {
 
 test "a keep line changes nothing that's shown before the pull" {
   set_time_limit(120s)
-  (plain, kept) =
-    (Lesson.of(sketch.parse(samples.bowline)), Lesson.of(sketch.parse(samples.kept_bowline)))
+  (plain, kept) = (lesson_of(samples.bowline), lesson_of(samples.kept_bowline))
   expect kept.steps == plain.steps and kept.loose.rope.beads == plain.loose.rope.beads
   expect_steps_played(kept, render(kept))
 }
@@ -275,7 +275,7 @@ fn red_in(still: Str) -> Set<Dot> {
 
 test "the second rope has its own color, and once it appears, only its moving end is red" {
   set_time_limit(120s)
-  taught = Lesson.of(sketch.parse(each(samples.reef, samples.across_a_loop)))
+  taught = lesson_of(each(samples.reef, samples.across_a_loop))
   (svg, times) = (render(taught), threading.schedule(taught))
   second = taught.loose.rope.second else panic("expected two ropes")
   dots = dots_before(taught, Int.max_value())
@@ -301,13 +301,13 @@ test "the second rope has its own color, and once it appears, only its moving en
 
 test "the whole first rope glows when it's named, or the bight is" {
   (text, step) = each((samples.reef, 2), (samples.across_a_loop, 4))
-  taught = Lesson.of(sketch.parse(text))
+  taught = lesson_of(text)
   still = viewer.still(render(taught), threading.schedule(taught).steps[step].start + 5)
   expect dots_in(still, "glow") == dots_in(still, "rope")
 }
 
 test "a lesson with one rope has nothing of a second in it" {
-  expect not render(Lesson.of(sketch.parse(samples.overhand))).contains("second")
+  expect not render(lesson_of(samples.overhand)).contains("second")
 }
 
 fn glows_at(taught: Lesson, svg: Str, step: Int) -> List<Text> {
@@ -348,7 +348,7 @@ test "even a very short stretch glows" {
   x = each(500..510)
   text =
     "rope 0,0 1000,0\nsecond {x},-300 {x},300\ncrossings over\nname {x - 2},0 {x + 2},0 the mark"
-  taught = Lesson.of(sketch.parse(text))
+  taught = lesson_of(text)
   expect taught.captions[2] == "Pass the end over the mark."
   [glow] = glows_at(taught, render(taught), 2) else panic("expected one glow")
   expect viewer.curves(glow).size <= 2

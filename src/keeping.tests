@@ -1,6 +1,7 @@
 import vectors { vec2 }
 import ./chain { Bead }
 import ./diagram { Diagram }
+import ./loading { laid_out }
 import ./samples
 import ./sketch
 import ./tighten
@@ -34,7 +35,7 @@ fn loose_with_run(text: Str, x: F64, y: F64) -> (Chain, Run) {
   drawn = sketch.parse(text)
   page = Diagram.of(drawn)
   stretch = stretch_at(weave.visits(page.crossings, drawn.levels), page.nearest_place(vec2(x, y)))
-  loose = samples.laid_out(drawn)
+  loose = laid_out(drawn)
   (loose.rope, stretch.beads_of(loose))
 }
 

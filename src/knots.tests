@@ -1,9 +1,7 @@
+import ./loading { rope_of }
 import ./samples
-import ./sketch
 
-fn rope_of(text: Str) -> List<Bead> { samples.laid_out(sketch.parse(text)).rope.beads }
-
-fn known_as(text: Str) -> List<Int> { readings(rope_of(text)).keys().sorted() }
+fn known_as(text: Str) -> List<Int> { readings(rope_of(text).beads).keys().sorted() }
 
 // A bowline has two readings, because its end lies inside its big loop.
 test known_as {
@@ -15,11 +13,11 @@ test known_as {
 }
 
 test "a knot isn't kept if it comes undone, or turns into another" {
-  overhand = rope_of(samples.overhand)
+  overhand = rope_of(samples.overhand).beads
   expect is_kept(overhand, overhand)
-  expect not is_kept(overhand, rope_of(each("rope 0,0 9,0", samples.figure_eight)))
-  expect not is_kept(rope_of(samples.bowline), overhand)
-  expect not is_kept(rope_of("rope 0,0 9,0"), overhand)
+  expect not is_kept(overhand, rope_of(each("rope 0,0 9,0", samples.figure_eight)).beads)
+  expect not is_kept(rope_of(samples.bowline).beads, overhand)
+  expect not is_kept(rope_of("rope 0,0 9,0").beads, overhand)
 }
 
 test "an end may come out of a loop on either side, but only a knotless rope may bury one" {
@@ -27,7 +25,7 @@ test "an end may come out of a loop on either side, but only a knotless rope may
   expect known_as(cut_short) == [1, 3]
 
   (half_tied, tied, straight) =
-    (rope_of(cut_short), rope_of(samples.overhand), rope_of("rope 0,0 9,0"))
+    (rope_of(cut_short).beads, rope_of(samples.overhand).beads, rope_of("rope 0,0 9,0").beads)
   expect is_kept(half_tied, tied) and is_kept(half_tied, straight)
   expect is_kept(straight, half_tied) and not is_kept(tied, half_tied)
 }

@@ -1,8 +1,9 @@
 import vectors { vec2 }
+import ./loading { laid_out }
 import ./samples
 
 fn refusal_of(text: Str) -> Text {
-  _ = samples.laid_out(sketch.parse(text)) catch e { return e.message }
+  _ = laid_out(sketch.parse(text)) catch e { return e.message }
   "accepted"
 }
 
@@ -13,7 +14,7 @@ test "at each crossing, the strand that was sketched on top is higher by a diame
       samples.sheet_bend,
     )
   )
-  laid = samples.laid_out(drawn)
+  laid = laid_out(drawn)
   points = beads.to_points(laid.rope.beads)
   expect laid.thickness > 20.0
 
@@ -29,11 +30,11 @@ test "at each crossing, the strand that was sketched on top is higher by a diame
 test "a chain with one crossing the wrong way doesn't follow the sketch" {
   drawn = sketch.parse(samples.overhand)
   other = weave.visits(Diagram.of(drawn).crossings, [:over, :over, :over])
-  expect not follows(samples.laid_out(drawn).rope, other)
+  expect not follows(laid_out(drawn).rope, other)
 }
 
 test "a narrow gap gets thinner rope" {
-  laid = samples.laid_out(sketch.parse("rope 0,0 1000,0\npost 500,30 radius 20"))
+  laid = laid_out(sketch.parse("rope 0,0 1000,0\npost 500,30 radius 20"))
   expect 17.0 < laid.thickness <= 20.0
 }
 
@@ -47,7 +48,7 @@ test "a sketch with no room for rope is refused, with the spot" {
 test "a chain that meets the crossings in another order doesn't follow the sketch" {
   drawn = sketch.parse(samples.overhand)
   var route = weave.visits(Diagram.of(drawn).crossings, drawn.levels)
-  rope = samples.laid_out(drawn).rope
+  rope = laid_out(drawn).rope
   expect follows(rope, route)
   expect not follows(rope, route[..5])
 
@@ -70,7 +71,7 @@ test "the loose rope and the posts are where the sketch has them" (seed: u32, si
   drawn.posts.push(Post { center: vec2(-20.0, 30.0), radius: 7.0 })
   drawn.levels =
     List.filled_by(Diagram.of(drawn).crossings.size, i => drawn.levels.get(i) else :over)
-  laid = samples.laid_out(drawn) catch Refusal(_) { return }
+  laid = laid_out(drawn) catch Refusal(_) { return }
 
   // In the sketch's units.
   source = diagram.Bounds.of(drawn.points, drawn.posts)
@@ -93,7 +94,7 @@ test "the loose rope and the posts are where the sketch has them" (seed: u32, si
 }
 
 test "each of two ropes is laid from its own first point to its own last" {
-  laid = samples.laid_out(sketch.parse("rope 0,0 1000,0\nsecond 1000,15 0,15"))
+  laid = laid_out(sketch.parse("rope 0,0 1000,0\nsecond 1000,15 0,15"))
   points = beads.to_points(laid.rope.beads).map(point => point.xy() * laid.thickness)
   second = laid.rope.second else panic("no second rope")
   expect 13.0 < laid.thickness <= 15.0

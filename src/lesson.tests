@@ -2,14 +2,13 @@ import vectors { Vec2 }
 import ./beads
 import ./knots
 import ./polyline { Point }
+import ./loading { laid_out, lesson_of }
 import ./samples
 import ./sketch { Level, Post, Refusal }
 
 const until_taut = "Hold the standing part, and pull the end until the rope is taut."
 
-fn last_caption(text: Str) -> Text {
-  Lesson.of(sketch.parse(text)).captions.last() else panic("no captions")
-}
+fn last_caption(text: Str) -> Text { lesson_of(text).captions.last() else panic("no captions") }
 
 test last_caption {
   samples.overhand    => "Hold the standing part, and pull the end until the knot is snug."
@@ -22,7 +21,7 @@ test "the last caption is true of the rope that the pull ends with" {
   drawn = samples.scribble(each(0..60), 5)
 
   // Only thick rope is pulled here, to save time.
-  laid = samples.laid_out(drawn) catch Refusal(_) { return }
+  laid = laid_out(drawn) catch Refusal(_) { return }
   if laid.rope.beads.size > 400 { return }
 
   taught = Lesson.of(drawn)
@@ -142,7 +141,7 @@ fn length_of(points: [Point]) -> F64 { F64(points.size - 1) * beads.spacing }
 test "a bowline ends with its loop open, with or without its post" {
   set_time_limit(120s)
   text = each(samples.bowline, samples.bowline.replace("post 620,200 radius 70", ""))
-  taught = Lesson.of(sketch.parse("{text}keep 735,200"))
+  taught = lesson_of("{text}keep 735,200")
 
   // The stretch is about 1,060 units long, in a sketch that's 735 wide.
   kept = 1060.0 / 735.0 * diagram.page_size / taught.loose.thickness
@@ -180,7 +179,7 @@ fn expect_loop_kept(text: Str, visit: Int) {
   page = Diagram.of(drawn)
   route = weave.visits(page.crossings, drawn.levels)
   stretch = page.curve[route[visit].place / 1000..=route[visit + 1].place / 1000]
-  taught = Lesson.of(sketch.parse("{text}\nkeep {page.locate(stretch[stretch.size / 2].xy())}"))
+  taught = lesson_of("{text}\nkeep {page.locate(stretch[stretch.size / 2].xy())}")
   expect taught.captions[..taught.steps.size]
     == captions.write(steps.divide(page, drawn.levels), page.posts.size)
   expect knots.is_kept(taught.loose.rope.beads, taught.pull.tight().beads)
@@ -327,7 +326,7 @@ test "nothing joins a second rope that only goes over the first, or only under i
   }
 
   // Only thick rope is pulled here, to save time.
-  laid = samples.laid_out(drawn) catch Refusal(_) { return }
+  laid = laid_out(drawn) catch Refusal(_) { return }
   if laid.rope.beads.size > 600 { return }
   expect Lesson.of(drawn).captions.last() == nothing_joins
 }

@@ -117,7 +117,7 @@ test "every command refuses a wrong keep line, or a second one" with scenarios {
     expect run_command(command, input: "{samples.bowline}keep 735,200\nkeep 280,20\n")
       == CommandResult {
         exit_code: 1,
-        stderr: "knot: line 11: a sketch can have only one keep line\n",
+        stderr: "knot: line 8: a sketch can have only one keep line\n",
       }
   })
 }

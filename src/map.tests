@@ -1,6 +1,6 @@
 import vectors { vec2 }
+import ./loading { page_of }
 import ./samples
-import ./sketch
 import ./viewer
 
 fn is_near(a: Dot, b: Dot, reach: Int) -> Bool {
@@ -44,7 +44,7 @@ test "from green to red, the rope reaches the numbers for the second time in ord
     (samples.bowline, 7),
     (samples.clove_hitch, 4),
   )
-  svg = render("A knot", Diagram.of(sketch.parse(text)))
+  svg = render("A knot", page_of(text))
   rope = dots_of(svg, "pencil")
   expect viewer.marks(svg).has(:whipping("standing", rope[0]))
   expect viewer.marks(svg).has(:whipping("moving", rope[rope.size - 1]))
@@ -53,7 +53,7 @@ test "from green to red, the rope reaches the numbers for the second time in ord
 
 test "so do two ropes, one after the other, and only the second's moving end is red" {
   (text, count) = each((samples.reef, 6), (samples.sheet_bend, 7), (samples.across_a_loop, 4))
-  svg = render("A bend", Diagram.of(sketch.parse(text)))
+  svg = render("A bend", page_of(text))
   (first, second) = (dots_of(svg, "pencil"), dots_of(svg, "second-pencil"))
   expect svg.contains(".second-pencil \{")
   expect viewer.marks(svg) == [

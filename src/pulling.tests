@@ -1,3 +1,4 @@
+import ./loading { lesson_of }
 import ./samples
 
 fn is_inside(point: Point, camera: Camera) -> Bool {
@@ -6,7 +7,7 @@ fn is_inside(point: Point, camera: Camera) -> Bool {
 }
 
 test "the flip book starts where the threading stops, and ends on the snug knot from the side" {
-  taught = Lesson.of(sketch.parse(each(samples.overhand, samples.clove_hitch)))
+  taught = lesson_of(each(samples.overhand, samples.clove_hitch))
   book = frames(taught)
   expect book[0].rope.beads == taught.loose.rope.beads
   expect book[0].camera == threading.camera(taught.loose)
@@ -19,7 +20,7 @@ test "the flip book starts where the threading stops, and ends on the snug knot 
 }
 
 test "a rope that comes straight is shown whole, from above" {
-  book = frames(Lesson.of(sketch.parse("rope 0,0 5,3 10,0")))
+  book = frames(lesson_of("rope 0,0 5,3 10,0"))
   last = book[book.size - 1]
   expect last.camera.tilt == 0.0
   expect beads.to_points(last.rope.beads).all(point => is_inside(point, last.camera))
@@ -27,7 +28,7 @@ test "a rope that comes straight is shown whole, from above" {
 
 test "a kept loop is shown whole with its knot, from above and all through the tilt" {
   set_time_limit(120s)
-  taught = Lesson.of(sketch.parse(each(samples.kept_bowline, "{samples.noose}\nkeep 990,220")))
+  taught = lesson_of(each(samples.kept_bowline, "{samples.noose}\nkeep 990,220"))
   tight = beads.to_points(taught.pull.tight().beads)
   pressed = taught.pull.pressed
   knot_and_loop = tight[pressed[0]..=pressed[pressed.size - 1]]
@@ -37,7 +38,7 @@ test "a kept loop is shown whole with its knot, from above and all through the t
 }
 
 test "a snug bend is shown whole and close up, with a length of all four ends leading out of it" {
-  taught = Lesson.of(sketch.parse(each(samples.reef, samples.sheet_bend)))
+  taught = lesson_of(each(samples.reef, samples.sheet_bend))
   tight = beads.to_points(taught.pull.tight().beads)
   book = frames(taught)
   for (from, to) in polyline.ropes(tight.size, taught.pull.tight().second) {
@@ -52,7 +53,7 @@ test "a snug bend is shown whole and close up, with a length of all four ends le
 }
 
 test "two ropes that come apart are both shown whole, from above, even if one has a knot in it" {
-  book = frames(Lesson.of(sketch.parse("{samples.overhand}second 0,400 500,400")))
+  book = frames(lesson_of("{samples.overhand}second 0,400 500,400"))
   last = book[book.size - 1]
   expect last.camera.tilt == 0.0
   expect beads.to_points(last.rope.beads).all(point => is_inside(point, last.camera))

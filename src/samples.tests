@@ -3,9 +3,7 @@ import random
 import vectors { vec2 }
 import ./sketch { Level, Sketch }
 import ./diagram { Diagram }
-import ./layout
 import ./polyline
-import ./weave
 
 pub const overhand: Str = embed "../knots/overhand.knot"
 pub const figure_eight: Str = embed "../knots/figure-eight.knot"
@@ -15,7 +13,14 @@ pub const clove_hitch: Str = embed "../knots/clove-hitch.knot"
 pub const reef: Str = embed "../knots/reef.knot"
 pub const sheet_bend: Str = embed "../knots/sheet-bend.knot"
 
-// The first rope of those two bends.
+// The bowline, with neither its keep line nor its comments.
+pub const bowline: Text = without_lines(kept_bowline, ["keep", "#"])
+
+fn without_lines(text: Str, starts: [Str]) -> Text {
+  text.lines().filter(line => not starts.any(start => line.starts_with(start))).join("\n") + "\n"
+}
+
+// The first rope of the reef knot and of the sheet bend.
 pub const bight =
   "rope 0,240 140,240 260,270 360,310 440,280 465,200 440,120 360,90 260,130 140,160 40,160\n"
 
@@ -57,9 +62,6 @@ pub const across_a_loop = """
   rope 0,250 130,250 250,225 340,150 335,55 250,15 170,60 160,160 195,320
   crossings under over over over
   """
-
-// The same bowline, without its keep line.
-pub const bowline: Str = kept_bowline.cut_text("# The big loop").0
 
 // An overhand knot that's tied round its own standing part. Only the post keeps it from coming
 // undone.
@@ -152,11 +154,6 @@ pub fn random_names(seed: Int, drawn: Sketch) -> (List<sketch.Name>, List<(Int, 
   }
 
   (names, spots)
-}
-
-pub fn laid_out(drawn: Sketch) -> layout.Layout {
-  page = Diagram.of(drawn)
-  layout.lay_out(page, weave.visits(page.crossings, drawn.levels))
 }
 
 // A rope round three corners of a square, which only passes the post at the fourth.

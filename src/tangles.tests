@@ -1,9 +1,7 @@
+import ./loading { rope_of }
 import ./samples
-import ./sketch
 
-fn ropes_of(text: Str) -> Chain { samples.laid_out(sketch.parse(text)).rope }
-
-fn read_as(text: Str) -> Reading { Pair.of(ropes_of(text)).reading() }
+fn read_as(text: Str) -> Reading { Pair.of(rope_of(text)).reading() }
 
 // The first and last numbers are the determinant of the two rings that you get by splicing each
 // rope's ends together. A reef knot's rings come apart, and only its other numbers show the knot.
@@ -24,18 +22,18 @@ test "ropes are interlocked only if no moves would part them" {
     (samples.across_a_loop, false),
     ("{samples.overhand}second 0,400 500,400", false),
   )
-  expect is_interlocked(ropes_of(text)) == expected
+  expect is_interlocked(rope_of(text)) == expected
 }
 
 test "a bend isn't kept if it comes undone, or turns into another" {
-  reef = ropes_of(samples.reef)
+  reef = rope_of(samples.reef)
   expect is_kept(reef, reef)
   other = each(
     "over over under under over over",
     "under over under over under over",
     "under over over over over over",
   )
-  expect not is_kept(reef, ropes_of(samples.reef_with(other)))
+  expect not is_kept(reef, rope_of(samples.reef_with(other)))
 }
 
 test "an end is buried only if rope goes all the way round it" {
@@ -46,10 +44,10 @@ test "an end is buried only if rope goes all the way round it" {
     (samples.sheet_bend.replace(" 430,50 455,-20", "").replace("under over\n", "under\n"), true),
     ("{samples.overhand}second 230,-50 230,100\ncrossings over", true),
   )
-  expect Pair.of(ropes_of(text)).has_buried_end() == expected
+  expect Pair.of(rope_of(text)).has_buried_end() == expected
 }
 
-fn order_of(text: Str) -> List<Int>? { Pair.of(ropes_of(text)).ends_in_order() }
+fn order_of(text: Str) -> List<Int>? { Pair.of(rope_of(text)).ends_in_order() }
 
 test "the ends are listed as they lead out of the knot, wherever they go after that" {
   expect order_of(samples.reef) == [0, 1, 3, 2]

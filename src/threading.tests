@@ -1,7 +1,5 @@
+import ./loading { lesson_of }
 import ./samples
-import ./sketch
-
-fn lesson_of(text: Str) -> Lesson { Lesson.of(sketch.parse(text)) }
 
 test "beads are laid in order, and what a caption names is on show before the caption is" {
   taught = lesson_of(each(samples.figure_eight, samples.bowline, samples.clove_hitch))

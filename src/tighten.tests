@@ -3,6 +3,7 @@ import random
 import vectors { vec2, vec3 }
 import ./diagram { Diagram }
 import ./layout
+import ./loading { laid_out, rope_of }
 import ./samples
 import ./sketch { Level }
 
@@ -47,7 +48,7 @@ fn determinant(points: [Point]) -> F64 {
 // The tightest possible overhand knot uses about 10 diameters of rope, and a figure-eight 13.7.
 test "knots pull tight, and are still the same knots" {
   (text, expected, least) = each((samples.overhand, 3.0, 10.0), (samples.figure_eight, 5.0, 13.7))
-  pulled = pull(samples.laid_out(sketch.parse(text)).rope)
+  pulled = pull(rope_of(text))
   expect pulled.outcome == :snug
   expect least < rope_in_knot(final_points(pulled)) < 1.3 * least
   expect pulled.snapshots.all(rope => determinant(beads.to_points(rope.beads)) == expected)
@@ -57,7 +58,7 @@ test "whatever the overs and unders, a real knot holds and a false one comes str
   set_time_limit(120s)
   var drawn = sketch.parse(samples.figure_eight)
   drawn.levels = [:over, each(Level.all), each(Level.all), each(Level.all)]
-  loose = samples.laid_out(drawn).rope
+  loose = laid_out(drawn).rope
   before = determinant(beads.to_points(loose.beads))
 
   pulled = pull(loose)
@@ -76,7 +77,7 @@ fn turns_round(post: Post, points: [Point]) -> F64 {
 }
 
 test "a hitch hugs its post, and keeps both turns round it" {
-  loose = samples.laid_out(sketch.parse(samples.clove_hitch)).rope
+  loose = rope_of(samples.clove_hitch)
   post = beads.to_post(loose.posts[0])
   tight = final_points(pull(loose))
   expect 2.0 < turns_round(post, tight) < 2.5
@@ -87,7 +88,7 @@ test "a hitch hugs its post, and keeps both turns round it" {
 
 test "the rope keeps its length, its held end stays put, and nothing overlaps" {
   set_time_limit(120s)
-  loose = samples.laid_out(sketch.parse(samples.bowline)).rope
+  loose = rope_of(samples.bowline)
   post = beads.to_post(loose.posts[0])
   pulled = pull(loose)
   expect pulled.outcome == :snug
@@ -108,7 +109,7 @@ test "the rope keeps its length, its held end stays put, and nothing overlaps" {
 }
 
 test "a rope with no slack stays as it is" {
-  pulled = pull(samples.laid_out(sketch.parse("rope 0,0 9,0")).rope)
+  pulled = pull(rope_of("rope 0,0 9,0"))
   expect pulled.outcome == :straight and pulled.snapshots.size == 2
 }
 
@@ -121,7 +122,7 @@ test "three overhand knots in a row all pull tight" {
     drawn.points.append(shape.map(point => point + vec2(520.0 * F64(i), 0.0)))
   }
 
-  pulled = pull(samples.laid_out(drawn).rope)
+  pulled = pull(laid_out(drawn).rope)
   expect pulled.outcome == :snug and determinant(final_points(pulled)) == 27.0
   expect rope_in_knot(final_points(pulled)) < 3.0 * 13.0
 }
@@ -137,7 +138,7 @@ test "a braid round a post pulls snug" {
 
   drawn.levels = List.filled_by(Diagram.of(drawn).crossings.size, i => Level.all[i % 2])
 
-  loose = samples.laid_out(drawn).rope
+  loose = laid_out(drawn).rope
   pulled = pull(loose)
   expect pulled.outcome == :snug
   expect 2.5 < turns_round(beads.to_post(loose.posts[0]), final_points(pulled)) < 3.5
@@ -164,7 +165,7 @@ test "the rope on each side of a snug knot is taut, however long it is" {
   reach = each(300.0, 2500.0)
   drawn.points.insert(0, vec2(-reach, 250.0))
   drawn.points.extend([vec2(500.0 + reach, 105.0), vec2(500.0 + 1.5 * reach, reach)])
-  pulled = pull(samples.laid_out(drawn).rope)
+  pulled = pull(laid_out(drawn).rope)
   points = final_points(pulled)
   expect sag(points[..pulled.pressed[0]]) < 0.5
   expect sag(points[pulled.pressed[pulled.pressed.size - 1]..]) < 0.5
@@ -181,7 +182,7 @@ test "a knot is still the same knot after the pull, wherever its end points" {
     drawn.points.push(vec2(280.0, 130.0) + vec2(angle.cos(), angle.sin()) * 370.0)
   }
 
-  pulled = pull(samples.laid_out(drawn).rope)
+  pulled = pull(laid_out(drawn).rope)
   expect pulled.outcome == :snug and determinant(final_points(pulled)) == expected
 }
 
@@ -211,7 +212,7 @@ fn worst_sag(pulled: Pull) -> F64 {
 
 test "four turns round a post are all snug when the pull says so" {
   set_time_limit(120s)
-  pulled = pull(samples.laid_out(coil(4, 60.0)).rope)
+  pulled = pull(laid_out(coil(4, 60.0)).rope)
   expect pulled.outcome == :snug and worst_sag(pulled) < 1.0
 }
 
@@ -219,7 +220,7 @@ test "a coil pulls taut, however many turns it has and whichever end is inside" 
   set_time_limit(480s)
   var drawn = coil(each(2, 3, 5), each(10.0, 60.0))
   if each(false, true) { drawn.points.reverse() }
-  pulled = pull(samples.laid_out(drawn).rope)
+  pulled = pull(laid_out(drawn).rope)
   expect pulled.outcome == :snug and worst_sag(pulled) < 1.0
 }
 
@@ -229,7 +230,7 @@ fn pull_both(drawn: sketch.Sketch) -> Pull {
   shared = List
     .filled_by(drawn.levels.size, i => i)
     .filter(i => page.crossings[i].earlier < start <= page.crossings[i].later)
-  pull_apart(samples.laid_out(drawn).rope, shared.map(i => drawn.levels[i]))
+  pull_apart(laid_out(drawn).rope, shared.map(i => drawn.levels[i]))
 }
 
 fn outcome_of(text: Str) -> Outcome { pull_both(sketch.parse(text)).outcome }
@@ -354,7 +355,7 @@ test "a rope keeps its own knot as it's drawn away from the other" {
   pulled = pull_both(sketch.parse("{samples.overhand}{second}"))
   expect pulled.outcome == :apart and gap_between(pulled.tight()) > 3.0
   expect knots.is_kept(
-    samples.laid_out(sketch.parse(samples.overhand)).rope.beads,
+    rope_of(samples.overhand).beads,
     pulled.tight().beads[..pulled.tight().second else 0],
   )
 }
@@ -398,7 +399,7 @@ test "however thin the post, rope that's squeezed against it doesn't slow the en
   drawn.posts[0].radius = each(0.5, 3.0, 5.0, 6.0, 8.0)
   for edit point in drawn.points { point += vec2(rng.float() - 0.5, rng.float() - 0.5) * 4.0 }
 
-  tight = Tug.of(samples.laid_out(drawn).rope).tightened(0.0)
+  tight = Tug.of(laid_out(drawn).rope).tightened(0.0)
   expect tight.outcome == :snug and gained_in_parting(tight.ropes) > 15.0
 }
 
@@ -408,5 +409,5 @@ test "a rope with no knot comes straight, even if its end points at a loop" {
   var drawn = sketch.parse(samples.untucked), rng = random.new(each(0..6))
   drawn.levels = [each(Level.all), each(Level.all)]
   for edit point in drawn.points { point += vec2(rng.float() - 0.5, rng.float() - 0.5) * 20.0 }
-  expect pull(samples.laid_out(drawn).rope).outcome == :straight
+  expect pull(laid_out(drawn).rope).outcome == :straight
 }

@@ -1,5 +1,5 @@
 import vectors { vec2, vec3 }
-import ./diagram
+import ./loading { page_of }
 
 const post = Post { center: vec2(0.0, 0.0), radius: 1.0 }
 
@@ -44,7 +44,7 @@ test "among several posts, a turn is made again once it's well past a whole circ
 }
 
 fn posts_told(text: Str) -> List<Int> {
-  page = diagram.Diagram.of(sketch.parse(text))
+  page = page_of(text)
   find(page.curve, page.posts).map(turn => turn.post + 1)
 }
 

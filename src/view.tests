@@ -1,9 +1,10 @@
 import ./beads
+import ./loading { rope_of }
 import ./samples
 import ./tighten
 
 fn loose_and_tight(text: Str) -> List<chain.Chain> {
-  snapshots = tighten.pull(samples.laid_out(sketch.parse(text)).rope).snapshots
+  snapshots = tighten.pull(rope_of(text)).snapshots
   [snapshots[0], snapshots[snapshots.size - 1]]
 }
 

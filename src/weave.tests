@@ -1,3 +1,4 @@
+import ./loading { page_of }
 import ./samples { overhand }
 import ./diagram { Diagram }
 
@@ -9,7 +10,7 @@ test "an overhand knot goes under and over by turns" {
 }
 
 test "each crossing needs exactly one word" {
-  found = Diagram.of(sketch.parse(overhand)).crossings
+  found = page_of(overhand).crossings
   count = each(0, 2, 4)
   _ = visits(found, List.filled(count, Level.over)) catch e {
     expect e.message == "the rope has 3 crossings, but the sketch says over or under for {count}"
