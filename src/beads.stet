@@ -1,6 +1,6 @@
 // Converts between the chain's whole numbers and points, which are measured in rope diameters.
 import vectors { vec2, vec3 }
-import ./chain { Bead, Pillar }
+import ./chain { Bead, Chain, Pillar }
 import ./polyline { Point }
 import ./sketch { Post }
 
@@ -30,3 +30,5 @@ pub fn from_post(post: Post) -> Pillar {
 pub fn to_post(post: Pillar) -> Post {
   Post { center: vec2(length_of(post.x), length_of(post.y)), radius: length_of(post.radius) }
 }
+
+pub fn posts_of(rope: Chain) -> List<Post> { rope.posts.map(post => to_post(post)) }

@@ -23,10 +23,8 @@ pub fn is_entered_at(page: Diagram, crossing: Crossing) -> Bool {
   // Seen from the link that's crossed, the rest of the ring sweeps clockwise if the inside is on
   // the link's right.
   var swept = 0.0
-  for i, point in ring {
-    if i == link { continue }
-    (from, to) = (point.xy() - spot, ring[(i + 1) % ring.size].xy() - spot)
-    swept += from.cross(to).atan2(from.dot(to))
+  for other in 0..ring.size {
+    if other != link { swept += polyline.sweep_of_link(ring, other, spot) }
   }
 
   crossing.heads_right == (swept > 0.0)

@@ -83,7 +83,7 @@ fn expect_nearest_on_top(scene: Str, rope: Chain, tilt: F64, gap: Int, is_thread
     }
   }
 
-  for post in rope.posts.map(post => beads.to_post(post)) {
+  for post in beads.posts_of(rope) {
     at = painted.find_where(mark => {
       mark is :post(top) and (F64(top.x) - 100.0 * post.center.x).abs() <= 1.0
     }) else panic("a post isn't drawn")

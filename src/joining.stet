@@ -93,7 +93,7 @@ fn Tug.drawn_by(self, hands: Hands) -> Tug {
   claim result.album.leads(@album.snapshots[0], result.ropes)
   claim result.outcome is :snug | :jammed | :apart
 
-  posts = @ropes.posts.map(post => beads.to_post(post))
+  posts = beads.posts_of(@ropes)
   velocities = List.filled(@ropes.beads.size, Point.zero())
   var motion = Motion { rope: @ropes, grip: :all_ends(hands), posts, velocities }
   var album = @album, now = Pair.of(@ropes), gained = 0.0
@@ -156,7 +156,7 @@ fn Tug.finished(self, outcome: Outcome) -> Pull {
   claim identical(result.snapshots[0], @album.snapshots[0]) and identical(result.tight(), @ropes)
   claim result.outcome == outcome
 
-  posts = @ropes.posts.map(post => beads.to_post(post))
+  posts = beads.posts_of(@ropes)
   pressed = pressed_beads(beads.to_points(@ropes.beads), posts, @ropes.second)
   Pull { snapshots: @album.snapshots + [@ropes], pressed, outcome }
 }

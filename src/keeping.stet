@@ -1,7 +1,6 @@
 // Finds the stretch of rope that a sketch asks to keep as an open loop, and judges whether a pull
 // has left it as one. Lengths are in rope diameters.
 import math { pi, tau }
-import vectors { Vec2 }
 import ./beads
 import ./chain { Chain }
 import ./crossings
@@ -103,23 +102,10 @@ fn only_slack_run(points: [Point], posts: [Post]) -> Run? {
   slack
 }
 
-// Adds up something over the links of a ring, seen from above. Its last point is joined to its
-// first.
-fn sum_round(ring: [Point], center: Vec2<F64>, amount: fn(Vec2<F64>, Vec2<F64>) -> F64) -> F64 {
-  var total = 0.0
-  for i, point in ring {
-    total += amount(point.xy() - center, ring[(i + 1) % ring.size].xy() - center)
-  }
-
-  total
-}
-
-fn area(ring: [Point]) -> F64 {
-  sum_round(ring, ring[0].xy(), (a, b) => a.cross(b)).abs() / 2.0
-}
-
 fn goes_round(ring: [Point], post: Post) -> Bool {
-  sum_round(ring, post.center, (a, b) => a.cross(b).atan2(a.dot(b))).abs() > pi
+  var swept = 0.0
+  for link in 0..ring.size { swept += polyline.sweep_of_link(ring, link, post.center) }
+  swept.abs() > pi
 }
 
 // Whether a run's two ends come together in a knot, which takes at least three crossings.
@@ -146,13 +132,13 @@ pub fn loop_left(loose: Chain, kept: Run, tight: Chain) -> Run? {
   claim if result is not none { knots.crosses_itself(tight.beads) }
 
   points = beads.to_points(tight.beads)
-  posts = tight.posts.map(post => beads.to_post(post))
+  posts = beads.posts_of(tight)
   open = try only_slack_run(points, posts)
 
   (stretch, ring) =
     (beads.to_points(loose.beads[kept.first..=kept.last]), points[open.first..=open.last])
   is_right = (open.length() - kept.length()).abs() <= length_tolerance * kept.length()
-    and 2.0 * area(ring) >= least_width * open.length()
+    and 2.0 * polyline.ring_area(ring[0].xy(), ring).abs() >= least_width * open.length()
     and posts.all(post => goes_round(ring, post) or not goes_round(stretch, post))
     and is_tied_at_neck(points, open)
     and has_same_knot(loose, kept, tight, open)

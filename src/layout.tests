@@ -87,7 +87,7 @@ test "the loose rope and the posts are where the sketch has them" (seed: u32, si
   }
 
   expect laid.rope.posts.size == drawn.posts.size
-  for i, post in laid.rope.posts.map(post => beads.to_post(post)) {
+  for i, post in beads.posts_of(laid.rope) {
     expect (source.low + post.center * diameter - drawn.posts[i].center).length() < 0.001
     expect (post.radius * diameter - drawn.posts[i].radius).abs() < 0.001
   }

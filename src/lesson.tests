@@ -1,6 +1,6 @@
-import vectors { Vec2 }
 import ./beads
 import ./knots
+import ./measuring { goes_round }
 import ./polyline { Point }
 import ./loading { laid_out, lesson_of }
 import ./samples
@@ -26,7 +26,7 @@ test "the last caption is true of the rope that the pull ends with" {
 
   taught = Lesson.of(drawn)
   points = beads.to_points(taught.pull.tight().beads)
-  posts = laid.rope.posts.map(post => beads.to_post(post))
+  posts = beads.posts_of(laid.rope)
   slack = F64(points.size - 1) * beads.spacing - (points[points.size - 1] - points[0]).length()
 
   // A post holds only rope that it bends by half a diameter or more.
@@ -150,24 +150,13 @@ test "a bowline ends with its loop open, with or without its post" {
   expect taught.captions.last() == "Keep the loop open, and pull until the knot is snug."
 }
 
-// How many times a ring of rope goes round a point, seen from above.
-fn winding(ring: [Point], center: Vec2<F64>) -> F64 {
-  var angle = 0.0
-  for i, point in ring {
-    (from, to) = (point.xy() - center, ring[(i + 1) % ring.size].xy() - center)
-    angle += from.cross(to).atan2(from.dot(to))
-  }
-
-  (angle.to_degrees() / 360.0).round()
-}
-
 // The radius of the widest gap between two beads of a ring, inside it and seen from above.
 fn widest_gap(ring: [Point]) -> F64 {
   var widest = 0.0
   for i in 0..ring.size / 2 by 2 {
     center = ring[i].mix(ring[ring.size - 1 - i], 0.5).xy()
     gap = ring.map(point => (point.xy() - center).length()).min_by(it => it) else 0.0
-    if winding(ring, center) != 0.0 { widest = max(widest, gap) }
+    if goes_round(center, ring) { widest = max(widest, gap) }
   }
 
   widest
@@ -186,7 +175,7 @@ fn expect_loop_kept(text: Str, visit: Int) {
 
   points = beads.to_points(taught.pull.tight().beads)
   touching = beads_on_strands(points)
-  posts = taught.loose.rope.posts.map(post => beads.to_post(post))
+  posts = beads.posts_of(taught.loose.rope)
 
   // Between the spots where it's pressed, the rope is either taut or the one loop.
   var slack = List<List<Point>>()
@@ -207,7 +196,7 @@ fn expect_loop_kept(text: Str, visit: Int) {
   expect 0.75 * kept < length_of(open) < 1.25 * kept
   expect widest_gap(open) > 1.0 and (open[0] - open[open.size - 1]).length() < 0.25 * kept
   for i, post in posts {
-    expect winding(stretch, page.posts[i].center) == 0.0 or winding(open, post.center) != 0.0
+    expect goes_round(post.center, open) or not goes_round(page.posts[i].center, stretch)
   }
 
   expect taught.captions.last() == "Keep the loop open, and pull until the knot is snug."

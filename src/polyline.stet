@@ -2,7 +2,7 @@
 //
 // Two ropes share one list, the first before the second. Here and in other modules, `second` is the
 // position of the second rope's first point, which no link joins to the point before it.
-import vectors { Vec3 }
+import vectors { Vec2, Vec3 }
 
 pub type Point = Vec3<F64>
 
@@ -45,6 +45,29 @@ pub fn length(points: [Point]) -> F64 {
   var total = 0.0
   for i in 1..points.size { total += (points[i] - points[i - 1]).length() }
   total
+}
+
+// The angle that a straight link sweeps, seen from a center. It's positive if that's clockwise.
+pub fn sweep(center: Vec2<F64>, from: Vec2<F64>, to: Vec2<F64>) -> F64 {
+  (a, b) = (from - center, to - center)
+  a.cross(b).atan2(a.dot(b))
+}
+
+// The angle that one link of a ring sweeps, seen from above. The last link leads to the first
+// point.
+pub fn sweep_of_link(ring: [Point], link: Int, center: Vec2<F64>) -> F64 {
+  sweep(center, ring[link].xy(), ring[(link + 1) % ring.size].xy())
+}
+
+// The area of the ring that runs from a corner, along the path and back to the corner, seen from
+// above. It's positive if the ring runs clockwise.
+pub fn ring_area(corner: Vec2<F64>, path: [Point]) -> F64 {
+  var total = 0.0
+  for i in 1..path.size {
+    total += (path[i - 1].xy() - corner).cross(path[i].xy() - corner)
+  }
+
+  total / 2.0
 }
 
 pub fn longest_link(points: [Point], second: Int? = none) -> F64 {

@@ -1,4 +1,4 @@
-import vectors { vec3 }
+import vectors { vec2, vec3 }
 
 fn flat(x: F64, y: F64) -> Point { vec3(x, y, 0.0) }
 
@@ -46,4 +46,11 @@ test "nor does it with two ropes, however near the one's end is to the other's s
   }
 
   expect close_pairs(points, F64(reach), 4, second).sorted() == expected
+}
+
+test "sweeps and areas are positive clockwise, as on a page whose y grows downward" {
+  square: List<Point> = [flat(0.0, 0.0), flat(2.0, 0.0), flat(2.0, 2.0), flat(0.0, 2.0)]
+  (ring, sign) = each((square, 1.0), (square.reversed(), -1.0))
+  expect ring_area(ring[0].xy(), ring[1..]) == sign * 4.0
+  expect (sweep_of_link(ring, each(0..4), vec2(1.0, 1.0)).to_degrees() - sign * 90.0).abs() < 1e-9
 }

@@ -36,7 +36,7 @@ fn Subject.of(taught: Lesson) -> Subject {
   var points = if pressed.is_empty() or taught.pull.outcome is :apart { all } else { pressed }
   if taught.pull.open_loop is some(open) { points.extend(all[open.first..=open.last]) }
 
-  posts = tight.posts.map(post => beads.to_post(post)).filter(post => {
+  posts = beads.posts_of(tight).filter(post => {
     points.any(point => (point.xy() - post.center).length() < post.radius + 1.0)
   })
 
@@ -92,7 +92,7 @@ pub fn frames(taught: Lesson) -> List<Frame> {
 fn draw_frame(frame: Frame, subject: Subject) -> Html {
   tilt = frame.camera.tilt
   points = beads.to_points(frame.rope.beads)
-  posts = frame.rope.posts.map(post => beads.to_post(post))
+  posts = beads.posts_of(frame.rope)
   dots = points.map(point => Dot.of(point, tilt))
   layers = view.stack(points, posts, tilt, frame.rope.second)
 

@@ -2,6 +2,7 @@
 import ./bight
 import ./crossings { Crossing, places_per_link }
 import ./diagram { Diagram }
+import ./polyline
 import ./sketch { Level }
 import ./turns { Turn }
 
@@ -198,11 +199,8 @@ spec fn meetings(events: [Event]) -> [Meeting] {
 }
 
 fn loop_closed_at(page: Diagram, crossing: Crossing) -> Loop {
-  var area = 0.0
-  for i in crossing.earlier / places_per_link + 1..crossing.later / places_per_link {
-    area += (page.curve[i].xy() - crossing.point).cross(page.curve[i + 1].xy() - crossing.point)
-  }
-
+  ring = page.curve[crossing.earlier / places_per_link + 1..=crossing.later / places_per_link]
+  area = polyline.ring_area(crossing.point, ring)
   Loop { start: crossing.earlier, end: crossing.later, is_clockwise: area > 0.0 }
 }
 

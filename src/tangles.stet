@@ -85,16 +85,12 @@ fn reading_of(route: [Visit], second_start: Int) -> Reading {
   reading
 }
 
-fn angle_between(center: Vec2<F64>, from: Vec2<F64>, to: Vec2<F64>) -> F64 {
-  (from - center).cross(to - center).atan2((from - center).dot(to - center))
-}
-
 // Whether rope surrounds a spot. If it does, then some way along the ropes, from a crossing back to
 // that crossing, sweeps a whole circle about the spot.
 fn Pair.surrounds(self, found: [Crossing], spot: Vec2<F64>) -> Bool {
   var swept: List<F64> = [0.0]
   for i in 1..@points.size {
-    swept.push(swept[i - 1] + angle_between(spot, @points[i - 1].xy(), @points[i].xy()))
+    swept.push(swept[i - 1] + polyline.sweep(spot, @points[i - 1].xy(), @points[i].xy()))
   }
 
   // Crossings between the two ropes close a ring only in pairs.
@@ -102,9 +98,9 @@ fn Pair.surrounds(self, found: [Crossing], spot: Vec2<F64>) -> Bool {
   for crossing in found {
     (i, j) = (crossing.earlier / places_per_link, crossing.later / places_per_link)
     var sweep = swept[j]
-      + angle_between(spot, @points[j].xy(), crossing.point)
+      + polyline.sweep(spot, @points[j].xy(), crossing.point)
       - swept[i]
-      - angle_between(spot, @points[i].xy(), crossing.point)
+      - polyline.sweep(spot, @points[i].xy(), crossing.point)
     if i < @second <= j {
       base = first_shared else sweep
       (first_shared, sweep) = (base, sweep - base)

@@ -28,7 +28,7 @@ pub fn schedule(taught: Lesson) -> Timeline {
 
 pub fn camera(loose: Layout) -> Camera {
   rope = beads.to_points(loose.rope.beads).map(point => point.xy())
-  Camera { bounds: Bounds.of(rope, loose.rope.posts.map(post => beads.to_post(post))).padded(1.5) }
+  Camera { bounds: Bounds.of(rope, beads.posts_of(loose.rope)).padded(1.5) }
 }
 
 // Returns the beads of the strand that a caption names.
@@ -92,7 +92,7 @@ fn moving_end(dot: Dot, bead: Int, to: Int, times: Timeline, reel: Reel) -> Html
 
 pub fn draw(taught: Lesson, times: Timeline, reel: Reel) -> Html {
   points = beads.to_points(taught.loose.rope.beads)
-  posts = taught.loose.rope.posts.map(post => beads.to_post(post))
+  posts = beads.posts_of(taught.loose.rope)
   dots = points.map(point => Dot.of(point, 0.0))
 
   // Each bead has its final layer from the start, so the end slips beneath earlier rope.

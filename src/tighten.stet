@@ -381,7 +381,7 @@ pub fn pull(loose: Chain) -> Pull {
 
   // An end that's pulled back past the standing end can drag the knot along the rope and off it.
   points = beads.to_points(loose.beads)
-  posts = loose.posts.map(post => beads.to_post(post))
+  posts = beads.posts_of(loose)
   usual = [heading.as_drawn(points, posts), heading.away_from_standing_end(points, posts)]
   if pull_any_way(loose, posts, usual) is some(pulled) { return pulled }
   if not knots.may_be_knotless(loose.beads) { fail Refusal { message: slips_off } }
@@ -394,7 +394,7 @@ fn pull_on_hoop(loose: Chain, kept: Run, held: End, is_sideways: Bool) -> Pull {
   claim identical(result.snapshots[0], loose)
 
   points = points_from(held, loose)
-  posts = loose.posts.map(post => beads.to_post(post))
+  posts = beads.posts_of(loose)
   toward = if is_sideways {
     heading.sideways(points, posts)
   } else {

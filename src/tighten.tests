@@ -4,6 +4,7 @@ import vectors { vec2, vec3 }
 import ./diagram { Diagram }
 import ./layout
 import ./loading { laid_out, rope_of }
+import ./measuring { turns_round }
 import ./samples
 import ./sketch { Level }
 
@@ -66,21 +67,11 @@ test "whatever the overs and unders, a real knot holds and a false one comes str
   expect pulled.outcome == if before == 1.0 { :straight } else { :snug }
 }
 
-fn turns_round(post: Post, points: [Point]) -> F64 {
-  var angle = 0.0
-  for i in 1..points.size {
-    (from, to) = (points[i - 1].xy() - post.center, points[i].xy() - post.center)
-    angle += from.cross(to).atan2(from.dot(to))
-  }
-
-  angle.to_degrees().abs() / 360.0
-}
-
 test "a hitch hugs its post, and keeps both turns round it" {
   loose = rope_of(samples.clove_hitch)
   post = beads.to_post(loose.posts[0])
   tight = final_points(pull(loose))
-  expect 2.0 < turns_round(post, tight) < 2.5
+  expect 2.0 < turns_round(post.center, tight).abs() < 2.5
 
   hugging = tight.filter(point => (point.xy() - post.center).length() < post.radius + 0.7)
   expect F64(hugging.size) * beads.spacing > 1.4 * 6.28 * (post.radius + 0.5)
@@ -141,7 +132,8 @@ test "a braid round a post pulls snug" {
   loose = laid_out(drawn).rope
   pulled = pull(loose)
   expect pulled.outcome == :snug
-  expect 2.5 < turns_round(beads.to_post(loose.posts[0]), final_points(pulled)) < 3.5
+  post = beads.to_post(loose.posts[0])
+  expect 2.5 < turns_round(post.center, final_points(pulled)).abs() < 3.5
 }
 
 // How far a stretch of rope strays from the line through its ends.
@@ -374,7 +366,8 @@ test "a rope that's closed round a post stays on it while the bend is drawn up" 
     samples.reef.replace("rope 0,240", turn).replace("crossings", "crossings {each(Level.all)}")
   pulled = pull_both(sketch.parse("{text}post -210,200 radius 30"))
   expect pulled.outcome == :snug
-  expect turns_round(beads.to_post(pulled.tight().posts[0]), each_rope(pulled.tight())[0]) > 1.0
+  post = beads.to_post(pulled.tight().posts[0])
+  expect turns_round(post.center, each_rope(pulled.tight())[0]).abs() > 1.0
 }
 
 // How far the hands get in the time of one check, as they start to part ropes that are drawn tight.
@@ -383,7 +376,7 @@ fn gained_in_parting(tight: Chain) -> F64 {
   var motion = Motion {
     rope: tight,
     grip: :all_ends(hands),
-    posts: tight.posts.map(post => beads.to_post(post)),
+    posts: beads.posts_of(tight),
     velocities: List.filled(tight.beads.size, Point.zero()),
   }
 

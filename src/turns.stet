@@ -45,8 +45,7 @@ fn find_round(curve: [Point], post: Post, start: Int, end: Int) -> List<Turn> {
   var clockwise = 0.0, counterclockwise = 0.0
   var clockwise_needed = first_turn, counterclockwise_needed = first_turn
   for i in start + 1..end {
-    (from, to) = (curve[i - 1].xy() - post.center, curve[i].xy() - post.center)
-    angle = from.cross(to).atan2(from.dot(to))
+    angle = polyline.sweep(post.center, curve[i - 1].xy(), curve[i].xy())
     clockwise = max(clockwise + angle, 0.0)
     counterclockwise = max(counterclockwise - angle, 0.0)
 

@@ -12,7 +12,7 @@ test "wherever two strands overlap, the nearer one is painted later" {
   for rope in loose_and_tight(each(samples.figure_eight, samples.clove_hitch)) {
     points = beads.to_points(rope.beads)
     for tilt in [0.0, 0.3, 1.0] {
-      layers = stack(points, rope.posts.map(post => beads.to_post(post)), tilt).beads
+      layers = stack(points, beads.posts_of(rope), tilt).beads
       seen = points.map(point => project(point, tilt))
       for i, a in seen {
         for j, b in seen {
