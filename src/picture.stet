@@ -109,22 +109,42 @@ fn corner_at(dots: [Dot], bead: Int) -> Text? {
   "M{start.x} {start.y}L{dot.x} {dot.y} {end.x} {end.y}"
 }
 
-// A corner has the widths and colors of the rope's styles, but none of its texture.
-fn corner(class: Str, path: Str, color: Str, width: Int) -> Html {
-  "<path class='{class}' d='{path}' fill='none' stroke='{color}' stroke-width='{width}' stroke-linejoin='round'/>"
+data Stroke { color: Text, width: Text }
+
+// Reads a class's stroke from its rule in a style sheet, when the program is built.
+fn stroke_of(sheet: Html, class: Str) -> Stroke {
+  rule = sheet.text().lines().first_where(line => line.starts_with(".{class} \{"))
+    else panic("the class has no rule of its own")
+  Stroke { color: property(rule, "stroke"), width: property(rule, "stroke-width") }
+}
+
+fn property(rule: Str, name: Str) -> Text {
+  rest = rule.cut_text(" {name}: ").1 else panic("the rule lacks a property")
+  rest[..rest.find_in(ascii_set("; ")) else rest.size]
+}
+
+const edge_stroke = stroke_of(styles, "edge")
+const rope_stroke = stroke_of(styles, "rope")
+const second_rope_stroke = stroke_of(second_rope_styles, "second-rope")
+
+// A corner is stroked like the rope, but can't take the rope's class, which would add its texture.
+// It's styled in place, since a rule of its own would be in every map too, which has no corners.
+fn corner(class: Str, path: Str, stroke: Stroke) -> Html {
+  "<path class='{class}' d='{path}' fill='none' stroke='{stroke.color}' stroke-width='{stroke.width}' stroke-linejoin='round'/>"
 }
 
 pub fn rope(dots: [Dot], from: Int, to: Int, second: Int? = none) -> Html {
   path = curve(dots, from, to, second)
   (start, end) = polyline.ropes(dots.size, second).first_where(((_, stop)) => from < stop)
     else panic("a bead is on a rope")
-  (class, color) = if start == 0 { ("rope", "#d3a35c") } else { ("second-rope", "#a568c4") }
+  class = if start == 0 { "rope" } else { "second-rope" }
+  stroke = if start == 0 { rope_stroke } else { second_rope_stroke }
 
   corners = List
     .filled_by(to - from, i => from + i - start)
     .filter_map(bead => corner_at(dots[start..end], bead))
-  edges = corners.map(it => corner("bend-edge", it, "#4a3116", 106))
-  fills = corners.map(it => corner("bend", it, color, 88))
+  edges = corners.map(it => corner("bend-edge", it, edge_stroke))
+  fills = corners.map(it => corner("bend", it, stroke))
   "{edges}<path class='edge' d='{path}'/>{fills}<path class='{class}' d='{path}'/>"
 }
 

@@ -53,3 +53,13 @@ test "a bend is rounded and outlined, however it's seen and wherever its pieces 
 
   viewer.expect_outlined(Html.join(parts).text())
 }
+
+test "a corner has the colors and widths of the rope that it's on" {
+  folded = [dots[0], dots[1], dots[0]]
+  (from, color) = each((0, "#d3a35c"), (3, "#a568c4"))
+  svg = rope(folded[..] + folded, from, from + 3, 3).into_text()
+  strokes = (viewer.tags(svg, "bend-edge") + viewer.tags(svg, "bend")).map(
+    tag => "{viewer.attribute(tag, "stroke")} {viewer.attribute(tag, "stroke-width")}"
+  )
+  expect strokes == ["#4a3116 106", "{color} 88"]
+}
