@@ -42,9 +42,8 @@ fn expect_nearest_on_top(scene: Str, rope: Chain, tilt: F64, gap: Int, is_thread
   // turns of rope lie exactly on top of each other, their marks are the same, and either will do.
   var started = List.filled(dots.size, -1), finished = List.filled(dots.size, -1)
   for i in List.filled_by(dots.size, i => i).sorted_by(i => nearness[i]) {
-    (from, to) = polyline.ropes(dots.size, rope.second).first_where(((_, end)) => i < end)
-      else panic("no rope")
-    (dot, next) = (dots[i], dots[min(i + 1, to - 1)])
+    own = polyline.ropes(dots.size, rope.second).first_where(it => it.has(i)) else panic("no rope")
+    (dot, next) = (dots[i], dots[min(i + 1, own.last())])
     mark = Mark.bead(dot, Dot { x: (dot.x + next.x) / 2, y: (dot.y + next.y) / 2 })
     var at = painted.find(mark) else panic("a bead isn't drawn")
     while started.has(at) {
@@ -53,7 +52,7 @@ fn expect_nearest_on_top(scene: Str, rope: Chain, tilt: F64, gap: Int, is_thread
 
     started[i] = at
 
-    if i < from + 3 {
+    if i < own.start + 3 {
       at += painted[at..].find(:whipping("standing", dot)) else panic("an end is hidden")
     }
 
@@ -61,7 +60,7 @@ fn expect_nearest_on_top(scene: Str, rope: Chain, tilt: F64, gap: Int, is_thread
       at += painted[at..].find(:whipping("moving", dot)) else panic("an end is hidden")
     }
 
-    if to < dots.size and i >= to - 3 {
+    if own.end < dots.size and i >= own.end - 3 {
       at += painted[at..].find(:whipping("resting", dot)) else panic("an end is hidden")
     }
 

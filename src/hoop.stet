@@ -1,8 +1,8 @@
 // Stands in for friction: an unseen hoop, which a loop of rope clings to but can slide along. The
 // knot can't swallow the loop, so it gathers at the hoop's neck. Lengths are in rope diameters.
 import ./beads
-import ./keeping { Run }
 import ./polyline { Point }
+import ./stretch { Run }
 
 // The gap between the hoop's two ends. It leaves it to the knot to press them together.
 const neck_width = 1.5
@@ -23,15 +23,15 @@ pub type Hoop {
 
 // Makes a hoop in the shape of a run of beads, with its two ends drawn together.
 pub fn Hoop.along(points: [Point], run: Run) -> Hoop {
-  (from, to) = (run.first, run.last)
-  stretch = points[from..=to]
+  (from, to) = (run.start, run.last())
+  sketched = run.slice(points)
   links = F64(to - from)
   across = Point.of((points[to] - points[from]).xy(), 0.0)
   inward = across.normalize_or_zero() * (max(across.length() - neck_width, 0.0) / 2.0)
 
   // The ends move the most, and the middle not at all.
-  pinched = List.filled_by(stretch.size, i => {
-    stretch[i] + inward * (1.0 - 2.0 * F64(i) / links).powi(3)
+  pinched = List.filled_by(sketched.size, i => {
+    sketched[i] + inward * (1.0 - 2.0 * F64(i) / links).powi(3)
   })
 
   neck = points[from].mix(points[to], 0.5)

@@ -41,42 +41,45 @@ fn swing(edit offsets: [Point], points: [Point], pressed: Int, end: Int, toward:
 
 fn Motion.draw_all_ends(edit self, hands: Hands, points: [Point], edit pushes: [Point?]) {
   hands.fend_off(Pair.of(@rope), edit pushes)
-  for k, (from, to) in polyline.ropes(points.size, @rope.second) {
+  for k, rope in polyline.ropes(points.size, @rope.second) {
+    (path, pushed) = (rope.slice(points), rope.slice(pushes))
+
     // Each hand is like one more bead, just beyond the end.
-    (first, last) = (points[from], points[to - 1])
+    (first, last) = (points[rope.start], points[rope.last()])
     (back, onward) = (hands.toward(2 * k, first, @posts), hands.toward(2 * k + 1, last, @posts))
-    held = [first + back * beads.spacing] + points[from..to] + [last + onward * beads.spacing]
-    var offsets = bows(points[from..to], pushes[from..to])
-    if pushes[from..to].find_where(push => push is not none) is some(pressed) {
-      swing(edit offsets, points[from..to], pressed, 0, back)
+    held = [first + back * beads.spacing] + path + [last + onward * beads.spacing]
+    var offsets = bows(path, pushed)
+    if pushed.find_where(push => push is not none) is some(pressed) {
+      swing(edit offsets, path, pressed, 0, back)
     }
 
-    if pushes[from..to].find_last_where(push => push is not none) is some(pressed) {
-      swing(edit offsets, points[from..to], pressed, to - from - 1, onward)
+    if pushed.find_last_where(push => push is not none) is some(pressed) {
+      swing(edit offsets, path, pressed, path.size - 1, onward)
     }
 
     for i, bow in offsets {
-      edit velocity = @velocities[from + i]
-      velocity = next_velocity(velocity, held[i..i + 3], pushes[from + i], bow, @effort)
+      edit velocity = @velocities[rope.start + i]
+      velocity = next_velocity(velocity, held[i..i + 3], pushed[i], bow, @effort)
     }
 
     // The beads are spaced out from the middle one, so the whole rope slides with it.
-    middle = (from + to) / 2
+    middle = (rope.start + rope.end) / 2
     along = (points[middle + 1] - points[middle - 1]).normalize_or_zero()
-    @velocities[middle] += along * (sliding(pushes[from..to]) - @velocities[middle].dot(along))
+    @velocities[middle] += along * (sliding(pushed) - @velocities[middle].dot(along))
   }
 }
 
 // Each half of each rope lets its slack out at its own end.
 fn Motion.propose_for_all_ends(self, hands: Hands, points: [Point]) -> List<Point> {
   var proposed = List<Point>()
-  for k, (from, to) in polyline.ropes(points.size, @rope.second) {
-    middle = (from + to) / 2
-    back = hands.toward(2 * k, points[from], @posts)
-    onward = hands.toward(2 * k + 1, points[to - 1], @posts)
-    half = propose(points[from..=middle].reversed(), @velocities[from..=middle].reversed(), back)
+  for k, rope in polyline.ropes(points.size, @rope.second) {
+    middle = (rope.start + rope.end) / 2
+    (before, after) = (Run.through(rope.start, middle), Run { ..rope, start: middle })
+    back = hands.toward(2 * k, points[rope.start], @posts)
+    onward = hands.toward(2 * k + 1, points[rope.last()], @posts)
+    half = propose(before.slice(points).reversed(), before.slice(@velocities).reversed(), back)
     proposed.append(half[1..].reversed())
-    proposed.append(propose(points[middle..to], @velocities[middle..to], onward))
+    proposed.append(propose(after.slice(points), after.slice(@velocities), onward))
   }
 
   proposed

@@ -8,6 +8,7 @@ import ./knots
 import ./layout { Layout }
 import ./polyline { Point }
 import ./sketch { Post, Refusal }
+import ./stretch { Run }
 import ./weave { Visit }
 
 // Strands touch if their middles are nearer than this.
@@ -48,27 +49,20 @@ pub fn stretch_at(route: [Visit], spot: Int) -> Stretch {
   Stretch { start, end }
 }
 
-// The beads from one to another, including both.
-pub data Run { first: Int, last: Int } where 0 <= first <= last
-
 pub fn Stretch.beads_of(self, loose: Layout) -> Run {
-  Run {
-    first: loose.places.partition_point(place => place <= @start) - 1,
-    last: loose.places.partition_point(place => place <= @end) - 1,
-  }
+  Run.through(
+    loose.places.partition_point(place => place <= @start) - 1,
+    loose.places.partition_point(place => place <= @end) - 1,
+  )
 }
 
-pub fn Run.counted_from_end(self, bead_count: Int) -> Run {
-  Run { first: bead_count - 1 - @last, last: bead_count - 1 - @first }
-}
+fn middle_of(run: Run) -> Int { (run.start + run.last()) / 2 }
 
-fn Run.middle(self) -> Int { (@first + @last) / 2 }
-
-fn Run.length(self) -> F64 { F64(@last - @first) * beads.spacing }
+fn length_of(run: Run) -> F64 { F64(run.size() - 1) * beads.spacing }
 
 // Whether a run could make an open loop at all, even as a circle.
-pub fn Run.is_long_enough(self) -> Bool {
-  @length() * (1.0 + length_tolerance) >= tau * least_width
+pub fn is_long_enough(run: Run) -> Bool {
+  length_of(run) * (1.0 + length_tolerance) >= tau * least_width
 }
 
 // Whether some rope is straight, apart from where it bends round posts.
@@ -97,8 +91,8 @@ fn only_slack_run(points: [Point], posts: [Post]) -> Run? {
     if end.size < shortest_end or not is_taut(end, posts) { return none }
   }
 
-  runs = List.filled_by(touching.size - 1, k => Run { first: touching[k], last: touching[k + 1] })
-  [slack] = runs.filter(run => not is_taut(points[run.first..=run.last], posts)) else return none
+  runs = List.filled_by(touching.size - 1, k => Run.through(touching[k], touching[k + 1]))
+  [slack] = runs.filter(run => not is_taut(run.slice(points), posts)) else return none
   slack
 }
 
@@ -112,9 +106,9 @@ fn goes_round(ring: [Point], post: Post) -> Bool {
 fn is_tied_at_neck(points: [Point], run: Run) -> Bool {
   claim if result { crossings.find(points).size > 0 }
 
-  (a, b) = (points[run.first], points[run.last])
+  (a, b) = (points[run.start], points[run.last()])
   neck = a.mix(b, 0.5).xy()
-  (b - a).length() < run.length() / 4.0
+  (b - a).length() < length_of(run) / 4.0
     and crossings.find(points).count(crossing => (crossing.point - neck).length() < knot_reach) >= 3
 }
 
@@ -122,8 +116,8 @@ fn is_tied_at_neck(points: [Point], run: Run) -> Bool {
 // through it. So the rope on each side of the loop has to keep its own knot too.
 fn has_same_knot(loose: Chain, kept: Run, tight: Chain, open: Run) -> Bool {
   knots.is_kept(loose.beads, tight.beads)
-    and knots.is_kept(loose.beads[..=kept.middle()], tight.beads[..=open.middle()])
-    and knots.is_kept(loose.beads[kept.middle()..], tight.beads[open.middle()..])
+    and knots.is_kept(loose.beads[..=middle_of(kept)], tight.beads[..=middle_of(open)])
+    and knots.is_kept(loose.beads[middle_of(kept)..], tight.beads[middle_of(open)..])
 }
 
 // Returns the loop that a pull has left in place of the kept beads, if it's all that a lesson
@@ -135,11 +129,10 @@ pub fn loop_left(loose: Chain, kept: Run, tight: Chain) -> Run? {
   posts = beads.posts_of(tight)
   open = try only_slack_run(points, posts)
 
-  (stretch, ring) =
-    (beads.to_points(loose.beads[kept.first..=kept.last]), points[open.first..=open.last])
-  is_right = (open.length() - kept.length()).abs() <= length_tolerance * kept.length()
-    and 2.0 * polyline.ring_area(ring[0].xy(), ring).abs() >= least_width * open.length()
-    and posts.all(post => goes_round(ring, post) or not goes_round(stretch, post))
+  (sketched, ring) = (beads.to_points(kept.slice(loose.beads)), open.slice(points))
+  is_right = (length_of(open) - length_of(kept)).abs() <= length_tolerance * length_of(kept)
+    and 2.0 * polyline.ring_area(ring[0].xy(), ring).abs() >= least_width * length_of(open)
+    and posts.all(post => goes_round(ring, post) or not goes_round(sketched, post))
     and is_tied_at_neck(points, open)
     and has_same_knot(loose, kept, tight, open)
   if is_right { open } else { none }

@@ -11,9 +11,9 @@ fn ends_of(text: Str, x: F64, y: F64) -> (Int, Int) {
   drawn = sketch.parse(text)
   page = Diagram.of(drawn)
   route = weave.visits(page.crossings, drawn.levels)
-  stretch = stretch_at(route, page.nearest_place(vec2(x, y)))
-  [start, end] = route.filter(visit => stretch.start <= visit.place <= stretch.end)
-    else panic("expected two visits")
+  kept = stretch_at(route, page.nearest_place(vec2(x, y)))
+  [start, end] =
+    route.filter(visit => kept.start <= visit.place <= kept.end) else panic("expected two visits")
   (start.crossing + 1, end.crossing + 1)
 }
 
@@ -34,9 +34,9 @@ test "a spot on either end, or on a rope that never crosses itself, is refused" 
 fn loose_with_run(text: Str, x: F64, y: F64) -> (Chain, Run) {
   drawn = sketch.parse(text)
   page = Diagram.of(drawn)
-  stretch = stretch_at(weave.visits(page.crossings, drawn.levels), page.nearest_place(vec2(x, y)))
+  kept = stretch_at(weave.visits(page.crossings, drawn.levels), page.nearest_place(vec2(x, y)))
   loose = laid_out(drawn)
-  (loose.rope, stretch.beads_of(loose))
+  (loose.rope, kept.beads_of(loose))
 }
 
 test "a loop doesn't pass if it's closed, the wrong length, off its post or not the only slack" {
@@ -46,8 +46,8 @@ test "a loop doesn't pass if it's closed, the wrong length, off its post or not 
   expect loop_left(loose, kept, pulled.tight()) is not none
 
   expect loop_left(loose, kept, tighten.pull(loose).tight()) is none
-  expect loop_left(loose, Run { ..kept, first: kept.first + 25 }, pulled.tight()) is none
-  expect loop_left(loose, Run { ..kept, first: kept.first - 40 }, pulled.tight()) is none
+  expect loop_left(loose, Run { ..kept, start: kept.start + 25 }, pulled.tight()) is none
+  expect loop_left(loose, Run { ..kept, start: kept.start - 40 }, pulled.tight()) is none
   expect loop_left(loose, kept, pulled.snapshots[pulled.snapshots.size / 4]) is none
 
   moved = pulled.tight().beads.map(bead => Bead { ..bead, y: bead.y + 50 * chain.diameter })

@@ -7,6 +7,7 @@ import ./crossings { places_per_link }
 import ./diagram { Diagram, page_size }
 import ./polyline { Point }
 import ./sketch { Level, Post, Refusal }
+import ./stretch { Run }
 import ./weave { Visit }
 
 // The rope is made as thick as the sketch has room for. Any thinner than this, it couldn't be seen.
@@ -69,22 +70,17 @@ fn no_room_at(page: Diagram, point: Vec2<F64>, thickness: F64) -> Refusal {
   Refusal { message: "the rope {problem} near {page.locate(point)}" }
 }
 
-// Returns the beads of the rope that's page.curve[from..to], each with its place.
-fn string_beads(
-  page: Diagram,
-  route: [Visit],
-  thickness: F64,
-  from: Int,
-  to: Int,
-) -> List<(Point, Int)> {
-  own = route.filter(visit => from <= visit.place / places_per_link < to)
-  lifted = List.filled_by(to - from, i => {
-    Point.of(page.curve[from + i].xy() / thickness, height_at(own, (from + i) * places_per_link))
+// Returns the beads for one rope of the page's curve, each with its place.
+fn string_beads(page: Diagram, route: [Visit], thickness: F64, rope: Run) -> List<(Point, Int)> {
+  own = route.filter(visit => rope.has(visit.place / places_per_link))
+  lifted = List.filled_by(rope.size(), i => {
+    at = rope.start + i
+    Point.of(page.curve[at].xy() / thickness, height_at(own, at * places_per_link))
   })
 
   var strung = List<(Point, Int)>()
   polyline.step_along(lifted, beads.spacing, (point, link) => {
-    strung.push((point, (from + link) * places_per_link))
+    strung.push((point, (rope.start + link) * places_per_link))
   })
 
   strung
@@ -98,13 +94,14 @@ fn with_thickness(page: Diagram, route: [Visit], thickness: F64) -> Layout {
       and chain.has_long_ropes(result.rope.beads.size, result.rope.second)
   }
 
-  var strung = string_beads(page, route, thickness, 0, page.second else page.curve.size)
+  ropes = polyline.ropes(page.curve.size, page.second)
+  var strung = string_beads(page, route, thickness, ropes[0])
   if strung.size <= chain.strand_gap { fail Refusal { message: "the rope is too short to tie" } }
 
   var second: Int? = none
-  if page.second is some(start) {
+  if page.second is not none {
     second = strung.size
-    more = string_beads(page, route, thickness, start, page.curve.size)
+    more = string_beads(page, route, thickness, ropes[1])
     if more.size <= chain.strand_gap {
       fail Refusal { message: "the second rope is too short to tie" }
     }

@@ -3,7 +3,7 @@
 import markup
 import vectors { Vec2 }
 import ./diagram { Bounds, Diagram, page_size }
-import ./picture { Camera, Dot }
+import ./picture { Camera, Dot, End }
 import ./polyline { Point }
 import ./sketch { Post }
 
@@ -35,11 +35,12 @@ pub fn render(title: Str, page: Diagram) -> Text {
   dots = page.curve.map(point => dot_at(point.xy()))
 
   var content = posts.map(post => picture.post(post, 0.0, 0.0, 0.0))
-  for (from, to) in polyline.ropes(dots.size, page.second) {
-    class = if from == 0 { "pencil" } else { "second-pencil" }
-    content.push("<path class='{class}' d='{picture.curve(dots, from, to, page.second)}'/>")
-    content.push(picture.whipping(dots[from], :standing))
-    content.push(picture.whipping(dots[to - 1], if to == dots.size { :moving } else { :resting }))
+  for rope in polyline.ropes(dots.size, page.second) {
+    class = if rope.start == 0 { "pencil" } else { "second-pencil" }
+    tip: End = if rope.end == dots.size { :moving } else { :resting }
+    content.push("<path class='{class}' d='{picture.curve(dots, rope, page.second)}'/>")
+    content.push(picture.whipping(dots[rope.start], :standing))
+    content.push(picture.whipping(dots[rope.last()], tip))
   }
 
   for i, crossing in page.crossings { content.push(label(crossing.point, i + 1)) }

@@ -4,6 +4,7 @@ import vectors { Vec2, vec2, vec3 }
 import ./diagram { Bounds }
 import ./polyline { Point }
 import ./sketch { Post }
+import ./stretch { Run }
 import ./view
 
 // The part of the page that the rope is drawn in, in pixels.
@@ -62,24 +63,24 @@ fn joint_before(dots: [Dot], bead: Int) -> Dot {
   Dot { x: (a.x + b.x) / 2, y: (a.y + b.y) / 2 }
 }
 
-// Returns SVG path data for a smooth curve along the beads in from..to. Two such curves meet
+// Returns SVG path data for a smooth curve along a run of beads. Two such curves meet
 // without a kink. Each `t` reflects the last control point in a joint, which gives the next bead.
 // The beads have to be on one rope.
-pub fn curve(dots: [Dot], from: Int, to: Int, second: Int? = none) -> Text {
-  require 0 <= from < to <= dots.size
+pub fn curve(dots: [Dot], run: Run, second: Int? = none) -> Text {
+  require run.start < run.end <= dots.size
 
   if second is some(start) {
-    return if from < start {
-      curve(dots[..start], from, to)
+    return if run.start < start {
+      curve(dots[..start], run)
     } else {
-      curve(dots[start..], from - start, to - start)
+      curve(dots[start..], Run { start: run.start - start, end: run.end - start })
     }
   }
 
-  start = joint_before(dots, from)
-  var last = joint_before(dots, from + 1)
-  var path = "M{start.x} {start.y}Q{dots[from].x} {dots[from].y} {last.x} {last.y}"
-  for bead in from + 1..to {
+  (start, first) = (joint_before(dots, run.start), dots[run.start])
+  var last = joint_before(dots, run.start + 1)
+  var path = "M{start.x} {start.y}Q{first.x} {first.y} {last.x} {last.y}"
+  for bead in run.start + 1..run.end {
     next = joint_before(dots, bead + 1)
     path.add("t{next.x - last.x} {next.y - last.y}")
     last = next
@@ -133,28 +134,28 @@ fn corner(class: Str, path: Str, stroke: Stroke) -> Html {
   "<path class='{class}' d='{path}' fill='none' stroke='{stroke.color}' stroke-width='{stroke.width}' stroke-linejoin='round'/>"
 }
 
-pub fn rope(dots: [Dot], from: Int, to: Int, second: Int? = none) -> Html {
-  path = curve(dots, from, to, second)
-  (start, end) = polyline.ropes(dots.size, second).first_where(((_, stop)) => from < stop)
+pub fn rope(dots: [Dot], run: Run, second: Int? = none) -> Html {
+  path = curve(dots, run, second)
+  whole = polyline.ropes(dots.size, second).first_where(it => it.has(run.start))
     else panic("a bead is on a rope")
-  class = if start == 0 { "rope" } else { "second-rope" }
-  stroke = if start == 0 { rope_stroke } else { second_rope_stroke }
+  class = if whole.start == 0 { "rope" } else { "second-rope" }
+  stroke = if whole.start == 0 { rope_stroke } else { second_rope_stroke }
 
   corners = List
-    .filled_by(to - from, i => from + i - start)
-    .filter_map(bead => corner_at(dots[start..end], bead))
+    .filled_by(run.size(), i => run.start + i - whole.start)
+    .filter_map(bead => corner_at(whole.slice(dots), bead))
   edges = corners.map(it => corner("bend-edge", it, edge_stroke))
   fills = corners.map(it => corner("bend", it, stroke))
   "{edges}<path class='edge' d='{path}'/>{fills}<path class='{class}' d='{path}'/>"
 }
 
 // A very short step may have no beads to mark.
-pub fn glow(dots: [Dot], from: Int, to: Int, second: Int?) -> Html {
-  if from == to { "" } else { "<path class='glow' d='{curve(dots, from, to, second)}'/>" }
+pub fn glow(dots: [Dot], run: Run, second: Int?) -> Html {
+  if run.size() == 0 { "" } else { "<path class='glow' d='{curve(dots, run, second)}'/>" }
 }
 
-pub fn guide(dots: [Dot], from: Int, to: Int, second: Int?) -> Html {
-  if from == to { "" } else { "<path class='guide' d='{curve(dots, from, to, second)}'/>" }
+pub fn guide(dots: [Dot], run: Run, second: Int?) -> Html {
+  if run.size() == 0 { "" } else { "<path class='guide' d='{curve(dots, run, second)}'/>" }
 }
 
 pub fn glow_round(drawn: Post) -> Html {

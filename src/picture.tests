@@ -4,8 +4,8 @@ import ./viewer
 const dots = [Dot { x: 0, y: 0 }, Dot { x: 40, y: 0 }, Dot { x: 60, y: 20 }, Dot { x: 60, y: 60 }]
 
 test "a curve runs from joint to joint, and the next one starts where it stops" {
-  expect curve(dots, 0, 2) == "M0 0Q0 0 20 0t30 10"
-  expect curve(dots, 2, 4) == "M50 10Q60 20 60 40t0 20"
+  expect curve(dots, Run { start: 0, end: 2 }) == "M0 0Q0 0 20 0t30 10"
+  expect curve(dots, Run { start: 2, end: 4 }) == "M50 10Q60 20 60 40t0 20"
 }
 
 test "the camera centers its bounds on the stage, as large as they'll fit" {
@@ -47,7 +47,7 @@ test "a bend is rounded and outlined, however it's seen and wherever its pieces 
   var from = 0
   while from < seen.size {
     to = min(from + 1 + rng.below(3), seen.size)
-    parts.push(rope(seen, from, to))
+    parts.push(rope(seen, Run { start: from, end: to }))
     from = to
   }
 
@@ -57,7 +57,7 @@ test "a bend is rounded and outlined, however it's seen and wherever its pieces 
 test "a corner has the colors and widths of the rope that it's on" {
   folded = [dots[0], dots[1], dots[0]]
   (from, color) = each((0, "#d3a35c"), (3, "#a568c4"))
-  svg = rope(folded[..] + folded, from, from + 3, 3).into_text()
+  svg = rope(folded[..] + folded, Run.through(from, from + 2), 3).into_text()
   strokes = (viewer.tags(svg, "bend-edge") + viewer.tags(svg, "bend")).map(
     tag => "{viewer.attribute(tag, "stroke")} {viewer.attribute(tag, "stroke-width")}"
   )

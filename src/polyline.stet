@@ -3,12 +3,14 @@
 // Two ropes share one list, the first before the second. Here and in other modules, `second` is the
 // position of the second rope's first point, which no link joins to the point before it.
 import vectors { Vec2, Vec3 }
+import ./stretch { Run }
 
 pub type Point = Vec3<F64>
 
 // Returns where each rope starts and stops in a list of this size.
-pub fn ropes(size: Int, second: Int?) -> List<(Int, Int)> {
-  if second is some(start) { [(0, start), (start, size)] } else { [(0, size)] }
+pub fn ropes(size: Int, second: Int?) -> List<Run> {
+  start = second else return [Run { start: 0, end: size }]
+  [Run { start: 0, end: start }, Run { start, end: size }]
 }
 
 // Steps along the path from its first point, as with a pair of dividers that are set to `spacing`.
@@ -72,8 +74,10 @@ pub fn ring_area(corner: Vec2<F64>, path: [Point]) -> F64 {
 
 pub fn longest_link(points: [Point], second: Int? = none) -> F64 {
   var longest = 0.0
-  for (from, to) in ropes(points.size, second) {
-    for i in from + 1..to { longest = max(longest, (points[i] - points[i - 1]).length()) }
+  for rope in ropes(points.size, second) {
+    for i in rope.start + 1..rope.end {
+      longest = max(longest, (points[i] - points[i - 1]).length())
+    }
   }
 
   longest
@@ -89,10 +93,10 @@ pub fn close_pairs(
 ) -> List<(Int, Int)> {
   stride = longest_link(points, second)
   var pairs = List<(Int, Int)>()
-  for (from, to) in ropes(points.size, second) {
-    for i, point in points[..to] {
-      var j = if i < from { from } else { i + gap }
-      while j < to {
+  for rope in ropes(points.size, second) {
+    for i, point in points[..rope.end] {
+      var j = if i < rope.start { rope.start } else { i + gap }
+      while j < rope.end {
         distance = (points[j] - point).length()
         if distance < reach { pairs.push((i, j)) }
 

@@ -9,6 +9,7 @@ import ./lesson { Lesson }
 import ./picture { Camera, Dot, End, Piece, whipped_beads }
 import ./polyline { Point }
 import ./sketch { Post }
+import ./stretch { Run }
 import ./threading
 import ./timeline { Reel, Span, reading_time }
 import ./view
@@ -34,7 +35,7 @@ fn Subject.of(taught: Lesson) -> Subject {
   all = beads.to_points(tight.beads)
   pressed = taught.pull.pressed.map(bead => all[bead])
   var points = if pressed.is_empty() or taught.pull.outcome is :apart { all } else { pressed }
-  if taught.pull.open_loop is some(open) { points.extend(all[open.first..=open.last]) }
+  if taught.pull.open_loop is some(open) { points.extend(open.slice(all)) }
 
   posts = beads.posts_of(tight).filter(post => {
     points.any(point => (point.xy() - post.center).length() < post.radius + 1.0)
@@ -104,23 +105,23 @@ fn draw_frame(frame: Frame, subject: Subject) -> Html {
     })
   }
 
-  for (start, end) in polyline.ropes(dots.size, frame.rope.second) {
+  for rope in polyline.ropes(dots.size, frame.rope.second) {
     // Neighboring beads in one layer are drawn as one curve.
-    var from = start
-    for run in layers.beads[start..end].chunks_by(layer => layer) {
-      svg = picture.rope(dots, from, from + run.size, frame.rope.second)
-      pieces.push(Piece { layer: run[0], svg })
-      from += run.size
+    var start = rope.start
+    for same in rope.slice(layers.beads).chunks_by(layer => layer) {
+      run = Run { start, end: start + same.size }
+      pieces.push(Piece { layer: same[0], svg: picture.rope(dots, run, frame.rope.second) })
+      start = run.end
     }
 
-    tip: End = if end == dots.size { :moving } else { :resting }
-    for bead in start..end {
+    tip: End = if rope.end == dots.size { :moving } else { :resting }
+    for bead in rope.start..rope.end {
       layer = layers.beads[bead]
-      if bead < start + whipped_beads {
+      if bead < rope.start + whipped_beads {
         pieces.push(Piece { layer, svg: picture.whipping(dots[bead], :standing) })
       }
 
-      if bead >= end - whipped_beads {
+      if bead >= rope.end - whipped_beads {
         pieces.push(Piece { layer, svg: picture.whipping(dots[bead], tip) })
       }
     }

@@ -41,10 +41,10 @@ test "a snug bend is shown whole and close up, with a length of all four ends le
   taught = lesson_of(each(samples.reef, samples.sheet_bend))
   tight = beads.to_points(taught.pull.tight().beads)
   book = frames(taught)
-  for (from, to) in polyline.ropes(tight.size, taught.pull.tight().second) {
-    pressed = taught.pull.pressed.filter(bead => from <= bead < to)
+  for rope in polyline.ropes(tight.size, taught.pull.tight().second) {
+    pressed = taught.pull.pressed.filter(bead => rope.has(bead))
     (first, last) = (pressed[0] - 8, pressed[pressed.size - 1] + 8)
-    expect from <= first and last < to
+    expect rope.has(first) and rope.has(last)
     for frame in book.last_items(tilt_frames + 1) {
       expect tight[first..=last].all(point => is_inside(point, frame.camera))
       expect frame.camera.bounds.longer_side() < 0.7 * book[0].camera.bounds.longer_side()

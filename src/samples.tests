@@ -142,8 +142,8 @@ pub fn random_names(seed: Int, drawn: Sketch) -> (List<sketch.Name>, List<(Int, 
   ropes = polyline.ropes(page.curve.size, page.second)
   var rng = random.new(seed + 2), names = List<sketch.Name>(), spots = List<(Int, Int)>()
   for number in 0..12 {
-    (start, end) = ropes[number % ropes.size]
-    links = List.filled_by(2, _ => start + rng.below(end - 1 - start))
+    rope = ropes[number % ropes.size]
+    links = List.filled_by(2, _ => rope.start + rng.below(rope.size() - 1))
     points = links.map(link => {
       middle = page.curve[link].mix(page.curve[link + 1], 0.5005).xy()
       source.low + middle / diagram.page_size * source.longer_side()

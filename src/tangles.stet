@@ -206,7 +206,7 @@ pub fn is_interlocked(ropes: Chain) -> Bool {
 // Whether each rope still has the knot that it had by itself.
 pub fn has_own_knots(before: Chain, after: Chain) -> Bool {
   polyline.ropes(before.beads.size, before.second)
-    .all(((from, to)) => { knots.is_kept(before.beads[from..to], after.beads[from..to]) })
+    .all(rope => knots.is_kept(rope.slice(before.beads), rope.slice(after.beads)))
 }
 
 // Whether two ropes are still joined as they were.

@@ -8,22 +8,22 @@ import ./naming
 import ./picture { Camera, Dot, Piece, whipped_beads }
 import ./polyline
 import ./steps { Step, Strand }
+import ./stretch { Run }
 import ./timeline { Reel, Span, Timeline }
 import ./view
 
 // Returns the beads between two places.
-fn beads_between(loose: Layout, start: Int, end: Int) -> Span {
-  Span {
+fn beads_between(loose: Layout, start: Int, end: Int) -> Run {
+  Run {
     start: loose.places.partition_point(place => place < start),
     end: loose.places.partition_point(place => place < end),
   }
 }
 
 pub fn schedule(taught: Lesson) -> Timeline {
-  Timeline.of(taught.steps.map(step => {
-    laid = beads_between(taught.loose, step.start, step.end)
-    Size(laid.end - laid.start)
-  }))
+  Timeline.of(
+    taught.steps.map(step => Size(beads_between(taught.loose, step.start, step.end).size()))
+  )
 }
 
 pub fn camera(loose: Layout) -> Camera {
@@ -32,7 +32,7 @@ pub fn camera(loose: Layout) -> Camera {
 }
 
 // Returns the beads of the strand that a caption names.
-fn beads_named(taught: Lesson, strand: Strand) -> Span? {
+fn beads_named(taught: Lesson, strand: Strand) -> Run? {
   match strand {
     :loop(at) => taught.steps[at].closed_loop()
       .map(closed => beads_between(taught.loose, closed.start, closed.end))
@@ -44,10 +44,9 @@ fn beads_named(taught: Lesson, strand: Strand) -> Span? {
 }
 
 // A named part glows in place of its strand. It gets a bead even if it's too short to hold one.
-fn glowing_beads(taught: Lesson, step: Step) -> Span? {
+fn glowing_beads(taught: Lesson, step: Step) -> Run? {
   if naming.crossed_by(step, taught.parts) is some(part) {
-    run = part.stretch.beads_of(taught.loose)
-    return Span { start: run.first, end: run.last + 1 }
+    return part.stretch.beads_of(taught.loose)
   }
 
   pass = try step.passes().first()
@@ -58,29 +57,26 @@ fn glowing_beads(taught: Lesson, step: Step) -> Span? {
 fn hints(taught: Lesson, step: Step, dots: [Dot]) -> Html {
   second = taught.loose.rope.second
   var marks = List<Html>()
-  if glowing_beads(taught, step) is some(named) {
-    marks.push(picture.glow(dots, named.start, named.end, second))
-  }
+  if glowing_beads(taught, step) is some(named) { marks.push(picture.glow(dots, named, second)) }
 
   if step.action is :go_round(turn) {
     marks.push(picture.glow_round(beads.to_post(taught.loose.rope.posts[turn.post])))
   }
 
   ahead = beads_between(taught.loose, step.start, step.end)
-  marks.push(picture.guide(dots, ahead.start, ahead.end, second))
+  marks.push(picture.guide(dots, ahead, second))
   Html.join(marks)
 }
 
-// A bead is red while it's at the moving end of the rope that's being laid, which stops before the
-// bead `to`.
-fn moving_end(dot: Dot, bead: Int, to: Int, times: Timeline, reel: Reel) -> Html {
+// A bead is red while it's at the moving end of the rope that's being laid.
+fn moving_end(dot: Dot, bead: Int, rope: Run, times: Timeline, reel: Reel) -> Html {
   (tip, start) = (picture.whipping(dot, :moving), times.beads[bead])
-  if bead + whipped_beads < to {
+  if bead + whipped_beads < rope.end {
     return reel.show(Span { start, end: times.beads[bead + whipped_beads] }, tip)
   }
 
   second_appears =
-    times.beads.get(to) else return reel.show_in_still(Span { start, end: times.end }, tip)
+    times.beads.get(rope.end) else return reel.show_in_still(Span { start, end: times.end }, tip)
   Html.join([
     reel.show(Span { start, end: second_appears }, tip),
     reel.show_in_still(
@@ -99,20 +95,20 @@ pub fn draw(taught: Lesson, times: Timeline, reel: Reel) -> Html {
   var pieces = List<Piece>()
   second = taught.loose.rope.second
   layers = view.stack(points, posts, 0.0, second).beads
-  for (from, to) in polyline.ropes(dots.size, second) {
-    for bead in from..to {
+  for rope in polyline.ropes(dots.size, second) {
+    for bead in rope.start..rope.end {
       layer = layers[bead]
       laid = Span { start: times.beads[bead], end: times.end }
-      svg = reel.show_in_still(laid, picture.rope(dots, bead, bead + 1, second))
+      svg = reel.show_in_still(laid, picture.rope(dots, Run.through(bead, bead), second))
       pieces.push(Piece { layer, svg })
-      if bead < from + whipped_beads {
+      if bead < rope.start + whipped_beads {
         pieces.push(Piece {
           layer,
           svg: reel.show_in_still(laid, picture.whipping(dots[bead], :standing)),
         })
       }
 
-      pieces.push(Piece { layer, svg: moving_end(dots[bead], bead, to, times, reel) })
+      pieces.push(Piece { layer, svg: moving_end(dots[bead], bead, rope, times, reel) })
     }
   }
 

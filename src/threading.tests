@@ -27,7 +27,8 @@ test "at each crossing, the strand that was sketched on top is painted later" {
   for pass in taught.steps.flat_map(step => step.passes()) {
     [earlier, later] = [pass.crossing.earlier, pass.crossing.later].map(place => {
       bead = taught.loose.places.partition_point(other => other < place)
-      svg.find_bytes(picture.rope(dots, bead, bead + 1).text()) else panic("a bead isn't drawn")
+      svg.find_bytes(picture.rope(dots, Run.through(bead, bead)).text())
+        else panic("a bead isn't drawn")
     }) else panic("expected two")
 
     expect (later > earlier) == (pass.level is :over)

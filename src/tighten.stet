@@ -13,10 +13,11 @@ import ./chain { Chain }
 import ./hands { Hands }
 import ./heading
 import ./hoop { Hoop }
-import ./keeping { Run }
+import ./keeping
 import ./knots
 import ./polyline { Point }
 import ./sketch { Level, Post, Refusal }
+import ./stretch { Run }
 import ./tangles { Pair }
 
 // Strands start to push on each other a little before they touch.
@@ -401,7 +402,7 @@ fn pull_on_hoop(loose: Chain, kept: Run, held: End, is_sideways: Bool) -> Pull {
     heading.as_drawn(points, posts)
   }
 
-  run = if held is :standing { kept } else { kept.counted_from_end(points.size) }
+  run = if held is :standing { kept } else { kept.reversed_in(points.size) }
   pull_toward(loose, posts, toward, held, Hoop.along(points, run))
 }
 
@@ -417,7 +418,7 @@ pub fn pull_keeping(loose: Chain, kept: Run) -> Pull {
       and keeping.loop_left(loose, kept, result.tight()) == open
   }
 
-  if not kept.is_long_enough() { fail Refusal { message: not_kept } }
+  if not keeping.is_long_enough(kept) { fail Refusal { message: not_kept } }
 
   // Holding the moving end keeps the tail short, but the knot may slip off it. And if the two ends
   // lie side by side, nothing draws the knot up to the loop until they're pulled apart.

@@ -229,7 +229,7 @@ fn outcome_of(text: Str) -> Outcome { pull_both(sketch.parse(text)).outcome }
 
 fn each_rope(ropes: Chain) -> List<List<Point>> {
   polyline.ropes(ropes.beads.size, ropes.second)
-    .map(((from, to)) => beads.to_points(ropes.beads[from..to]))
+    .map(rope => beads.to_points(rope.slice(ropes.beads)))
 }
 
 // The least distance between the middles of the two ropes.
@@ -242,11 +242,11 @@ fn gap_between(ropes: Chain) -> F64 {
 fn expect_drawn_up(pulled: Pull, crossing_count: Int) {
   expect pulled.outcome == :snug and gap_between(pulled.tight()) < cushion
   var in_knot = 0
-  for (from, to) in polyline.ropes(pulled.tight().beads.size, pulled.tight().second) {
-    pressed = pulled.pressed.filter(bead => from <= bead < to)
+  for rope in polyline.ropes(pulled.tight().beads.size, pulled.tight().second) {
+    pressed = pulled.pressed.filter(bead => rope.has(bead))
     (first, last) = (pressed[0], pressed[pressed.size - 1])
     in_knot += last - first
-    for end in [pulled.tight().beads[from..first], pulled.tight().beads[last..to]] {
+    for end in [pulled.tight().beads[rope.start..first], pulled.tight().beads[last..rope.end]] {
       expect end.size >= 10 and sag(beads.to_points(end)) < 0.5
     }
   }

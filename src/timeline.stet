@@ -6,7 +6,7 @@ pub const reading_time = 1400
 const resting_time = 900
 const time_per_bead = 40
 
-// A stretch of time, or of beads, which includes its start but not its end.
+// A stretch of time, which includes its start but not its end.
 pub data Span { start: Int, end: Int }
 
 pub data Timeline {

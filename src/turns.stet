@@ -4,6 +4,7 @@ import ./bends { Bend }
 import ./crossings { Crossing, places_per_link }
 import ./polyline { Point }
 import ./sketch { Post }
+import ./stretch { Run }
 
 // Seen from a lone post, a straight rope sweeps less than half a circle. Well beyond that, it's
 // going round the post. Each further turn in the same direction takes a whole circle.
@@ -29,22 +30,22 @@ pub fn find(
   second: Int? = none,
   hooks: [Crossing] = [],
 ) -> List<Turn> {
-  polyline.ropes(curve.size, second).flat_map(((from, to)) => {
+  polyline.ropes(curve.size, second).flat_map(rope => {
     if posts is [_, _, ..] {
-      find_among(curve, posts, hooks, from, to)
+      find_among(curve, posts, hooks, rope)
     } else {
-      posts.flat_map(post => find_round(curve, post, from, to))
+      posts.flat_map(post => find_round(curve, post, rope))
     }
   })
 }
 
-fn find_round(curve: [Point], post: Post, start: Int, end: Int) -> List<Turn> {
+fn find_round(curve: [Point], post: Post, rope: Run) -> List<Turn> {
   var found = List<Turn>()
 
   // How far the rope has swept each way since it last turned back, or finished a turn.
   var clockwise = 0.0, counterclockwise = 0.0
   var clockwise_needed = first_turn, counterclockwise_needed = first_turn
-  for i in start + 1..end {
+  for i in rope.start + 1..rope.end {
     angle = polyline.sweep(post.center, curve[i - 1].xy(), curve[i].xy())
     clockwise = max(clockwise + angle, 0.0)
     counterclockwise = max(counterclockwise - angle, 0.0)
@@ -73,20 +74,20 @@ fn laps(bend: Bend) -> List<(F64, F64)> {
   found + [(from, bend.angle)]
 }
 
-// Returns the turns that are left once the slack is taken out of curve[start..end].
-fn taut_turns(curve: [Point], posts: [Post], start: Int, end: Int) -> List<Turn> {
-  path = curve[start..end]
+// Returns the turns that are left once the slack is taken out of a run of the curve.
+fn taut_turns(curve: [Point], posts: [Post], run: Run) -> List<Turn> {
+  path = run.slice(curve)
   var found = List<Turn>()
   for bend in bends.find(path, posts) {
     for (from, to) in laps(bend) {
       // Where the path wanders, it may be level with one bend before the last, but they keep their
       // order.
-      middle = (start + bend.reached_at((from + to) / 2.0, path)) * places_per_link
+      middle = (run.start + bend.reached_at((from + to) / 2.0, path)) * places_per_link
       found.push(Turn {
         post: bend.post,
         place: max(middle, found.last()?.place else middle),
         is_clockwise: bend.is_clockwise(),
-        until: (start + bend.reached_at(to, path)) * places_per_link,
+        until: (run.start + bend.reached_at(to, path)) * places_per_link,
       })
     }
   }
@@ -96,20 +97,14 @@ fn taut_turns(curve: [Point], posts: [Post], start: Int, end: Int) -> List<Turn>
 
 // Returns the points of one rope that its hooks hold, in order. A knot with no post in it holds
 // none, since it would just slide along with the slack.
-fn held_points(
-  curve: [Point],
-  posts: [Post],
-  hooks: [Crossing],
-  start: Int,
-  end: Int,
-) -> List<Int> {
+fn held_points(curve: [Point], posts: [Post], hooks: [Crossing], rope: Run) -> List<Int> {
   var held = List<Int>()
   for hook in hooks {
     (earlier, later) = (hook.earlier / places_per_link, hook.later / places_per_link)
-    if not (start <= later < end) { continue }
-    if earlier < start {
+    if not rope.has(later) { continue }
+    if earlier < rope.start {
       held.push(later)
-    } else if not taut_turns(curve, posts, earlier, later + 1).is_empty() {
+    } else if not taut_turns(curve, posts, Run.through(earlier, later)).is_empty() {
       held.extend([earlier, later])
     }
   }
@@ -119,19 +114,13 @@ fn held_points(
 
 // Turns that are made before a hook stay made, even if later ones would undo them, as in a cow
 // hitch.
-fn find_among(
-  curve: [Point],
-  posts: [Post],
-  hooks: [Crossing],
-  start: Int,
-  end: Int,
-) -> List<Turn> {
-  var found = List<Turn>(), from = start, rest = taut_turns(curve, posts, start, end)
-  for held in held_points(curve, posts, hooks, start, end) {
-    made = taut_turns(curve, posts, from, held + 1)
+fn find_among(curve: [Point], posts: [Post], hooks: [Crossing], rope: Run) -> List<Turn> {
+  var found = List<Turn>(), from = rope.start, rest = taut_turns(curve, posts, rope)
+  for held in held_points(curve, posts, hooks, rope) {
+    made = taut_turns(curve, posts, Run.through(from, held))
     if ways(made) == ways(rest.first_items(made.size)) { continue }
     found.append(made)
-    (from, rest) = (held, taut_turns(curve, posts, held, end))
+    (from, rest) = (held, taut_turns(curve, posts, Run { ..rope, start: held }))
   }
 
   found + rest
