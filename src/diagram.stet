@@ -3,6 +3,7 @@ import vectors { Vec2, vec2 }
 import ./crossings { Crossing, places_per_link }
 import ./polyline { Point }
 import ./sketch { Post, Refusal, Sketch }
+import ./stretch { Stretch }
 
 // Whatever its own units, a sketch is scaled so that its longer side is this long.
 pub const page_size = 1000.0
@@ -97,10 +98,10 @@ pub fn Diagram.end(self) -> Int { (@curve.size - 1) * places_per_link }
 // The place where a second rope starts. The first rope's places run up to it.
 pub fn Diagram.second_start(self) -> Int? { @second.map(start => start * places_per_link) }
 
-// Returns the places where the rope that has this place starts and ends.
-pub fn Diagram.rope_at(self, place: Int) -> (Int, Int) {
-  start = @second_start() else return (0, @end())
-  if place < start { (0, start) } else { (start, @end()) }
+// Returns the whole of the rope that has this place. The place `end()` counts as on the last rope.
+pub fn Diagram.rope_at(self, place: Int) -> Stretch {
+  start = @second_start() else return Stretch { start: 0, end: @end() }
+  if place < start { Stretch { start: 0, end: start } } else { Stretch { start, end: @end() } }
 }
 
 // Returns the place on either rope that's nearest to a point, which is in the sketch's own units.

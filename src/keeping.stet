@@ -5,10 +5,9 @@ import ./beads
 import ./chain { Chain }
 import ./crossings
 import ./knots
-import ./layout { Layout }
 import ./polyline { Point }
 import ./sketch { Post, Refusal }
-import ./stretch { Run }
+import ./stretch { Run, Stretch }
 import ./weave { Visit }
 
 // Strands touch if their middles are nearer than this.
@@ -26,34 +25,24 @@ const knot_reach = 4.0
 // An end with fewer beads than this is all but lost in the knot.
 const shortest_end = 4
 
-// The rope between two places.
-pub data Stretch { start: Int, end: Int }
-
-// Returns the rope from the crossing before a place to the crossing after it.
+// Returns the rope from the crossing before a place to the crossing after it, including both.
 pub fn stretch_at(route: [Visit], spot: Int) -> Stretch {
   claim succeeds
     == (route.any(visit => visit.place <= spot) and route.any(visit => visit.place > spot))
   claim if succeeds {
-    result.start <= spot < result.end
+    result.start <= spot < result.last()
       and route.any(visit => visit.place == result.start)
-      and route.any(visit => visit.place == result.end)
-      and every visit in route { not (result.start < visit.place < result.end) }
+      and route.any(visit => visit.place == result.last())
+      and every visit in route { not (result.start < visit.place < result.last()) }
   }
 
   places = route.map(visit => visit.place)
-  (some(start), some(end)) = (
+  (some(before), some(after)) = (
     places.filter(place => place <= spot).max(),
     places.filter(place => place > spot).min(),
   ) else fail Refusal { message: "the spot to keep doesn't lie between two crossings" }
 
-  Stretch { start, end }
-}
-
-pub fn Stretch.beads_of(self, loose: Layout) -> Run {
-  Run.through(
-    loose.places.partition_point(place => place <= @start) - 1,
-    loose.places.partition_point(place => place <= @end) - 1,
-  )
+  Stretch.through(before, after)
 }
 
 fn middle_of(run: Run) -> Int { (run.start + run.last()) / 2 }

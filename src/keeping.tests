@@ -13,7 +13,7 @@ fn ends_of(text: Str, x: F64, y: F64) -> (Int, Int) {
   route = weave.visits(page.crossings, drawn.levels)
   kept = stretch_at(route, page.nearest_place(vec2(x, y)))
   [start, end] =
-    route.filter(visit => kept.start <= visit.place <= kept.end) else panic("expected two visits")
+    route.filter(visit => kept.start <= visit.place < kept.end) else panic("expected two visits")
   (start.crossing + 1, end.crossing + 1)
 }
 
@@ -36,7 +36,7 @@ fn loose_with_run(text: Str, x: F64, y: F64) -> (Chain, Run) {
   page = Diagram.of(drawn)
   kept = stretch_at(weave.visits(page.crossings, drawn.levels), page.nearest_place(vec2(x, y)))
   loose = laid_out(drawn)
-  (loose.rope, kept.beads_of(loose))
+  (loose.rope, loose.beads_covering(kept))
 }
 
 test "a loop doesn't pass if it's closed, the wrong length, off its post or not the only slack" {

@@ -7,7 +7,7 @@ import ./crossings { places_per_link }
 import ./diagram { Diagram, page_size }
 import ./polyline { Point }
 import ./sketch { Level, Post, Refusal }
-import ./stretch { Run }
+import ./stretch { Run, Stretch }
 import ./weave { Visit }
 
 // The rope is made as thick as the sketch has room for. Any thinner than this, it couldn't be seen.
@@ -20,6 +20,24 @@ pub data Layout {
   thickness: F64,
   // The place on the diagram's curve that each bead stands for.
   places: List<Int>,
+}
+
+// The beads whose places are in a stretch. Stretches that join up, as the steps do, share out the
+// beads with none laid twice, but a very short one may get none.
+pub fn Layout.beads_in(self, wanted: Stretch) -> Run {
+  Run {
+    start: @places.partition_point(place => place < wanted.start),
+    end: @places.partition_point(place => place < wanted.end),
+  }
+}
+
+// The same, but from the last bead at or before the start. This is for a stretch that the sketch
+// picks out, which needs a bead to stand for it however short it is.
+pub fn Layout.beads_covering(self, wanted: Stretch) -> Run {
+  Run {
+    start: @places.partition_point(place => place <= wanted.start) - 1,
+    end: @places.partition_point(place => place < wanted.end),
+  }
 }
 
 // In diameters.

@@ -108,3 +108,15 @@ test "two ropes are refused if one lies on the other, or is too short" {
   expect refusal_of("rope 0,0 100,0\nsecond 100,0 200,0").contains("too crowded")
   expect refusal_of("rope 0,0 1000,0\nsecond 0,50 3,50") == "the second rope is too short to tie"
 }
+
+test "stretches that join up share out the beads, and even the shortest is covered by one" {
+  laid = laid_out(sketch.parse(samples.overhand))
+  place = laid.places[each(0, 40)] + each(0, 1)
+  before = laid.beads_in(Stretch { start: 0, end: place })
+  after = laid.beads_in(Stretch { start: place, end: Int.max_value() })
+  expect before.start == 0 and before.end == after.start and after.end == laid.places.size
+
+  [covering] = laid.beads_covering(Stretch.through(place, place)).slice(laid.places)
+    else panic("expected one bead")
+  expect place - 1 <= covering <= place
+}

@@ -4,12 +4,13 @@ import ./captions
 import ./chain { Chain }
 import ./crossings { places_per_link }
 import ./diagram { Diagram }
-import ./keeping { Stretch }
+import ./keeping
 import ./knots
 import ./layout { Layout }
 import ./naming { Part }
 import ./sketch { Level, Refusal, Sketch }
 import ./steps { Step }
+import ./stretch { Stretch }
 import ./tangles
 import ./tighten { Outcome, Pull }
 import ./weave
@@ -98,14 +99,14 @@ fn levels_between_ropes(page: Diagram, levels: [Level]) -> List<Level> {
 }
 
 // A loop can be kept only in a knot that would hold without it.
-fn pull_with_loop(drawn: Sketch, loose: Layout, stretch: Stretch) -> Pull {
+fn pull_with_loop(drawn: Sketch, loose: Layout, kept: Stretch) -> Pull {
   require drawn.second is none
   claim if succeeds {
     could_be_knot(drawn, result.tight())
       and identical(result.snapshots[0], loose.rope)
       and result.outcome is :looped
       and result.open_loop is some(open)
-      and keeping.loop_left(loose.rope, stretch.beads_of(loose), result.tight()) == open
+      and keeping.loop_left(loose.rope, loose.beads_covering(kept), result.tight()) == open
   }
 
   plain = tighten.pull(loose.rope)
@@ -115,7 +116,7 @@ fn pull_with_loop(drawn: Sketch, loose: Layout, stretch: Stretch) -> Pull {
     }
   }
 
-  tighten.pull_keeping(loose.rope, stretch.beads_of(loose))
+  tighten.pull_keeping(loose.rope, loose.beads_covering(kept))
 }
 
 pub fn Lesson.of(drawn: Sketch) -> Lesson {
@@ -157,11 +158,13 @@ pub fn Lesson.of(drawn: Sketch) -> Lesson {
   claim if succeeds { (result.pull.outcome is :looped) == (drawn.keep is not none) }
 
   claim if succeeds and drawn.keep is some(point) and Diagram.of(drawn) returns page {
-    stretch =
-      keeping.stretch_at(weave.visits(page.crossings, drawn.levels), page.nearest_place(point))
+    kept = keeping.stretch_at(weave.visits(page.crossings, drawn.levels), page.nearest_place(point))
     result.pull.open_loop is some(open)
-      and keeping.loop_left(result.loose.rope, stretch.beads_of(result.loose), result.pull.tight())
-        == open
+      and keeping.loop_left(
+        result.loose.rope,
+        result.loose.beads_covering(kept),
+        result.pull.tight(),
+      ) == open
   }
 
   // The chain has as many ropes as the sketch, and the last caption is one for that many.

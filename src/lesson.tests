@@ -167,8 +167,8 @@ fn expect_loop_kept(text: Str, visit: Int) {
   drawn = sketch.parse(text)
   page = Diagram.of(drawn)
   route = weave.visits(page.crossings, drawn.levels)
-  stretch = page.curve[route[visit].place / 1000..=route[visit + 1].place / 1000]
-  taught = lesson_of("{text}\nkeep {page.locate(stretch[stretch.size / 2].xy())}")
+  sketched = page.curve[route[visit].place / 1000..=route[visit + 1].place / 1000]
+  taught = lesson_of("{text}\nkeep {page.locate(sketched[sketched.size / 2].xy())}")
   expect taught.captions[..taught.steps.size]
     == captions.write(steps.divide(page, drawn.levels), page.posts.size)
   expect knots.is_kept(taught.loose.rope.beads, taught.pull.tight().beads)
@@ -192,11 +192,11 @@ fn expect_loop_kept(text: Str, visit: Int) {
     point => posts.any(post => (point.xy() - post.center).length() < post.radius + 0.6)
   )
   expect F64(touching.size - against_posts) * beads.spacing < 4.0 * F64(drawn.levels.size)
-  (open, kept) = (slack[0], F64(stretch.size - 1) * diagram.link_length / taught.loose.thickness)
+  (open, kept) = (slack[0], F64(sketched.size - 1) * diagram.link_length / taught.loose.thickness)
   expect 0.75 * kept < length_of(open) < 1.25 * kept
   expect widest_gap(open) > 1.0 and (open[0] - open[open.size - 1]).length() < 0.25 * kept
   for i, post in posts {
-    expect goes_round(post.center, open) or not goes_round(page.posts[i].center, stretch)
+    expect goes_round(post.center, open) or not goes_round(page.posts[i].center, sketched)
   }
 
   expect taught.captions.last() == "Keep the loop open, and pull until the knot is snug."

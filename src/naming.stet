@@ -1,27 +1,27 @@
 // Finds the stretches of rope that a sketch names, and chooses the one that each step speaks of.
 import ./diagram { Diagram }
-import ./keeping { Stretch }
 import ./sketch { Name, Refusal }
 import ./steps { Step }
+import ./stretch { Stretch }
 
-// A stretch of one rope, including both of its ends, and what the sketch calls it.
+// A stretch of one rope, and what the sketch calls it.
 pub data Part { name: Text, stretch: Stretch }
 
-// Whether the part has this name and runs between these two places, on one rope.
+// Whether the part has this name and runs between these two places and includes both, on one rope.
 pub spec fn is_as_named(part: Part, text: [u8], from: Int, to: Int, second_start: Int?) -> Bool {
   part.name.bytes == text
     and part.stretch.start == min(from, to)
-    and part.stretch.end == max(from, to)
-    and not (second_start is some(start) and part.stretch.start < start <= part.stretch.end)
+    and part.stretch.last() == max(from, to)
+    and not (second_start is some(start) and part.stretch.start < start < part.stretch.end)
 }
 
 // Whether the step crosses the part and nothing else, and the part is all laid by then.
 pub spec fn would_do(part: Part, step: Step) -> Bool {
   step.passes().size > 0
     and (every pass in step.passes() {
-      part.stretch.start <= pass.crossing.earlier <= part.stretch.end
+      part.stretch.start <= pass.crossing.earlier < part.stretch.end
     })
-    and part.stretch.end < step.start
+    and part.stretch.end <= step.start
 }
 
 // Whether this is the earliest of the parts that would do, or none would.
@@ -44,7 +44,7 @@ fn locate(page: Diagram, name: Name) -> Part {
     fail Refusal { message: "the two spots for '{name.text}' have to be on the same rope" }
   }
 
-  Part { name: name.text, stretch: Stretch { start: min(from, to), end: max(from, to) } }
+  Part { name: name.text, stretch: Stretch.through(min(from, to), max(from, to)) }
 }
 
 pub fn locate_all(page: Diagram, names: [Name]) -> List<Part> {
@@ -65,5 +65,5 @@ pub fn crossed_by(step: Step, parts: [Part]) -> Part? {
 
   places = step.passes().map(pass => pass.crossing.earlier)
   (low, high) = (try places.min(), try places.max())
-  parts.first_where(part => part.stretch.start <= low and high <= part.stretch.end < step.start)
+  parts.first_where(part => part.stretch.start <= low and high < part.stretch.end <= step.start)
 }

@@ -4,6 +4,7 @@ import ./crossings { Crossing, places_per_link }
 import ./diagram { Diagram }
 import ./polyline
 import ./sketch { Level }
+import ./stretch { Stretch }
 import ./turns { Turn }
 
 // How far the end travels past the last thing that a step does, if there's room.
@@ -35,6 +36,8 @@ pub type Action =
 
 // A step lays the rope between two places.
 pub data Step { start: Int, end: Int, action: Action }
+
+pub fn Step.rope_laid(self) -> Stretch { Stretch { start: @start, end: @end } }
 
 pub fn Step.closed_loop(self) -> Loop? {
   if @action is :make_loop(_, closed) { closed } else { none }
@@ -241,7 +244,7 @@ fn pause_between(place: Int, next: Int) -> Int { place + min((next - place) / 2,
 // A standing part runs just past the spot where its rope will first cross itself, unless the end
 // goes round a post or meets the other rope before that, at `next`.
 fn end_of_standing_part(page: Diagram, start: Int, next: Int) -> Int {
-  (_, end) = page.rope_at(start)
+  end = page.rope_at(start).end
   own = page.crossings.first_where(crossing => start <= crossing.earlier and crossing.later < end)
   if own is some(crossing) and crossing.earlier < next {
     pause_between(crossing.earlier, next)
@@ -269,9 +272,9 @@ fn clear_of_crossings(page: Diagram, turn: Turn) -> Turn {
   claim 0 <= result.place <= page.end()
 
   made = page.crossings.partition_point(crossing => crossing.later <= turn.place)
-  (start, end) = page.rope_at(turn.place)
-  previous = max(page.crossings.get(made - 1)?.later else start, start)
-  next = min(page.crossings.get(made)?.later else end, end)
+  rope = page.rope_at(turn.place)
+  previous = max(page.crossings.get(made - 1)?.later else rope.start, rope.start)
+  next = min(page.crossings.get(made)?.later else rope.end, rope.end)
   room = if turn.until is none { min(2 * follow_through, (next - previous) / 2) } else { 0 }
   Turn { ..turn, place: turn.place.clamp(previous + room, next - room) }
 }

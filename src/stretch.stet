@@ -1,6 +1,15 @@
-// Says which part of a rope is meant.
+// The two ways to say which part of a rope is meant: by places along it, or by its beads or points.
+// Like a range, each includes its start but not its end. A Layout finds the beads for a Stretch.
 
-// Neighbors in a list of beads or points. Like a range, it includes its start but not its end.
+// The rope between two places, which crossings.stet defines.
+pub data Stretch { start: Int, end: Int }
+
+// The stretch from one place to another, including both.
+pub fn Stretch.through(first: Int, last: Int) -> Stretch { Stretch { start: first, end: last + 1 } }
+
+pub fn Stretch.last(self) -> Int { @end - 1 }
+
+// Neighbors in a list of beads or points.
 pub data Run { start: Int, end: Int } where 0 <= start <= end
 
 // The run from one position to another, including both.

@@ -8,22 +8,12 @@ import ./naming
 import ./picture { Camera, Dot, Piece, whipped_beads }
 import ./polyline
 import ./steps { Step, Strand }
-import ./stretch { Run }
+import ./stretch { Run, Stretch }
 import ./timeline { Reel, Span, Timeline }
 import ./view
 
-// Returns the beads between two places.
-fn beads_between(loose: Layout, start: Int, end: Int) -> Run {
-  Run {
-    start: loose.places.partition_point(place => place < start),
-    end: loose.places.partition_point(place => place < end),
-  }
-}
-
 pub fn schedule(taught: Lesson) -> Timeline {
-  Timeline.of(
-    taught.steps.map(step => Size(beads_between(taught.loose, step.start, step.end).size()))
-  )
+  Timeline.of(taught.steps.map(step => Size(taught.loose.beads_in(step.rope_laid()).size())))
 }
 
 pub fn camera(loose: Layout) -> Camera {
@@ -31,26 +21,26 @@ pub fn camera(loose: Layout) -> Camera {
   Camera { bounds: Bounds.of(rope, beads.posts_of(loose.rope)).padded(1.5) }
 }
 
-// Returns the beads of the strand that a caption names.
-fn beads_named(taught: Lesson, strand: Strand) -> Run? {
+// Returns the rope that a caption means by a strand.
+fn rope_named(plan: [Step], strand: Strand) -> Stretch? {
   match strand {
-    :loop(at) => taught.steps[at].closed_loop()
-      .map(closed => beads_between(taught.loose, closed.start, closed.end))
-    :laid_in(at) => beads_between(taught.loose, taught.steps[at].start, taught.steps[at].end)
+    :loop(at) =>
+      plan[at].closed_loop().map(closed => Stretch { start: closed.start, end: closed.end })
+    :laid_in(at) => plan[at].rope_laid()
     :itself => none
-    :first_rope(at) => beads_between(taught.loose, 0, taught.steps[at].start)
-    :bight => beads_between(taught.loose, 0, taught.steps[0].end)
+    :first_rope(at) => Stretch { start: 0, end: plan[at].start }
+    :bight => plan[0].rope_laid()
   }
 }
 
-// A named part glows in place of its strand. It gets a bead even if it's too short to hold one.
+// A named part glows in place of its strand.
 fn glowing_beads(taught: Lesson, step: Step) -> Run? {
   if naming.crossed_by(step, taught.parts) is some(part) {
-    return part.stretch.beads_of(taught.loose)
+    return taught.loose.beads_covering(part.stretch)
   }
 
   pass = try step.passes().first()
-  beads_named(taught, pass.strand)
+  taught.loose.beads_in(try rope_named(taught.steps, pass.strand))
 }
 
 // A glow on what the step's caption names, and a dotted line where the end is about to go.
@@ -63,7 +53,7 @@ fn hints(taught: Lesson, step: Step, dots: [Dot]) -> Html {
     marks.push(picture.glow_round(beads.to_post(taught.loose.rope.posts[turn.post])))
   }
 
-  ahead = beads_between(taught.loose, step.start, step.end)
+  ahead = taught.loose.beads_in(step.rope_laid())
   marks.push(picture.guide(dots, ahead, second))
   Html.join(marks)
 }

@@ -8,7 +8,7 @@ test "beads are laid in order, and what a caption names is on show before the ca
 
   for i, step in taught.steps {
     for pass in step.passes() {
-      named = beads_named(taught, pass.strand) else continue
+      named = taught.loose.beads_in(rope_named(taught.steps, pass.strand) else continue)
       expect named.start < named.end and times.beads[named.end - 1] < times.steps[i].start
 
       crossed_at =
