@@ -3,13 +3,15 @@
 import ./crossings { Crossing, places_per_link }
 import ./diagram { Diagram }
 import ./polyline
+import ./sketch { Level }
+import ./stretch { Run }
 import ./turns
 
-pub fn is_first_rope(page: Diagram) -> Bool {
+pub fn is_first_rope(page: Diagram, levels: [Level]) -> Bool {
   second = page.second else return false
   rope = page.curve[..second]
   page.crossings.all(crossing => crossing.later >= second * places_per_link)
-    and turns.find(rope, page.posts).is_empty()
+    and turns.made_by(page, levels, Run { start: 0, end: second }).is_empty()
     and 3.0 * (rope[second - 1] - rope[0]).length() < polyline.length(rope)
 }
 

@@ -121,7 +121,7 @@ test "each crossing is on the rope that its caption names" (seed: u32, size: u8)
 }
 
 test "a turn is only made again if it's round the same post, the same way" {
-  turn = Turn { post: 0, place: 0, is_clockwise: true }
+  turn = Turn { post: 0, place: 0, until: 0, is_clockwise: true }
   laid = [Step { start: 0, end: 0, action: :go_round(turn) }]
   expect going_round(laid, turn, 2) == "Take the end clockwise round post 1 again."
   expect going_round(laid, Turn { ..turn, post: 1 }, 2) == "Take the end clockwise round post 2."

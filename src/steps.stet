@@ -8,7 +8,7 @@ import ./stretch { Stretch }
 import ./turns { Turn }
 
 // How far the end travels past the last thing that a step does, if there's room.
-const follow_through = 35 * places_per_link
+pub const follow_through = 35 * places_per_link
 
 // Rope that runs from a crossing back to the same crossing, without crossing itself on the way.
 pub data Loop { start: Int, end: Int, is_clockwise: Bool }
@@ -260,23 +260,10 @@ fn end_of_step(page: Diagram, action: Action, place: Int, following: Event?) -> 
   match action {
     :lay_out(_) => end_of_standing_part(page, place, next.place())
     // The end finishes going round while its post glows, unless something else is about to happen.
-    :go_round(turn) if turn.until is some(until) =>
-      pause_between(max(place, min(until, next.place() - 2 * follow_through)), next.place())
+    :go_round(turn) =>
+      pause_between(max(place, min(turn.until, next.place() - 2 * follow_through)), next.place())
     else => pause_between(place, next.place())
   }
-}
-
-// A turn round a lone post has no exact spot, so it makes way for crossings. Otherwise a step could
-// stop with the end halfway across a strand.
-fn clear_of_crossings(page: Diagram, turn: Turn) -> Turn {
-  claim 0 <= result.place <= page.end()
-
-  made = page.crossings.partition_point(crossing => crossing.later <= turn.place)
-  rope = page.rope_at(turn.place)
-  previous = max(page.crossings.get(made - 1)?.later else rope.start, rope.start)
-  next = min(page.crossings.get(made)?.later else rope.end, rope.end)
-  room = if turn.until is none { min(2 * follow_through, (next - previous) / 2) } else { 0 }
-  Turn { ..turn, place: turn.place.clamp(previous + room, next - room) }
 }
 
 // Puts in something that's no crossing, ahead of whatever else is at its place.
@@ -290,20 +277,6 @@ fn insert_in_order(edit events: List<Event>, added: Event) {
   }
 
   events.insert(events.partition_point(event => event.place() < added.place()), added)
-}
-
-// Returns the crossings where the end catches on rope, by going over it and straight back under, or
-// the other way about.
-fn hooks(page: Diagram, levels: [Level]) -> List<Crossing> {
-  var found = List<Crossing>()
-  for i in 1..levels.size {
-    (there, back) = (page.crossings[i - 1], page.crossings[i])
-    is_back = there.heads_right != back.heads_right
-      and page.rope_at(there.later) == page.rope_at(back.later)
-    if is_back and levels[i - 1] != levels[i] { found.push(back) }
-  }
-
-  found
 }
 
 fn list_events(page: Diagram, levels: [Level]) -> List<Event> {
@@ -321,18 +294,16 @@ fn list_events(page: Diagram, levels: [Level]) -> List<Event> {
 
   // Turns go in from the last to the first, so those that were moved to the same place keep their
   // order.
-  for found in reverse turns.find(page.curve, page.posts, page.second, hooks(page, levels)) {
-    insert_in_order(edit events, :turns(clear_of_crossings(page, found)))
-  }
+  for turn in reverse turns.find(page, levels) { insert_in_order(edit events, :turns(turn)) }
 
   if page.second_start() is some(start) { insert_in_order(edit events, :second_rope_starts(start)) }
 
   events
 }
 
-fn first_opening(page: Diagram) -> Opening {
+fn first_opening(page: Diagram, levels: [Level]) -> Opening {
   if page.second is none { return :only_rope }
-  if bight.is_first_rope(page) { :bight } else { :first_rope }
+  if bight.is_first_rope(page, levels) { :bight } else { :first_rope }
 }
 
 pub fn divide(page: Diagram, levels: [Level]) -> List<Step> {
@@ -342,7 +313,7 @@ pub fn divide(page: Diagram, levels: [Level]) -> List<Step> {
   claim tell_every_crossing(result, page.crossings, levels)
 
   events = list_events(page, levels)
-  opening = Action.lay_out(first_opening(page))
+  opening = Action.lay_out(first_opening(page, levels))
   var steps: List<Step> = [
     Step { start: 0, end: end_of_step(page, opening, 0, events.get(0)), action: opening },
   ]

@@ -1,5 +1,7 @@
 import vectors { vec2, vec3 }
 import ./loading { page_of }
+import ./polyline { Point }
+import ./sketch { Post }
 
 const post = Post { center: vec2(0.0, 0.0), radius: 1.0 }
 
@@ -17,7 +19,8 @@ fn sweeping(degrees: [Int]) -> List<Point> {
 }
 
 fn directions(degrees: [Int]) -> List<Bool> {
-  find(sweeping(degrees), [post]).map(turn => turn.is_clockwise)
+  path = sweeping(degrees)
+  lone_post.swept_turns(path, post, Run { start: 0, end: path.size }).map(turn => turn.is_clockwise)
 }
 
 test "counts each turn round a post, with its direction" {
@@ -33,20 +36,22 @@ test "a wobble doesn't hide a turn, or add one" {
   expect directions([200, -200, 200]).is_empty()
 }
 
-test "among several posts, a turn is made again once it's well past a whole circle" {
-  posts = [post, Post { center: vec2(90.0, 0.0), radius: 1.0 }]
+// The post and the direction of each turn, when there's a second post far away.
+fn ways_among_two(degrees: [Int]) -> List<(Int, Bool)> {
+  (path, posts) = (sweeping(degrees), [post, Post { center: vec2(90.0, 0.0), radius: 1.0 }])
+  several_posts.taut_turns(path, posts, Run { start: 0, end: path.size })
+    .map(turn => (turn.post, turn.is_clockwise))
+}
 
-  // A path that sweeps an angle at this distance bends by 106 degrees less.
+test "among several posts, a turn is made again once it's well past a whole circle" {
+  // A path that sweeps an angle at this distance wraps the post by 106 degrees less.
   (sweep, count) = each((120, 0), (135, 1), (520, 1), (560, 2), (920, 3))
   side = each(1, -1)
-  expect ways(find(sweeping([side * sweep]), posts)) == List.filled(count, (0, side > 0))
-  expect find(sweeping([side * sweep, -side * sweep]), posts).is_empty()
+  expect ways_among_two([side * sweep]) == List.filled(count, (0, side > 0))
+  expect ways_among_two([side * sweep, -side * sweep]).is_empty()
 }
 
-fn posts_told(text: Str) -> List<Int> {
-  page = page_of(text)
-  find(page.curve, page.posts).map(turn => turn.post + 1)
-}
+fn posts_told(text: Str) -> List<Int> { find(page_of(text), []).map(turn => turn.post + 1) }
 
 const u_turn = "rope 0,100 300,100 600,100 700,0 600,-100 300,-100 0,-100\n"
 
