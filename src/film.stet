@@ -4,7 +4,7 @@ import unicode
 import unicode/wrapping
 import ./lesson { Lesson }
 import ./picture
-import ./pulling
+import ./flip_book
 import ./threading
 import ./timeline { Reel, Span }
 
@@ -38,7 +38,7 @@ fn caption(number: Int, count: Int, text: Str) -> Html {
 
 pub fn render(taught: Lesson) -> Text {
   times = threading.schedule(taught)
-  book = pulling.frames(taught)
+  book = flip_book.frames(taught)
   reel = Reel { length: times.end + book.sum(frame => frame.duration) }
 
   var captions = List<Html>()
@@ -46,7 +46,7 @@ pub fn render(taught: Lesson) -> Text {
     captions.push(reel.show(span, caption(i + 1, taught.captions.size, taught.captions[i])))
   }
 
-  scenes = [threading.draw(taught, times, reel), pulling.draw(taught, book, times.end, reel)]
+  scenes = [threading.draw(taught, times, reel), flip_book.draw(taught, book, times.end, reel)]
   picture.page(
     taught.title,
     Html.join(scenes),

@@ -97,7 +97,7 @@ fn expect_nearest_on_top(scene: Str, rope: Chain, tilt: F64, gap: Int, is_thread
 // Beads that are `gap` links apart, or more, are taken to be different strands.
 fn expect_every_scene_right(taught: Lesson, svg: Str, gap: Int = 4) {
   scenes = viewer.scenes(svg)
-  book = pulling.frames(taught)
+  book = flip_book.frames(taught)
   expect scenes.size == 1 + book.size
 
   expect_nearest_on_top(scenes[0], taught.loose.rope, 0.0, gap, is_threading: true)
@@ -234,7 +234,7 @@ test "the pull plays one frame at a time, in order, under the last caption" {
   scenes = viewer.scenes(svg)
 
   var now = threading.schedule(taught).end
-  for i, frame in pulling.frames(taught) {
+  for i, frame in flip_book.frames(taught) {
     for time in [now + 5, now + frame.duration - 5] {
       still = viewer.still(svg, time)
       expect viewer.marks(still) == viewer.marks(scenes[i + 1])
@@ -290,7 +290,7 @@ test "the second rope has its own color, and once it appears, only its moving en
   }
 
   scenes = viewer.scenes(svg)
-  for i, frame in pulling.frames(taught) {
+  for i, frame in flip_book.frames(taught) {
     seen = beads.to_points(frame.rope.beads).map(point => Dot.of(point, frame.camera.tilt))
     expect dots_in(scenes[i + 1], "rope") == Set.of(seen[..second])
     expect dots_in(scenes[i + 1], "second-rope") == Set.of(seen[second..])
