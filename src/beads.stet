@@ -19,9 +19,11 @@ pub fn from_points(points: [Point]) -> List<Bead> {
   points.map(point => Bead { x: to_units(point.x), y: to_units(point.y), z: to_units(point.z) })
 }
 
-pub fn to_points(row: [Bead]) -> List<Point> {
-  row.map(bead => vec3(length_of(bead.x), length_of(bead.y), length_of(bead.z)))
+pub fn to_point(bead: Bead) -> Point {
+  vec3(length_of(bead.x), length_of(bead.y), length_of(bead.z))
 }
+
+pub fn to_points(row: [Bead]) -> List<Point> { row.map(bead => to_point(bead)) }
 
 pub fn from_post(post: Post) -> Pillar {
   Pillar { x: to_units(post.center.x), y: to_units(post.center.y), radius: to_units(post.radius) }

@@ -4,6 +4,8 @@
 // ropes that catch on each other come to rest, and don't drift.
 import math { pi }
 import vectors { Vec2, vec2, vec3 }
+import ./beads
+import ./chain { Chain }
 import ./heading
 import ./polyline { Point }
 import ./sketch { Level, Post }
@@ -95,10 +97,11 @@ pub fn Hands.toward(self, end: Int, spot: Point, posts: [Post]) -> Point {
 }
 
 // How far the ends have got, all told.
-pub fn Hands.progress(self, ropes: Pair) -> F64 {
+pub fn Hands.progress(self, ropes: Chain) -> F64 {
+  ends = polyline.ropes(ropes.beads.size, ropes.second).flat_map(rope => [rope.start, rope.last()])
   var total = 0.0
-  for end, (bead, _) in ropes.ends() {
-    total += ropes.points[bead].dot(@sloping(end, @headings[end]))
+  for end, bead in ends {
+    total += beads.to_point(ropes.beads[bead]).dot(@sloping(end, @headings[end]))
   }
 
   total

@@ -8,9 +8,6 @@ const turns = [0.0, 50.0.to_radians(), (-50.0).to_radians()]
 const short_end = 16
 const sliding_speed = 0.01
 
-// Even ropes that lie well apart are drawn this far, so that there's a pull to see.
-const least_draw = 10.0
-
 fn sliding(pushes: [Point?]) -> F64 {
   before = pushes.find_where(push => push is not none) else return 0.0
   after = pushes.size - 1 - (pushes.find_last_where(push => push is not none) else before)
@@ -85,83 +82,24 @@ fn Motion.propose_for_all_ends(self, hands: Hands, points: [Point]) -> List<Poin
   proposed
 }
 
-// A pull on two ropes, as far as it has got.
-type Tug { ropes: Chain, album: Album, gained: F64 = 0.0, outcome: Outcome = :snug }
-
-fn Tug.of(loose: Chain) -> Tug { Tug { ropes: loose, album: Album { snapshots: [loose] } } }
-
-// Carries on with other hands, until the ropes come apart or come to rest.
-fn Tug.drawn_by(self, hands: Hands) -> Tug {
-  proved require @album.snapshots.size > 0, @album.leads(@album.snapshots[0], @ropes)
-  claim result.album.leads(@album.snapshots[0], result.ropes)
-  claim result.outcome is :snug | :jammed | :apart
-
-  posts = beads.posts_of(@ropes)
-  velocities = List.filled(@ropes.beads.size, Point.zero())
-  var motion = Motion { rope: @ropes, grip: :all_ends(hands), posts, velocities }
-  var album = @album, now = Pair.of(@ropes), gained = 0.0
-  start = hands.progress(now)
-
-  // The hands balance, so they can't gain forever unless the ropes come apart, and this loop ends.
-  loop {
-    invariant album.leads(@album.snapshots[0], motion.rope)
-
-    before = copy now
-    var blocked_ticks = 0
-    for _ in 0..ticks_per_check {
-      if not motion.tick() { blocked_ticks += 1 }
-      now = Pair.of(motion.rope)
-      gained = hands.progress(now) - start
-      album.offer(motion.rope, @gained + gained)
-      if gained > least_draw and hands.have_drawn_apart(now) { break }
-    }
-
-    // Ropes that posts hold back could slide up and down them forever, so that doesn't count.
-    is_lifted = hands.have_lifted_apart(now)
-    judge = if is_lifted { Hands { ..hands, slope: 0.0 } } else { hands }
-    is_spent = judge.progress(now) < judge.progress(before) + least_gain
-    outcome: Outcome = if is_lifted or hands.have_drawn_apart(now) {
-      :apart
-    } else if blocked_ticks > ticks_per_check / 2 {
-      :jammed
-    } else {
-      :snug
-    }
-
-    if is_spent or hands.have_drawn_apart(now) {
-      return Tug { ropes: motion.rope, album, gained: @gained + gained, outcome }
-    }
-  }
-}
-
 // Draws the ropes up tight, as they lie.
 fn Tug.tightened(self, turn: F64) -> Tug {
-  proved require @album.snapshots.size > 0, @album.leads(@album.snapshots[0], @ropes)
-  claim result.album.leads(@album.snapshots[0], result.ropes)
+  proved require @album.snapshots.size > 0, @album.leads(@album.snapshots[0], @rope)
+  claim result.album.leads(@album.snapshots[0], result.rope)
   claim result.outcome is :snug | :jammed | :apart
 
-  hands = Hands.tightening(Pair.of(@ropes), turn)
-  drawn = @drawn_by(hands)
+  hands = Hands.tightening(Pair.of(@rope), turn)
+  drawn = @drawn_by(:all_ends(hands))
   if drawn.outcome is :apart or not hands.are_fending { return drawn }
 
   // Rope may have come to rest on a hand, which is no part of the knot.
-  drawn.drawn_by(Hands { ..hands, are_fending: false })
+  drawn.drawn_by(:all_ends(Hands { ..hands, are_fending: false }))
 }
 
 fn are_touching(ropes: Chain) -> Bool {
   pair = Pair.of(ropes)
   polyline.close_pairs(pair.points, cushion, chain.strand_gap, pair.second)
     .any(((i, j)) => i < pair.second <= j)
-}
-
-fn Tug.finished(self, outcome: Outcome) -> Pull {
-  proved require @album.snapshots.size > 0, @album.leads(@album.snapshots[0], @ropes)
-  claim identical(result.snapshots[0], @album.snapshots[0]) and identical(result.tight(), @ropes)
-  claim result.outcome == outcome
-
-  posts = beads.posts_of(@ropes)
-  pressed = pressed_beads(beads.to_points(@ropes.beads), posts, @ropes.second)
-  Pull { snapshots: @album.snapshots + [@ropes], pressed, outcome }
 }
 
 // Takes the second rope off the first, which it only lies on or beneath.
@@ -173,8 +111,8 @@ fn lift_off(loose: Chain, second_goes: Level) -> Pull? {
   // A post or a buried end can keep them from getting clear one way, though nothing joins them.
   var hindered: Pull? = none
   for turn in turns {
-    parted = Tug.of(loose).drawn_by(Hands.parting(Pair.of(loose), turn, second_goes))
-    if not tangles.has_own_knots(loose, parted.ropes) { continue }
+    parted = Tug.of(loose).drawn_by(:all_ends(Hands.parting(Pair.of(loose), turn, second_goes)))
+    if not tangles.has_own_knots(loose, parted.rope) { continue }
     if parted.outcome is :apart { return parted.finished(:apart) }
     hindered = parted.finished(:apart)
   }
@@ -191,14 +129,14 @@ fn draw_up(loose: Chain, turn: F64) -> Pull? {
   }
 
   tight = Tug.of(loose).tightened(turn)
-  if not tangles.is_kept(loose, tight.ropes) { return none }
+  if not tangles.is_kept(loose, tight.rope) { return none }
 
   // The ropes may only have come to rest across each other, or on posts.
-  if tight.outcome is not :apart and not tangles.is_interlocked(tight.ropes) {
+  if tight.outcome is not :apart and not tangles.is_interlocked(tight.rope) {
     for second_goes in Level.all {
-      parted = tight.drawn_by(Hands.parting(Pair.of(tight.ropes), 0.0, second_goes))
-      if parted.outcome is :snug and are_touching(parted.ropes) { continue }
-      return if tangles.has_own_knots(loose, parted.ropes) { parted.finished(:apart) } else { none }
+      parted = tight.drawn_by(:all_ends(Hands.parting(Pair.of(tight.rope), 0.0, second_goes)))
+      if parted.outcome is :snug and are_touching(parted.rope) { continue }
+      return if tangles.has_own_knots(loose, parted.rope) { parted.finished(:apart) } else { none }
     }
   }
 

@@ -10,6 +10,7 @@ part joining
 
 import ./beads
 import ./chain { Chain }
+import ./grip { End, Grip }
 import ./hands { Hands }
 import ./heading
 import ./hoop { Hoop }
@@ -51,10 +52,11 @@ const patience = 100
 const least_gain = 0.1
 const ticks_per_check = 600
 
+// Even ropes that lie well apart are drawn this far, so that there's a pull to see.
+const least_draw = 10.0
+
 // A pull keeps up to twice this many snapshots.
 const least_snapshots = 40
-
-type End = standing | moving
 
 pub type Outcome =
   | snug      // the slack is out, and the rope presses on itself or on a post
@@ -162,31 +164,22 @@ fn propose(points: [Point], velocities: [Point], toward: Point) -> List<Point> {
   proposed
 }
 
-// Turns the chain's order into the one that starts at the held end, or back again.
-fn reordered(held: End, take points: List<Point>) -> List<Point> {
-  if held is :moving { points.reverse() }
-  points
-}
-
-fn points_from(held: End, rope: Chain) -> List<Point> {
-  reordered(held, beads.to_points(rope.beads))
-}
-
-type Grip =
-  | one_end(Point)  // the end that isn't held is drawn this way
-  | all_ends(Hands)
-
 type Motion {
   rope: Chain,
   grip: Grip,
-  held: End = :standing,
-  hoop: Hoop? = none,
   posts: List<Post>,
   velocities: List<Point>,
   // How much of the full tension is in use.
   effort: F64 = 1.0,
   // How many more of the recent ticks were slowed by an obstacle than weren't.
   hindered_ticks: Int = 0,
+}
+
+fn Motion.at_rest(rope: Chain, take holding: Grip) -> Motion {
+  claim identical(result.rope, rope)
+
+  velocities = List.filled(rope.beads.size, Point.zero())
+  Motion { rope, grip: holding, posts: beads.posts_of(rope), velocities }
 }
 
 type Progress =
@@ -201,7 +194,7 @@ fn Motion.try_moving(edit self, points: [Point]) -> Progress {
   var progress = Progress.free
   for _ in 0..10 {
     proposed = match @grip {
-      :one_end(toward) => reordered(@held, propose(points, @velocities, toward))
+      :one_end(hand) => grip.reordered(hand.held, propose(points, @velocities, hand.toward))
       :all_ends(hands) => @propose_for_all_ends(hands, points)
     }
 
@@ -223,7 +216,11 @@ fn next_velocity(velocity: Point, three: [Point], push: Point?, bow: Point, effo
   }
 }
 
-fn Motion.draw_one_end(edit self, points: [Point], pushes: [Point?]) {
+fn Motion.draw_one_end(edit self, points: [Point], edit pushes: [Point?]) {
+  if edit @grip is :one_end(hand) and edit hand.hoop is some(hoop) {
+    hoop.hold(points, tension * @effort, edit pushes)
+  }
+
   offsets = bows(points, pushes)
   last = points.size - 1
   for i in 1..last {
@@ -238,11 +235,10 @@ fn Motion.draw_one_end(edit self, points: [Point], pushes: [Point?]) {
 fn Motion.tick(edit self) -> Bool {
   claim @rope.comes_from(old @rope)
 
-  points = points_from(@held, @rope)
+  points = @grip.points_of(@rope)
   var pushes = pushes_on(points, @rope.second, @posts)
-  if edit @hoop is some(hoop) { hoop.hold(points, tension * @effort, edit pushes) }
   match @grip {
-    :one_end(_) => @draw_one_end(points, pushes)
+    :one_end(_) => @draw_one_end(points, edit pushes)
     :all_ends(hands) => @draw_all_ends(hands, points, edit pushes)
   }
 
@@ -256,7 +252,7 @@ fn Motion.tick(edit self) -> Bool {
   @effort = max(@effort * easing, least_effort)
 
   // Let go for a moment, so that the most crushed strands can spring apart for the next tick.
-  now = points_from(@held, @rope)
+  now = @grip.points_of(@rope)
   for reach in [1.05, 1.01] {
     relief = pushes_on(now, @rope.second, @posts, reach)
     first = if @grip is :one_end(_) { 1 } else { 0 }
@@ -289,11 +285,6 @@ fn Album.offer(edit self, rope: Chain, gained: F64) {
   }
 }
 
-fn drawn_end(rope: Chain, held: End) -> Point {
-  at = if held is :standing { rope.beads.size - 1 } else { 0 }
-  beads.to_points(rope.beads[at..=at])[0]
-}
-
 // A straight rope may lie right beside a post, but it doesn't press on it.
 fn pressed_beads(points: [Point], posts: [Post], second: Int? = none) -> List<Int> {
   line = (points[points.size - 1] - points[0]).normalize_or_zero()
@@ -307,56 +298,82 @@ fn pressed_beads(points: [Point], posts: [Post], second: Int? = none) -> List<In
   pressed
 }
 
-fn pull_toward(
-  loose: Chain,
-  posts: [Post],
-  toward: Point,
-  held: End = :standing,
-  hoop: Hoop? = none,
-) -> Pull {
-  claim identical(result.snapshots[0], loose) and result.outcome is :snug | :straight | :jammed
+// A pull, as far as it has got.
+type Tug { rope: Chain, album: Album, gained: F64 = 0.0, outcome: Outcome = :snug }
 
-  velocities = List.filled(loose.beads.size, Point.zero())
-  var motion = Motion { rope: loose, grip: :one_end(toward), held, hoop, posts, velocities }
-  var album = Album { snapshots: [loose] }
-  var gained = 0.0, is_jammed = false
+fn Tug.of(loose: Chain) -> Tug { Tug { rope: loose, album: Album { snapshots: [loose] } } }
 
-  // One end is held, so the other can't gain forever, and this loop ends.
+// Carries on with this grip, until the rope comes to rest or two ropes come apart.
+fn Tug.drawn_by(self, holding: Grip) -> Tug {
+  proved require @album.snapshots.size > 0, @album.leads(@album.snapshots[0], @rope)
+  claim result.album.leads(@album.snapshots[0], result.rope)
+  claim result.outcome is :snug | :jammed or (result.outcome is :apart and holding is :all_ends(_))
+
+  var motion = Motion.at_rest(@rope, holding), album = @album, gained = 0.0
+  start = holding.progress(@rope)
+
+  // Either one end is held or the hands balance. So they can't gain forever unless two ropes come
+  // apart, and this loop ends.
   loop {
-    invariant album.leads(loose, motion.rope)
+    invariant album.leads(@album.snapshots[0], motion.rope)
 
-    gained_before = gained
+    before = copy motion.rope
     var blocked_ticks = 0
     for _ in 0..ticks_per_check {
       if not motion.tick() { blocked_ticks += 1 }
-      gained = (drawn_end(motion.rope, held) - drawn_end(loose, held)).dot(toward)
-      album.offer(motion.rope, gained)
+      gained = holding.progress(motion.rope) - start
+      album.offer(motion.rope, @gained + gained)
+      if gained > least_draw and holding.has_drawn_apart(motion.rope) { break }
     }
 
-    is_jammed = blocked_ticks > ticks_per_check / 2
-    if gained < gained_before + least_gain { break }
+    is_drawn_apart = holding.has_drawn_apart(motion.rope)
+    if not (is_drawn_apart or holding.gained_less_than(least_gain, before, motion.rope)) {
+      continue
+    }
+
+    outcome: Outcome = if is_drawn_apart or holding.has_lifted_apart(motion.rope) {
+      :apart
+    } else if blocked_ticks > ticks_per_check / 2 {
+      :jammed
+    } else {
+      :snug
+    }
+
+    return Tug { rope: motion.rope, album, gained: @gained + gained, outcome }
+  }
+}
+
+fn Tug.finished(self, outcome: Outcome) -> Pull {
+  proved require @album.snapshots.size > 0, @album.leads(@album.snapshots[0], @rope)
+  claim identical(result.snapshots[0], @album.snapshots[0]) and identical(result.tight(), @rope)
+  claim result.outcome == outcome
+
+  pressed = pressed_beads(beads.to_points(@rope.beads), beads.posts_of(@rope), @rope.second)
+  Pull { snapshots: @album.snapshots + [@rope], pressed, outcome }
+}
+
+// Draws out one end of a single rope, until it comes to rest.
+fn draw_out(loose: Chain, holding: Grip) -> Pull {
+  proved require holding is :one_end(_)
+  claim identical(result.snapshots[0], loose) and result.outcome is :snug | :straight | :jammed
+
+  drawn = Tug.of(loose).drawn_by(holding)
+  pulled = drawn.finished(drawn.outcome)
+  if pulled.outcome is :snug and pulled.pressed.is_empty() {
+    return Pull { ..pulled, outcome: :straight }
   }
 
-  pressed = pressed_beads(beads.to_points(motion.rope.beads), posts)
-  outcome: Outcome = if is_jammed {
-    :jammed
-  } else if pressed.is_empty() {
-    :straight
-  } else {
-    :snug
-  }
-
-  Pull { snapshots: album.snapshots + [motion.rope], pressed, outcome }
+  pulled
 }
 
 // Returns the first pull that leaves the rope with the knot that it had.
-fn pull_any_way(loose: Chain, posts: [Post], ways: [Point]) -> Pull? {
+fn pull_any_way(loose: Chain, ways: [Point]) -> Pull? {
   claim if result is some(pulled) {
     identical(pulled.snapshots[0], loose) and pulled.outcome is :snug | :straight | :jammed
   }
 
   for toward in ways {
-    pulled = pull_toward(loose, posts, toward)
+    pulled = draw_out(loose, Grip.on_one_end(loose, toward))
     if knots.is_kept(loose.beads, pulled.tight().beads) { return pulled }
   }
 
@@ -384,17 +401,16 @@ pub fn pull(loose: Chain) -> Pull {
   points = beads.to_points(loose.beads)
   posts = beads.posts_of(loose)
   usual = [heading.as_drawn(points, posts), heading.away_from_standing_end(points, posts)]
-  if pull_any_way(loose, posts, usual) is some(pulled) { return pulled }
+  if pull_any_way(loose, usual) is some(pulled) { return pulled }
   if not knots.may_be_knotless(loose.beads) { fail Refusal { message: slips_off } }
 
-  pull_any_way(loose, posts, heading.evasive(points, posts))
-    else fail Refusal { message: ties_itself }
+  pull_any_way(loose, heading.evasive(points, posts)) else fail Refusal { message: ties_itself }
 }
 
 fn pull_on_hoop(loose: Chain, kept: Run, held: End, is_sideways: Bool) -> Pull {
   claim identical(result.snapshots[0], loose)
 
-  points = points_from(held, loose)
+  points = grip.points_from(held, loose)
   posts = beads.posts_of(loose)
   toward = if is_sideways {
     heading.sideways(points, posts)
@@ -403,7 +419,7 @@ fn pull_on_hoop(loose: Chain, kept: Run, held: End, is_sideways: Bool) -> Pull {
   }
 
   run = if held is :standing { kept } else { kept.reversed_in(points.size) }
-  pull_toward(loose, posts, toward, held, Hoop.along(points, run))
+  draw_out(loose, Grip.on_one_end(loose, toward, held, Hoop.along(points, run)))
 }
 
 const not_kept = "that stretch can't be kept as an open loop that stands out from a snug knot"

@@ -373,15 +373,9 @@ test "a rope that's closed round a post stays on it while the bend is drawn up" 
 // How far the hands get in the time of one check, as they start to part ropes that are drawn tight.
 fn gained_in_parting(tight: Chain) -> F64 {
   hands = Hands.parting(Pair.of(tight), 0.0, :over)
-  var motion = Motion {
-    rope: tight,
-    grip: :all_ends(hands),
-    posts: beads.posts_of(tight),
-    velocities: List.filled(tight.beads.size, Point.zero()),
-  }
-
+  var motion = Motion.at_rest(tight, :all_ends(hands))
   for _ in 0..ticks_per_check { _ = motion.tick() }
-  hands.progress(Pair.of(motion.rope)) - hands.progress(Pair.of(tight))
+  hands.progress(motion.rope) - hands.progress(tight)
 }
 
 // The ends start in a cross, so they have some 50 diameters to go. This counts ticks and not time,
@@ -393,7 +387,7 @@ test "however thin the post, rope that's squeezed against it doesn't slow the en
   for edit point in drawn.points { point += vec2(rng.float() - 0.5, rng.float() - 0.5) * 4.0 }
 
   tight = Tug.of(laid_out(drawn).rope).tightened(0.0)
-  expect tight.outcome == :snug and gained_in_parting(tight.ropes) > 15.0
+  expect tight.outcome == :snug and gained_in_parting(tight.rope) > 15.0
 }
 
 // Two crossings are too few for any knot, if the ends are outside the loops.
