@@ -12,7 +12,8 @@ import ./sketch { Level, Refusal, Sketch }
 import ./steps { Step }
 import ./stretch { Stretch }
 import ./tangles
-import ./tighten { Outcome, Pull }
+import ./tighten { Pull }
+import ./tug { Outcome }
 import ./weave
 
 pub type Lesson {

@@ -5,8 +5,9 @@ import ./diagram { Diagram }
 import ./layout
 import ./loading { laid_out, rope_of }
 import ./measuring { turns_round }
+import ./motion { Motion }
 import ./samples
-import ./sketch { Level }
+import ./sketch { Level, Post }
 
 fn final_points(pulled: Pull) -> List<Point> { beads.to_points(pulled.tight().beads) }
 
@@ -83,7 +84,7 @@ test "the rope keeps its length, its held end stays put, and nothing overlaps" {
   post = beads.to_post(loose.posts[0])
   pulled = pull(loose)
   expect pulled.outcome == :snug
-  expect least_snapshots <= pulled.snapshots.size <= 2 * least_snapshots
+  expect album.least_snapshots <= pulled.snapshots.size <= 2 * album.least_snapshots
 
   for rope in pulled.snapshots {
     expect rope.beads.size == loose.beads.size and rope.beads[0] == loose.beads[0]
@@ -240,7 +241,7 @@ fn gap_between(ropes: Chain) -> F64 {
 
 // Checks that the knot is small and tight, and that four straight ends stick well out of it.
 fn expect_drawn_up(pulled: Pull, crossing_count: Int) {
-  expect pulled.outcome == :snug and gap_between(pulled.tight()) < cushion
+  expect pulled.outcome == :snug and gap_between(pulled.tight()) < forces.cushion
   var in_knot = 0
   for rope in polyline.ropes(pulled.tight().beads.size, pulled.tight().second) {
     pressed = pulled.pressed.filter(bead => rope.has(bead))
@@ -374,7 +375,7 @@ test "a rope that's closed round a post stays on it while the bend is drawn up" 
 fn gained_in_parting(tight: Chain) -> F64 {
   hands = Hands.parting(Pair.of(tight), 0.0, :over)
   var motion = Motion.at_rest(tight, :all_ends(hands))
-  for _ in 0..ticks_per_check { _ = motion.tick() }
+  for _ in 0..tug.ticks_per_check { _ = motion.tick() }
   hands.progress(motion.rope) - hands.progress(tight)
 }
 
@@ -386,7 +387,7 @@ test "however thin the post, rope that's squeezed against it doesn't slow the en
   drawn.posts[0].radius = each(0.5, 3.0, 5.0, 6.0, 8.0)
   for edit point in drawn.points { point += vec2(rng.float() - 0.5, rng.float() - 0.5) * 4.0 }
 
-  tight = Tug.of(laid_out(drawn).rope).tightened(0.0)
+  tight = tightened(laid_out(drawn).rope, 0.0)
   expect tight.outcome == :snug and gained_in_parting(tight.rope) > 15.0
 }
 
