@@ -56,12 +56,12 @@ fn fit(outward: Headings, order: [Int], pattern: [F64]) -> Vec2<F64> {
   total
 }
 
-// Gives each end its heading from the pattern, turned by `turn` from where it fits best.
-fn arrange(outward: Headings, order: [Int], pattern: [F64], turn: F64) -> Headings {
+// Gives each end its heading from the pattern, turned by `rotation` from where it fits best.
+fn arrange(outward: Headings, order: [Int], pattern: [F64], rotation: F64) -> Headings {
   best = fit(outward, order, pattern)
   var headings = outward
   for k, end in order {
-    headings[end] = direction(best.y.atan2(best.x) + turn + pattern[k])
+    headings[end] = direction(best.y.atan2(best.x) + rotation + pattern[k])
   }
 
   headings
@@ -69,21 +69,21 @@ fn arrange(outward: Headings, order: [Int], pattern: [F64], turn: F64) -> Headin
 
 // Hands that stay level, and keep the ends in the order that they lead out of the knot. If one is
 // buried, it has to pass over or under rope to get out, so they don't fend any off.
-pub fn Hands.tightening(ropes: Pair, turn: F64) -> Hands {
+pub fn Hands.tightening(ropes: Pair, rotation: F64) -> Hands {
   (outward, as_led) = (ropes.outward(), ropes.ends_in_order())
   var order = as_led else [0, 1, 2, 3].sorted_by(end => outward[end].y.atan2(outward[end].x))
   if is_on_second(order[0]) == is_on_second(order[3]) { order = order[1..] + order[..1] }
   pattern = if is_on_second(order[0]) == is_on_second(order[1]) { side_by_side } else { crosswise }
-  Hands { headings: arrange(outward, order, pattern, turn), are_fending: as_led is not none }
+  Hands { headings: arrange(outward, order, pattern, rotation), are_fending: as_led is not none }
 }
 
 // Hands that take the second rope off to the nearest side, over the first or under it.
-pub fn Hands.parting(ropes: Pair, turn: F64, second_goes: Level) -> Hands {
+pub fn Hands.parting(ropes: Pair, rotation: F64, second_goes: Level) -> Hands {
   outward = ropes.outward()
   orders = [[0, 1, 2, 3], [0, 1, 3, 2], [1, 0, 2, 3], [1, 0, 3, 2]]
   order =
     orders.max_by(order => fit(outward, order, side_by_side).length()) else panic("there are four")
-  Hands { headings: arrange(outward, order, side_by_side, turn), slope: slope_of(second_goes) }
+  Hands { headings: arrange(outward, order, side_by_side, rotation), slope: slope_of(second_goes) }
 }
 
 fn Hands.sloping(self, end: Int, flat: Vec2<F64>) -> Point {

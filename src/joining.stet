@@ -1,15 +1,23 @@
 // Draws two ropes away from each other by all four ends, and finds whether they're joined.
-part of tighten
+import ./chain { Chain }
+import ./forces
+import ./hands { Hands }
+import ./polyline
+import ./pulling { Pull }
+import ./sketch { Level, Refusal }
+import ./tangles { Pair }
+import ./tug { Tug }
+import ./weave
 
 // If rope slips over an end, the hands start again, turned by the next of these angles.
-const turns = [0.0, 50.0.to_radians(), (-50.0).to_radians()]
+const rotations = [0.0, 50.0.to_radians(), (-50.0).to_radians()]
 
 // Draws the ropes up tight, as they lie.
-fn tightened(loose: Chain, turn: F64) -> Tug {
+fn tightened(loose: Chain, rotation: F64) -> Tug {
   claim identical(result.loose(), loose)
   claim result.outcome is :snug | :jammed | :apart
 
-  hands = Hands.tightening(Pair.of(loose), turn)
+  hands = Hands.tightening(Pair.of(loose), rotation)
   drawn = Tug.of(loose).drawn_by(:all_ends(hands))
   if drawn.outcome is :apart or not hands.are_fending { return drawn }
 
@@ -31,8 +39,8 @@ fn lift_off(loose: Chain, second_goes: Level) -> Pull? {
 
   // A post or a buried end can keep them from getting clear one way, though nothing joins them.
   var hindered: Pull? = none
-  for turn in turns {
-    parted = Tug.of(loose).drawn_by(:all_ends(Hands.parting(Pair.of(loose), turn, second_goes)))
+  for rotation in rotations {
+    parted = Tug.of(loose).drawn_by(:all_ends(Hands.parting(Pair.of(loose), rotation, second_goes)))
     if not tangles.has_own_knots(loose, parted.rope) { continue }
     if parted.outcome is :apart { return Pull.of(parted, :apart) }
     hindered = Pull.of(parted, :apart)
@@ -42,14 +50,14 @@ fn lift_off(loose: Chain, second_goes: Level) -> Pull? {
 }
 
 // Draws the ropes up tight, and then parts them if they can be parted.
-fn draw_up(loose: Chain, turn: F64) -> Pull? {
+fn draw_up(loose: Chain, rotation: F64) -> Pull? {
   claim if result is some(pulled) {
     identical(pulled.snapshots[0], loose)
       and pulled.outcome is :snug | :jammed | :apart
       and (pulled.outcome is :apart or tangles.is_kept(loose, pulled.tight()))
   }
 
-  tight = tightened(loose, turn)
+  tight = tightened(loose, rotation)
   if not tangles.is_kept(loose, tight.rope) { return none }
 
   // The ropes may only have come to rest across each other, or on posts.
@@ -67,8 +75,9 @@ fn draw_up(loose: Chain, turn: F64) -> Pull? {
 const slipped =
   "rope slips over an end as the two are pulled, so draw all four ends leading well out"
 
-// `levels` says what the second rope does each time that it meets the first.
-pub fn pull_apart(loose: Chain, levels: [Level]) -> Pull {
+// Draws the ropes up tight if they're joined, and apart if they aren't. `levels` says what the
+// second rope does each time that it meets the first.
+pub fn pull_two_ropes(loose: Chain, levels: [Level]) -> Pull {
   require loose.second is not none
   claim if succeeds {
     identical(result.snapshots[0], loose) and result.outcome is :snug | :jammed | :apart
@@ -78,12 +87,12 @@ pub fn pull_apart(loose: Chain, levels: [Level]) -> Pull {
     levels.has(:over) and levels.has(:under) and tangles.is_kept(loose, result.tight())
   }
 
-  if not (levels.has(:over) and levels.has(:under)) {
+  if not weave.is_woven(levels) {
     return lift_off(loose, levels.first() else :over) else fail Refusal { message: slipped }
   }
 
-  for turn in turns {
-    if draw_up(loose, turn) is some(pulled) { return pulled }
+  for rotation in rotations {
+    if draw_up(loose, rotation) is some(pulled) { return pulled }
   }
 
   fail Refusal { message: slipped }

@@ -4,15 +4,17 @@ import ./captions
 import ./chain { Chain }
 import ./crossings { places_per_link }
 import ./diagram { Diagram }
+import ./joining
 import ./keeping
+import ./kept_loop
 import ./knots
 import ./layout { Layout }
 import ./naming { Part }
+import ./pulling { Pull }
 import ./sketch { Level, Refusal, Sketch }
 import ./steps { Step }
 import ./stretch { Stretch }
 import ./tangles
-import ./tighten { Pull }
 import ./tug { Outcome }
 import ./weave
 
@@ -28,16 +30,13 @@ pub type Lesson {
   // The rope that's pulled is the one that was threaded.
   claim identical(@pull.snapshots[0], @loose.rope)
 
-// Rope that's only ever laid on top of what's there, or only ever beneath it, has no knot in it.
-fn is_woven(levels: [Level]) -> Bool { levels.has(:over) and levels.has(:under) }
-
 // Two ropes with fewer crossings than this are merely hooked or twisted together.
 const crossings_in_a_bend = 6
 
 // A post can hold a rope that has no knot left in it.
 fn could_be_knot(drawn: Sketch, tight: Chain) -> Bool {
   if drawn.second is none {
-    is_woven(drawn.levels) and knots.crosses_itself(tight.beads)
+    weave.is_woven(drawn.levels) and knots.crosses_itself(tight.beads)
   } else {
     drawn.levels.size >= crossings_in_a_bend
   }
@@ -107,17 +106,17 @@ fn pull_with_loop(drawn: Sketch, loose: Layout, kept: Stretch) -> Pull {
       and identical(result.snapshots[0], loose.rope)
       and result.outcome is :looped
       and result.open_loop is some(open)
-      and keeping.loop_left(loose.rope, loose.beads_covering(kept), result.tight()) == open
+      and kept_loop.loop_left(loose.rope, loose.beads_covering(kept), result.tight()) == open
   }
 
-  plain = tighten.pull(loose.rope)
+  plain = pulling.pull_one_rope(loose.rope)
   if not (plain.outcome is :snug and could_be_knot(drawn, plain.tight())) {
     fail Refusal {
       message: "nothing holds the loop, since this rope doesn't pull into a snug knot",
     }
   }
 
-  tighten.pull_keeping(loose.rope, loose.beads_covering(kept))
+  keeping.pull_keeping(loose.rope, loose.beads_covering(kept))
 }
 
 pub fn Lesson.of(drawn: Sketch) -> Lesson {
@@ -161,7 +160,7 @@ pub fn Lesson.of(drawn: Sketch) -> Lesson {
   claim if succeeds and drawn.keep is some(point) and Diagram.of(drawn) returns page {
     kept = keeping.stretch_at(weave.visits(page.crossings, drawn.levels), page.nearest_place(point))
     result.pull.open_loop is some(open)
-      and keeping.loop_left(
+      and kept_loop.loop_left(
         result.loose.rope,
         result.loose.beads_covering(kept),
         result.pull.tight(),
@@ -219,8 +218,9 @@ pub fn Lesson.of(drawn: Sketch) -> Lesson {
   parts = naming.locate_all(page, drawn.names)
   plan = steps.divide(page, drawn.levels)
   pull = match drawn.keep {
-    none if has_second => tighten.pull_apart(loose.rope, levels_between_ropes(page, drawn.levels))
-    none => tighten.pull(loose.rope)
+    none if has_second =>
+      joining.pull_two_ropes(loose.rope, levels_between_ropes(page, drawn.levels))
+    none => pulling.pull_one_rope(loose.rope)
     some(point) =>
       pull_with_loop(drawn, loose, keeping.stretch_at(route, page.nearest_place(point)))
   }

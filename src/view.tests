@@ -1,10 +1,10 @@
 import ./beads
 import ./loading { rope_of }
 import ./samples
-import ./tighten
+import ./pulling
 
 fn loose_and_tight(text: Str) -> List<chain.Chain> {
-  snapshots = tighten.pull(rope_of(text)).snapshots
+  snapshots = pulling.pull_one_rope(rope_of(text)).snapshots
   [snapshots[0], snapshots[snapshots.size - 1]]
 }
 

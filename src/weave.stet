@@ -5,6 +5,9 @@ import ./sketch { Level, Refusal }
 // One of the two times that the rope passes a crossing.
 pub data Visit { crossing: Int, place: Int, level: Level }
 
+// Rope that's only ever laid on top of what's there, or only ever beneath it, has no knot in it.
+pub fn is_woven(levels: [Level]) -> Bool { levels.has(:over) and levels.has(:under) }
+
 spec fn times_visited(route: [Visit], crossing: Int, level: Level) -> Int {
   route.count(visit => visit.crossing == crossing and visit.level == level)
 }

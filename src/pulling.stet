@@ -1,20 +1,18 @@
-// Pulls a loose chain snug, and tries again another way if that changes its knot.
-part joining
-
+// Pulls a loose rope snug, and tries another way if that changes its knot.
+//
+// keeping.stet does the same while a loop is held open, and joining.stet for two ropes. Each try is
+// a Tug, which runs a Motion tick by tick and keeps an Album of snapshots for flip_book.stet to
+// draw.
 import ./album { are_one_rope }
 import ./beads
 import ./chain { Chain }
 import ./forces
-import ./grip { End, Grip }
-import ./hands { Hands }
+import ./grip { Grip }
 import ./heading
-import ./hoop { Hoop }
-import ./keeping
 import ./knots
 import ./polyline { Point }
-import ./sketch { Level, Refusal }
+import ./sketch { Refusal }
 import ./stretch { Run }
-import ./tangles { Pair }
 import ./tug { Outcome, Tug }
 
 pub type Pull {
@@ -39,8 +37,12 @@ pub fn Pull.of(drawn: Tug, outcome: Outcome) -> Pull {
 
 pub fn Pull.tight(self) -> Chain { @snapshots[@snapshots.size - 1] }
 
+pub fn Pull.with_open_loop(take self, open: Run) -> Pull {
+  Pull { ..self, outcome: :looped, open_loop: open }
+}
+
 // Draws out one end of a single rope, until it comes to rest.
-fn draw_out(loose: Chain, holding: Grip) -> Pull {
+pub fn draw_out(loose: Chain, holding: Grip) -> Pull {
   proved require holding is :one_end(_)
   claim identical(result.snapshots[0], loose) and result.outcome is :snug | :straight | :jammed
 
@@ -73,7 +75,7 @@ const slips_off =
 const ties_itself =
   "the rope tangles as it's pulled, so draw its ends leading well away from its loops"
 
-pub fn pull(loose: Chain) -> Pull {
+pub fn pull_one_rope(loose: Chain) -> Pull {
   require loose.beads.size > chain.strand_gap
   claim if succeeds {
     identical(result.snapshots[0], loose) and result.outcome is :snug | :straight | :jammed
@@ -92,46 +94,4 @@ pub fn pull(loose: Chain) -> Pull {
   if not knots.may_be_knotless(loose.beads) { fail Refusal { message: slips_off } }
 
   pull_any_way(loose, heading.evasive(points, posts)) else fail Refusal { message: ties_itself }
-}
-
-fn pull_on_hoop(loose: Chain, kept: Run, held: End, is_sideways: Bool) -> Pull {
-  claim identical(result.snapshots[0], loose)
-
-  points = grip.points_from(held, loose)
-  posts = beads.posts_of(loose)
-  toward = if is_sideways {
-    heading.sideways(points, posts)
-  } else {
-    heading.as_drawn(points, posts)
-  }
-
-  run = if held is :standing { kept } else { kept.reversed_in(points.size) }
-  draw_out(loose, Grip.on_one_end(loose, toward, held, Hoop.along(points, run)))
-}
-
-const not_kept = "that stretch can't be kept as an open loop that stands out from a snug knot"
-
-// Pulls the knot snug while a run of its beads is held open as a loop.
-pub fn pull_keeping(loose: Chain, kept: Run) -> Pull {
-  require loose.beads.size > chain.strand_gap
-  claim if succeeds {
-    identical(result.snapshots[0], loose)
-      and result.outcome is :looped
-      and result.open_loop is some(open)
-      and keeping.loop_left(loose, kept, result.tight()) == open
-  }
-
-  if not keeping.is_long_enough(kept) { fail Refusal { message: not_kept } }
-
-  // Holding the moving end keeps the tail short, but the knot may slip off it. And if the two ends
-  // lie side by side, nothing draws the knot up to the loop until they're pulled apart.
-  ways = [(End.moving, false), (End.standing, false), (End.standing, true), (End.moving, true)]
-  for (held, is_sideways) in ways {
-    pulled = pull_on_hoop(loose, kept, held, is_sideways)
-    if pulled.outcome is :snug and keeping.loop_left(loose, kept, pulled.tight()) is some(open) {
-      return Pull { ..pulled, outcome: :looped, open_loop: open }
-    }
-  }
-
-  fail Refusal { message: not_kept }
 }
