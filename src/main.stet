@@ -55,13 +55,8 @@ fn run(options: Options) {
   match options.command {
     :lesson(file, output) => make_picture(file, output, drawn => film.render(Lesson.of(drawn)))
     :steps(file) => io.write_stdout(captions.numbered(Lesson.of(read_sketch(file)).captions))
-    :map(file, output) => {
-      make_picture(
-        file,
-        output,
-        drawn => map.render(drawn.title else sketch.usual_title, Diagram.of(drawn)),
-      )
-    }
+    :map(file, output) =>
+      make_picture(file, output, drawn => map.render(drawn.shown_title(), Diagram.of(drawn)))
     :crossings(file) => io.write_stdout(Diagram.of(read_sketch(file)).list_crossings())
   }
 }

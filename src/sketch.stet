@@ -7,9 +7,6 @@ const max_coordinate = 1e9
 
 const max_name_length = 30
 
-// For a sketch with no title line.
-pub const usual_title = "A knot"
-
 pub type Level = over | under
 
 pub fn Level.opposite(self) -> Level {
@@ -41,6 +38,11 @@ pub data Sketch {
   keep: Vec2<F64>? = none,
   // In the order of their lines.
   names: List<Name> = [],
+}
+
+// What a picture is headed. Only a lesson can tell that it's of a plain rope, by pulling it.
+pub fn Sketch.shown_title(self, is_plain_rope: Bool = false) -> Text {
+  @title else if is_plain_rope { "A rope" } else { "A knot" }
 }
 
 // Why a sketch can't be tied, in words for the person who drew it.
