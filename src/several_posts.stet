@@ -30,6 +30,8 @@ fn laps(wrap: Wrap) -> List<(F64, F64)> {
 // Returns the turns that are left once the slack is taken out of a run of the curve. Each is
 // told at the middle of its wrap.
 pub fn taut_turns(curve: [Point], posts: [Post], run: Run) -> List<Turn> {
+  claim turns.lie_on(result, curve)
+
   path = run.slice(curve)
   var found = List<Turn>()
   for wrap in taut_string.wraps(path, posts) {
@@ -85,6 +87,8 @@ fn ways(made: [Turn]) -> List<(Int, Bool)> { made.map(turn => (turn.post, turn.i
 // Turns that are made before a hook stay made, even if later ones would undo them, as in a cow
 // hitch.
 pub fn find(page: Diagram, levels: [Level], rope: Run) -> List<Turn> {
+  claim turns.lie_on(result, page.curve)
+
   (curve, posts) = (page.curve[..], page.posts[..])
   var found = List<Turn>(), from = rope.start, rest = taut_turns(curve, posts, rope)
   for held in held_points(page, levels, rope) {

@@ -93,6 +93,8 @@ pub fn wraps(path: [Point], posts: [Post]) -> List<Wrap> {
 
 // Returns the point where the slack path has come this far round the wrap, as seen from its post.
 pub fn Wrap.reached_at(self, angle: F64, path: [Point]) -> Int {
+  claim 0 <= result < path.size
+
   bearings = path.map(point => bearing(point.xy() - @peg.center))
   arrival = @heading + if @is_clockwise() { -pi / 2.0 } else { pi / 2.0 }
   var i = @caught, swept = @turn_between(arrival, bearings[i])

@@ -1,8 +1,9 @@
 // Finds where the rope goes round a post. There's one rule for a lone post, and another for
 // several.
+import ./crossings { places_per_link }
 import ./diagram { Diagram }
 import ./lone_post
-import ./polyline
+import ./polyline { Point }
 import ./several_posts
 import ./sketch { Level }
 import ./stretch { Run }
@@ -16,8 +17,14 @@ pub data Turn {
   is_clockwise: Bool,
 }
 
+pub spec fn lie_on(found: [Turn], curve: [Point]) -> Bool {
+  every turn in found { 0 <= turn.place <= (curve.size - 1) * places_per_link }
+}
+
 // Returns the turns of one rope of the page's curve, in the order that they're made.
 pub fn made_by(page: Diagram, levels: [Level], rope: Run) -> List<Turn> {
+  claim lie_on(result, page.curve)
+
   match page.posts {
     [] => []
     [post] => lone_post.find(page, post, rope)
@@ -26,7 +33,7 @@ pub fn made_by(page: Diagram, levels: [Level], rope: Run) -> List<Turn> {
 }
 
 pub fn find(page: Diagram, levels: [Level]) -> List<Turn> {
-  claim every turn in result { 0 <= turn.place <= page.end() }
+  claim lie_on(result, page.curve)
 
   polyline.ropes(page.curve.size, page.second).flat_map(rope => made_by(page, levels, rope))
 }
