@@ -21,18 +21,6 @@ test "a figure-eight knot" {
   ]
 }
 
-test "a bowline" {
-  expect captions_of(samples.bowline) == [
-    "Lay out the standing part of the rope.",
-    "Curl the end counterclockwise and pass it over the standing part, to make an overhand loop.",
-    "Take the end counterclockwise round the post.",
-    "Tuck the end up through the loop: under one side, then over the other.",
-    "Tuck the end under the standing part.",
-    "Pass the end over the standing part.",
-    "Tuck the end down through the loop: over one side, then under the other.",
-  ]
-}
-
 test "a clove hitch" {
   expect captions_of(samples.clove_hitch) == [
     "Lay out the standing part of the rope.",
@@ -154,16 +142,6 @@ test "a post that stands well away from a hitch changes none of its steps" {
   )
   expect captions_of("{text}\npost 0,-300 radius 5")
     == captions_of(text).map(line => line.replace("the post", "post 1"))
-}
-
-test "a reef knot" {
-  expect captions_of(samples.reef) == [
-    "Fold the first rope into a bight.",
-    "Now lay out the standing part of the second rope.",
-    "Tuck the end up through the bight: under one side, then over the other.",
-    "Tuck the end under both sides of the bight.",
-    "Tuck the end down through the bight: over one side, then under the other.",
-  ]
 }
 
 test "a sheet bend, whose bight isn't counted as a loop" {

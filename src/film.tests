@@ -140,7 +140,7 @@ test "a thin post hides the rope that's wound behind it" {
 }
 
 // Here each part of the turn overlaps the next, so no order is right for all of them and the post.
-test "so does one that the rope climbs steeply round" {
+test "a thin post hides the rope behind it, even where the rope climbs steeply round" {
   set_time_limit(120s)
   text = """
     rope 0,0 29,-7 56,-20 79,-40 97,-64 109,-91 111,-121 105,-151 90,-177 68,-197 40,-209 11,-213

@@ -51,7 +51,7 @@ test "from green to red, the rope reaches the numbers for the second time in ord
   expect numbers_reached_again(svg, rope) == List.filled_by(count, i => "{i + 1}")
 }
 
-test "so do two ropes, one after the other, and only the second's moving end is red" {
+test "two ropes reach the numbers in order, one after the other, and only the last end is red" {
   (text, count) = each((samples.reef, 6), (samples.sheet_bend, 7), (samples.across_a_loop, 4))
   svg = render("A bend", page_of(text))
   (first, second) = (dots_of(svg, "pencil"), dots_of(svg, "second-pencil"))

@@ -28,7 +28,7 @@ test "skipping ahead misses no close pair" (moves: List<(i8, i8, i8)>, reach: u8
   expect close_pairs(points, F64(reach), 2) == expected
 }
 
-test "nor does it with two ropes, however near the one's end is to the other's start" (
+test "skipping ahead misses no close pair of two ropes, even where one ends and the next starts" (
   moves: List<(i8, i8, i8)>,
   reach: u8,
   cut: u8,
