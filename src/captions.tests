@@ -127,18 +127,10 @@ test "two turns that are close together are told in the rope's order, and not th
     == ["Take the end clockwise round post 2.", "Take the end counterclockwise round post 1."]
 }
 
-// The end goes round the post, hooks round the standing part, and goes back the way that it came.
-const cow_hitch = """
-  post 400,0 radius 30
-  rope -200,0 0,0 150,-5 300,-50 400,-75 475,0 400,75 280,75 180,55 145,-20 130,-110 85,-150 35,-110
-  rope 20,-20 25,60 90,125 250,140 410,135 530,50 520,-80 400,-140 280,-105 170,-65 0,-60 -200,-60
-  crossings over under under over
-  """
-
 test "a post that stands well away from a hitch changes none of its steps" {
   text = each(
     samples.plain_turn, samples.clove_hitch, samples.bowline, samples.noose, samples.toggled,
-    cow_hitch,
+    samples.cow_hitch,
   )
   expect captions_of("{text}\npost 0,-300 radius 5")
     == captions_of(text).map(line => line.replace("the post", "post 1"))

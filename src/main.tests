@@ -15,6 +15,10 @@ test "reads a sketch from a file or from standard input" with scenarios {
       == CommandResult { stdout: "The rope never crosses itself.\n" }
     expect run_command("crossings -", input: "rope 0,0 9,0")
       == CommandResult { stdout: "The rope never crosses itself.\n" }
+
+    scenarios.write_file("line.knot", "# A slack line\nrope 0,0 50,20 100,0\n")
+    expect run_command("crossings line.knot")
+      == CommandResult { stdout: "The rope never crosses itself.\n" }
   })
 }
 
@@ -70,6 +74,15 @@ test "prints the lesson or saves it, but never over the sketch" with scenarios {
   })
 }
 
+test "a knot's own file is left as it was, when its lesson would replace it" with scenarios {
+  with_tool(() => {
+    scenarios.write_file("overhand.knot", samples.overhand)
+    expect run_command("lesson overhand.knot -o overhand.knot")
+      == refused("the picture would overwrite the sketch")
+    expect scenarios.read_file("overhand.knot") == samples.overhand
+  })
+}
+
 test "however the sketch is given, a picture replaces any file but the sketch" with scenarios {
   with_tool(() => {
     text = running.line
@@ -113,6 +126,24 @@ test "a name can't add markup to the picture" with scenarios {
 }
 
 // Refusals
+
+test "a sketch that can't be tied is refused with the reason, and no steps" with scenarios {
+  set_time_limit(120s)
+  (input, reason) = each(
+    (
+      samples.overhand.replace("over under over", "over under"),
+      "the rope has 3 crossings, but the sketch says over or under for 2",
+    ),
+    ("rope 0,0 100,0\npost 50,0 radius 10\n", "the rope runs into a post near 40,0"),
+    (
+      "{samples.figure_eight}rope 650,250 500,420 0,420 -708,208\n",
+      "the knot slips off an end as it's pulled, so draw its ends leading out on opposite sides",
+    ),
+  )
+  with_tool(() => {
+    expect run_command("steps -", input: input) == refused(reason)
+  })
+}
 
 test "every command refuses a second rope without two different points" with scenarios {
   with_tool(() => {

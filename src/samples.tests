@@ -93,6 +93,14 @@ pub const plain_turn = """
   crossings under
   """
 
+// The end goes round the post, hooks round the standing part, and goes back the way that it came.
+pub const cow_hitch = """
+  post 400,0 radius 30
+  rope -200,0 0,0 150,-5 300,-50 400,-75 475,0 400,75 280,75 180,55 145,-20 130,-110 85,-150 35,-110
+  rope 20,-20 25,60 90,125 250,140 410,135 530,50 520,-80 400,-140 280,-105 170,-65 0,-60 -200,-60
+  crossings over under under over
+  """
+
 // Two loops, of which the first goes round the second post.
 pub const two_posts = """
   post 0,200 radius 5

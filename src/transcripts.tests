@@ -28,6 +28,32 @@ test "teaches a figure-eight without its last tuck, which comes straight" with s
 
 // Posts
 
+test "teaches a round turn, whose second time round the post is again" with scenarios {
+  input = """
+    post 0,0 radius 30
+    rope 70,-350 70,-135 70,0 53,53 0,80 -60,60 -90,0 -67,-67 0,-100 74,-74 110,0 81,81 0,120
+    rope -88,88 -130,0 -95,-95 0,-140 103,-103 150,0 150,135 150,350
+    crossings over over
+    """
+  expected = """
+    1. Lay out the standing part of the rope.
+    2. Take the end clockwise round the post.
+    3. Pass the end over the standing part, to close an overhand loop.
+    4. Take the end clockwise round the post again.
+    5. Pass the end over the standing part.
+    6. Hold the standing part, and pull the end until the rope is taut.
+    """
+  expect_steps(input, expected)
+}
+
+test "says that a rope jams if posts are in its end's way" with scenarios {
+  expected = """
+    1. Lay out the standing part of the rope.
+    2. Hold the standing part, and pull the end until the rope jams.
+    """
+  expect_steps(samples.jamming, expected)
+}
+
 test "a post beside the rope doesn't make a knot of one that's tied wrongly" with scenarios {
   tied = "{samples.overhand}post 450,170 radius 25\n"
   taut = """
@@ -72,6 +98,20 @@ test "goes round a post inside a U only if the end turns in behind it" with scen
     """
   (rest, expected) = each(("-100,110", past_it), ("110,200 60,420\ncrossings over", round_it))
   expect_steps("{start} {rest}", expected)
+}
+
+test "tells both turns of a cow hitch, though there's another post" with scenarios {
+  expected = """
+    1. Lay out the standing part of the rope.
+    2. Take the end clockwise round post 2.
+    3. Pass the end over the standing part, to close an overhand loop.
+    4. Tuck the end under the standing part.
+    5. Take the end counterclockwise round post 2.
+    6. Tuck the end under the rope from step 4, to close an underhand loop.
+    7. Pass the end over the edge of the loop from step 6, and out of it.
+    8. Hold the standing part, and pull the end until the knot is snug.
+    """
+  expect_steps("title Cow hitch\npost 0,-300 radius 5\n{samples.cow_hitch}", expected)
 }
 
 // Kept loops
